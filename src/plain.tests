@@ -1,0 +1,39 @@
+// Slow and obvious versions of the program's sums, for the tests to compare it with. They're
+// written from the README, and share only types with the code.
+import ./motion { Accelerations, Angle, Totals }
+
+// A frame of one joint. `is_reversal` says that it moves against the latest move before it.
+pub data Frame { step: Int, acceleration: Int, is_reversal: Bool }
+
+// The frames of a joint that stands at `start`, and then goes through `angles`.
+pub fn frames_of(start: Angle, angles: [Angle]) -> List<Frame> {
+  var frames = List<Frame>()
+  for at, angle in angles {
+    step = Int(angle) - if at == 0 { start } else { angles[at - 1] }
+    acceleration = step - if at == 0 { 0 } else { frames[at - 1].step }
+    is_reversal =
+      frames.last_where(frame => frame.step != 0) is some(before) and before.step * step < 0
+    frames.push(Frame { step, acceleration, is_reversal })
+  }
+
+  frames
+}
+
+fn accelerations_of(frames: [Frame], sign: Int) -> Accelerations {
+  values = frames.filter(frame => frame.step.sign() == sign).map(frame => frame.acceleration)
+  least = values.min() else return Accelerations {}
+  most = values.max() else return Accelerations {}
+  Accelerations { frames: values.size, sum: values.sum(), least: i32(least), most: i32(most) }
+}
+
+pub fn totals_of(frames: [Frame]) -> Totals {
+  Totals {
+    falling: accelerations_of(frames, -1),
+    still: accelerations_of(frames, 0),
+    rising: accelerations_of(frames, 1),
+    squared_accelerations: frames.sum(frame => i128(frame.acceleration) * frame.acceleration),
+    peak_step: u32(frames.map(frame => frame.step.abs()).max() else 0),
+    travel: frames.sum(frame => frame.step.abs()),
+    reversals: frames.count(frame => frame.is_reversal),
+  }
+}
