@@ -3,6 +3,7 @@
 // Everything here is a whole number of thousandths of a degree, or of frames, so totals are exact
 // however the samples are split up. A frame's *step* is its angle less the one before, and its
 // *acceleration* is its step less the one before.
+part motion_blocks
 
 // With this limit an acceleration fits in a 32-bit lane.
 pub const max_angle = 500_000_000
@@ -61,8 +62,19 @@ pub data Tracker { angle: Angle, step: Step = 0, last_move: Heading = :still }
 
 // Moves the joint through these angles, one to a frame, and returns their totals.
 pub fn Tracker.follow(edit self, angles: [Angle]) -> Totals {
-  var totals = Totals {}
-  for angle in angles { @follow_frame(angle, edit totals) }
+  // A block reads the two angles before it, so the first two frames are followed singly.
+  var totals = Totals {}, at: Size = min(2, angles.size)
+  for angle in angles[..at] { @follow_frame(angle, edit totals) }
+  while angles.size - at >= mask_frames {
+    end = at + min(block_frames, (angles.size - at).round_down(mask_frames))
+    if not @follow_block(angles[at - 2..end], edit totals) {
+      for angle in angles[at..end] { @follow_frame(angle, edit totals) }
+    }
+
+    at = end
+  }
+
+  for angle in angles[at..] { @follow_frame(angle, edit totals) }
   totals
 }
 

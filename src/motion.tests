@@ -1,3 +1,4 @@
+import random
 import ./plain
 
 fn totals_from_zero(angles: [Angle]) -> Totals {
@@ -40,4 +41,56 @@ fn expect_plain_totals(start: Angle, angles: [Angle], scene_lengths: [Size]) {
 
 test "any angles match the plain version" (start: Angle, angles: List<Angle>, scenes: List<Size>) {
   expect_plain_totals(start, angles, scenes)
+}
+
+// Generated lists are too short to fill a block, so these are drawn as moves that last a while.
+data Move { step: i8, frames: u8 }
+
+test "long motions with pauses match the plain version" (moves: List<Move>, scenes: List<u8>) {
+  var angles = List<Angle>(), angle: Angle = 0
+  for move in moves.first_items(12) {
+    for _ in 0..move.frames {
+      angle += move.step / 32
+      angles.push(angle)
+    }
+  }
+
+  expect_plain_totals(0, angles, scenes.map(length => Size(length)))
+}
+
+test "jittery motions of any size match the plain version" (seed: u64, bits: u8) {
+  var rng = random.new(seed)
+  reach = 1 << (bits % 29)
+  angles = List.filled_by(200, _ => Angle(rng.below(2 * reach + 1) - reach))
+  expect_plain_totals(0, angles, [rng.below(200)])
+}
+
+test "a reversal is counted once, wherever a pause and a scene boundary fall" {
+  pause = each(0, 1, 62, 63, 64, 65, 130)
+  direction = each(1, -1)
+  for turn_at in 1..70 {
+    angles = List.filled_by(turn_at + pause + 140, at => {
+      Angle(direction * (min(at + 1, turn_at) - max(at + 1 - turn_at - pause, 0)))
+    })
+
+    for boundary in [0, turn_at, turn_at + pause / 2, turn_at + pause, turn_at + pause + 1] {
+      var tracker = Tracker { angle: 0 }
+      expect tracker.follow(angles[..boundary]).reversals == Int(boundary > turn_at + pause)
+      expect tracker.follow(angles[boundary..]).reversals == Int(boundary <= turn_at + pause)
+    }
+  }
+}
+
+test "the largest swings don't overflow a block's sums" {
+  swing = each(max_block_step, max_block_step + 1, 4 * max_block_step, 2 * max_angle)
+  angles = List.filled_by(2 * block_frames + 70, at => Angle(at % 2 * swing - max_angle))
+  expect_plain_totals(-max_angle, angles, [])
+}
+
+test "a large step just before a block is measured" {
+  expect_plain_totals(0, [-max_angle] + List<Angle>.filled(100, max_angle), [])
+}
+
+test "the vector code takes ordinary motion itself" {
+  expect reduce_block(List.filled_by(66, at => Angle(at % 2 * max_block_step))) is not none
 }
