@@ -1,6 +1,8 @@
 // Slow and obvious versions of the program's sums, for the tests to compare it with. They're
 // written from the README, and share only types with the code.
+import math { pi }
 import ./motion { Accelerations, Angle, Totals }
+import ./rig { Joint }
 
 // A frame of one joint. `is_reversal` says that it moves against the latest move before it.
 pub data Frame { step: Int, acceleration: Int, is_reversal: Bool }
@@ -36,4 +38,12 @@ pub fn totals_of(frames: [Frame]) -> Totals {
     travel: frames.sum(frame => frame.step.abs()),
     reversals: frames.count(frame => frame.is_reversal),
   }
+}
+
+// A frame's torque, in newton meters.
+pub fn torque_of(joint: Joint, rate: F64, frame: Frame) -> F64 {
+  radians_per_second_squared = F64(frame.acceleration) / 1000.0 * pi / 180.0 * rate * rate
+  F64(joint.inertia) * radians_per_second_squared
+    + F64(joint.friction) * F64(frame.step.sign())
+    + F64(joint.load)
 }

@@ -1,0 +1,141 @@
+// Works out the torque and heat that a joint's motion asks of its motor.
+//
+// In each frame, torque = inertia * acceleration + friction * heading + load. Torques are whole
+// numbers of a tiny unit, so that nothing is rounded before it's compared with a rating.
+import big { Integer }
+import ./motion { Accelerations, Heading, Totals }
+import ./rig { Degrees, Joint, NewtonMeters }
+
+type Hertz = Decimal(3)
+
+// Frames per second.
+pub type Rate = Hertz where it > 0, "must be above 0"
+
+// Pi, rounded up, in units of 10^-18.
+const pi_units = 3_141_592_653_589_793_239
+
+// Inertia is in 10^-9, a squared rate in 10^-6, pi in 10^-18 and an angle in 1/180,000 of pi
+// radians. So their product is in 1/(180,000 * 10^33) of a newton meter, and a NewtonMeters is in
+// 10^-6.
+const units_per_micronewton_meter: i128 = 180_000_000_000_000_000_000_000_000_000_000
+
+// A joint's figures at a frame rate, in the torque unit. `inertia` is the torque for one unit of
+// acceleration.
+pub data Motor {
+  rate: Rate,
+  inertia: Integer,
+  friction: Integer,
+  load: Integer,
+  rest_load: Integer,
+  continuous_torque: Integer,
+  peak_torque: Integer,
+  peak_speed: Degrees,
+}
+
+pub fn Motor.new(joint: Joint, rate: Rate) -> Motor {
+  inertia = Integer.from_int(joint.inertia.units)
+  Motor {
+    rate,
+    inertia: inertia.mul_int(rate.units).mul_int(rate.units).mul_int(pi_units),
+    friction: in_torque_units(joint.friction),
+    load: in_torque_units(joint.load),
+    rest_load: in_torque_units(joint.rest_load),
+    continuous_torque: in_torque_units(joint.continuous_torque),
+    peak_torque: in_torque_units(joint.peak_torque),
+    peak_speed: joint.peak_speed,
+  }
+}
+
+pub fn in_torque_units(torque: NewtonMeters) -> Integer {
+  Integer.from_i128(units_per_micronewton_meter).mul_int(torque.units)
+}
+
+// The size of the torque in one frame.
+spec fn Motor.frame_torque(self, heading: Heading, acceleration: Int) -> Int {
+  torque = @inertia.value() * acceleration + @friction.value() * heading.sign + @load.value()
+  max(torque, -torque)
+}
+
+// The part of the torque that doesn't depend on acceleration.
+fn Motor.steady_torque(self, heading: Heading) -> Integer {
+  @load.add(@friction.mul_int(heading.sign))
+}
+
+// The largest torque, in either direction, that any of these frames needs.
+pub fn Motor.top_torque(self, totals: Totals) -> Integer {
+  falling = @top_torque_of(:falling, totals.falling)
+  still = @top_torque_of(:still, totals.still)
+  rising = @top_torque_of(:rising, totals.rising)
+  greater(falling, greater(still, rising))
+}
+
+fn Motor.top_torque_of(self, heading: Heading, group: Accelerations) -> Integer {
+  claim result.value()
+    == if group.frames == 0 {
+      0
+    } else {
+      max(@frame_torque(heading, group.least), @frame_torque(heading, group.most))
+    }
+
+  if group.frames == 0 { return Integer.from_int(0) }
+  steady = @steady_torque(heading)
+  least = @inertia.mul_int(group.least).add(steady)
+  most = @inertia.mul_int(group.most).add(steady)
+  greater(least.abs(), most.abs())
+}
+
+pub fn greater(take a: Integer, take b: Integer) -> Integer {
+  if a.compare(b) >= 0 { a } else { b }
+}
+
+// The top speed, in millionths of a degree per second.
+pub fn Motor.top_speed(self, totals: Totals) -> i128 { i128(totals.peak_step) * @rate.units }
+
+pub type PeakRating = speed | torque
+
+pub fn Motor.exceeds(self, rating: PeakRating, totals: Totals) -> Bool {
+  claim if not result and rating is :speed { @can_reach_speeds(totals) }
+  claim if not result and rating is :torque { @can_give_torques(totals) }
+
+  match rating {
+    :speed => @top_speed(totals) > i128(@peak_speed.units) * 1000
+    :torque => @top_torque(totals).compare(@peak_torque) > 0
+  }
+}
+
+// No step that the totals allow for is faster than the peak speed.
+pub spec fn Motor.can_reach_speeds(self, totals: Totals) -> Bool {
+  every step in 0..=Int(totals.peak_step) { step * @rate.units <= @peak_speed.units * 1000 }
+}
+
+// No frame that the totals allow for needs more than the peak torque.
+pub spec fn Motor.can_give_torques(self, totals: Totals) -> Bool {
+  @can_drive(:falling, totals.falling)
+    and @can_drive(:still, totals.still)
+    and @can_drive(:rising, totals.rising)
+}
+
+spec fn Motor.can_drive(self, heading: Heading, group: Accelerations) -> Bool {
+  group.frames == 0 or every acceleration in Int(group.least)..=Int(group.most) {
+    @frame_torque(heading, acceleration) <= @peak_torque.value()
+  }
+}
+
+// The sum of each frame's squared torque, which a motor's heat is proportional to. Multiplying out
+// (inertia * acceleration + steady)^2 leaves only sums that the totals already have.
+pub fn Motor.heat(self, totals: Totals) -> Integer {
+  @inertia
+    .mul(@inertia)
+    .mul(Integer.from_i128(totals.squared_accelerations))
+    .add(@steady_heat(:falling, totals.falling))
+    .add(@steady_heat(:still, totals.still))
+    .add(@steady_heat(:rising, totals.rising))
+}
+
+fn Motor.steady_heat(self, heading: Heading, group: Accelerations) -> Integer {
+  steady = @steady_torque(heading)
+  @inertia.mul(Integer.from_i128(group.sum))
+    .mul_int(2)
+    .add(steady.mul_int(group.frames))
+    .mul(steady)
+}

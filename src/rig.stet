@@ -1,0 +1,62 @@
+// Reads the rig: a CSV file with a row of load figures and ratings for each joint.
+import csv
+
+pub type NewtonMeters = Decimal(6)
+pub type Degrees = Decimal(3)
+pub type KilogramSquareMeters = Decimal(9)
+
+type Name = Text where not it.is_blank(), "can't be blank"
+type Inertia = KilogramSquareMeters where it >= 0, "can't be negative"
+type Friction = NewtonMeters where it >= 0, "can't be negative"
+type TorqueRating = NewtonMeters where it > 0, "must be above 0"
+type SpeedRating = Degrees where it > 0, "must be above 0"
+type ServiceLimit = Int where it > 0, "must be above 0"
+
+// `load` is the torque that holds the joint still during the show, and is positive if the motor has
+// to push toward greater angles. `rest_load` is the same between shows.
+pub data Joint {
+  name: Name,
+  inertia: Inertia,
+  friction: Friction,
+  load: NewtonMeters,
+  rest_load: NewtonMeters,
+  continuous_torque: TorqueRating,
+  peak_torque: TorqueRating,
+  peak_speed: SpeedRating,
+  service_travel: ServiceLimit,
+  service_reversals: ServiceLimit,
+} where continuous_torque <= peak_torque, "continuous_nm is above peak_nm"
+
+Joint is csv.Csv {
+  name as "joint"
+  inertia as "inertia_kgm2"
+  friction as "friction_nm"
+  load as "load_nm"
+  rest_load as "rest_load_nm"
+  continuous_torque as "continuous_nm"
+  peak_torque as "peak_nm"
+  peak_speed as "peak_deg_per_s"
+  service_travel as "service_deg"
+}
+
+pub data BadRig { message: Text }
+
+pub fn read(bytes: [u8]) -> List<Joint> {
+  text = bytes.utf8() else fail BadRig { message: "the file isn't UTF-8" }
+  joints = csv.decode<Joint>(text, ',', csv.RecordOptions { trim_cells: true }) catch e {
+    fail BadRig { message: "{e}" }
+  }
+
+  if joints.is_empty() { fail BadRig { message: "there are no joints" } }
+
+  var names = Set<Text>()
+  for joint in joints {
+    if names.has(joint.name) {
+      fail BadRig { message: "there are two joints named {joint.name}" }
+    }
+
+    names.add(joint.name)
+  }
+
+  joints
+}
