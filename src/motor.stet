@@ -6,7 +6,7 @@ import big { Integer }
 import ./motion { Accelerations, Heading, Totals }
 import ./rig { Degrees, Joint, NewtonMeters }
 
-type Hertz = Decimal(3)
+pub type Hertz = Decimal(3)
 
 // Frames per second.
 pub type Rate = Hertz where it > 0, "must be above 0"

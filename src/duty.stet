@@ -1,0 +1,139 @@
+// Decides whether a show may be run, how long to rest after it, and when a joint is due for
+// service.
+import big { Integer }
+import ./motion { Totals }
+import ./motor { Motor, greater }
+import ./rig { Joint }
+
+// What one performance asks of one motor.
+pub type Duty { pub readonly motor: Motor, pub readonly totals: Totals, pub readonly heat: Integer }
+  claim @heat == @motor.heat(@totals)
+
+pub fn Duty.new(take motor: Motor, totals: Totals) -> Duty {
+  Duty { heat: motor.heat(totals), motor, totals }
+}
+
+// The mean squared torque, over a show and this many seconds of rest, is within the continuous
+// rating. Time is counted in thousandths of a frame.
+spec fn Duty.stays_cool(self, rest: Int) -> Bool {
+  (resting, rating) = (@motor.rest_load.value(), @motor.continuous_torque.value())
+  show_time = 1000 * (@totals.falling.frames + @totals.still.frames + @totals.rising.frames)
+  rest_time = rest * @motor.rate.units
+  1000 * @heat.value() + resting * resting * rest_time <= rating * rating * (show_time + rest_time)
+}
+
+// Merely standing between shows takes more than the continuous rating.
+spec fn Duty.overheats_at_rest(self) -> Bool {
+  (resting, rating) = (@motor.rest_load.value(), @motor.continuous_torque.value())
+  resting * resting > rating * rating
+}
+
+// The fewest whole seconds of rest that keep the motor within its continuous rating, or none if
+// resting can't.
+pub fn Duty.rest_needed(self) -> Integer? {
+  claim if result is some(rest) { rest.value() >= 0 and @stays_cool(rest.value()) }
+  claim if result is some(rest) { rest.value() == 0 or not @stays_cool(rest.value() - 1) }
+  claim if result is not none { not @overheats_at_rest() }
+  claim if result is none {
+    @overheats_at_rest() or every rest: Size { not @stays_cool(rest) }
+  }
+
+  allowed = @motor.continuous_torque.mul(@motor.continuous_torque)
+  cooling = allowed.sub(@motor.rest_load.mul(@motor.rest_load)).mul_int(@motor.rate.units)
+  excess = @heat.sub(allowed.mul_int(@totals.frames())).mul_int(1000)
+  zero = Integer.from_int(0)
+  if cooling.compare(zero) < 0 { return none }
+  if excess.compare(zero) <= 0 { return zero }
+
+  // This is none if the resting load is exactly the rating, so that the motor never cools.
+  excess.div_rounded(cooling, :ceiling)
+}
+
+// A longer rest, such as another joint needs, never does harm.
+proof fn longer_rest_is_cooler(duty: Duty, rest: Int, longer: Int) {
+  require not duty.overheats_at_rest(), rest <= longer
+  claim if duty.stays_cool(rest) { duty.stays_cool(longer) }
+}
+
+pub fn Duty.exceeds_a_peak(self) -> Bool {
+  @motor.exceeds(:speed, @totals) or @motor.exceeds(:torque, @totals)
+}
+
+// The seconds to rest between shows, or none if the show fails.
+pub fn recommended_rest(duties: [Duty]) -> Integer? {
+  // No motor is worked past its continuous rating.
+  claim if result is some(rest) {
+    every duty in duties { duty.stays_cool(rest.value()) }
+  }
+
+  // A show that passes has no move beyond a peak rating.
+  claim if result is not none {
+    every duty in duties {
+      duty.motor.can_reach_speeds(duty.totals) and duty.motor.can_give_torques(duty.totals)
+    }
+  }
+
+  // A second less would be too little for some motor.
+  claim if result is some(rest) {
+    rest.value() == 0 or any duty in duties { not duty.stays_cool(rest.value() - 1) }
+  }
+
+  // A show only fails for a reason.
+  claim if result is none {
+    any duty in duties { duty.exceeds_a_peak() or duty.rest_needed() is none }
+  }
+
+  var longest = Integer.from_int(0)
+  for at, duty in duties {
+    invariant every done in duties[..at] {
+      done.stays_cool(longest.value()) and not done.overheats_at_rest()
+    }
+
+    if duty.exceeds_a_peak() { return none }
+    needed = try duty.rest_needed()
+    spec longer = max(longest.value(), needed.value())
+    proof longer_rest_is_cooler(duty, needed.value(), longer)
+    prove every done in duties[..at] { done.stays_cool(longer) } by {
+      longer_rest_is_cooler(done, longest.value(), longer)
+    }
+
+    longest = greater(longest, needed)
+  }
+
+  longest
+}
+
+pub type Wear = travel | reversals
+
+// How many whole times some motion can be played from one service to the next, and which limit it
+// comes up against.
+pub data ServiceLife { plays: i128, limit: Wear }
+
+// Returns none if the motion causes no wear.
+pub fn service_life(joint: Joint, totals: Totals) -> ServiceLife? {
+  require totals.travel >= 0
+  claim (result is none) == (totals.travel == 0 and totals.reversals == 0)
+  claim if result is some(life) {
+    life.plays >= 0 and is_within_service(joint, totals, life.plays)
+  }
+
+  claim if result is some(life) { not is_within_service(joint, totals, life.plays + 1) }
+
+  var life: ServiceLife? = none
+  if totals.travel > 0 {
+    life = ServiceLife { plays: i128(joint.service_travel) * 1000 / totals.travel, limit: :travel }
+  }
+
+  if totals.reversals > 0 {
+    plays = joint.service_reversals / totals.reversals
+    if life is some(by_travel) and by_travel.plays <= plays { return life }
+    life = ServiceLife { plays, limit: :reversals }
+  }
+
+  life
+}
+
+spec fn is_within_service(joint: Joint, totals: Totals, plays: Int) -> Bool {
+  plays * totals.travel <= joint.service_travel * 1000
+    and plays * totals.reversals <= joint.service_reversals
+}

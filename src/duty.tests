@@ -1,0 +1,52 @@
+import ./motion { Angle }
+import ./plain
+import ./rig { NewtonMeters }
+import ./samples { free_joint }
+
+fn totals_of(angles: [Angle]) -> Totals { plain.totals_of(plain.frames_of(0, angles)) }
+
+// Ten seconds of holding still, against a continuous rating of 10 and a peak rating of 30.
+fn holding(load: NewtonMeters, rest_load: NewtonMeters) -> Duty {
+  motor = Motor(Joint { ..free_joint(), load, rest_load }, 10)
+  Duty(motor, totals_of(List<Angle>.filled(100, 0)))
+}
+
+fn rest_for(duties: [Duty]) -> Int? { (try recommended_rest(duties)).to_int() }
+
+test "twice the rating for ten seconds needs thirty seconds of rest" {
+  expect rest_for([holding(20, 0)]) == 30
+  expect rest_for([holding(-20, 0)]) == 30
+}
+
+test "rest is rounded up" {
+  expect rest_for([holding(10, 0)]) == 0
+  expect rest_for([holding(10.000001, 0)]) == 1
+  expect rest_for([holding(20.000001, 0)]) == 31
+}
+
+test "a joint that holds a load at rest cools more slowly, or not at all" {
+  expect rest_for([holding(20, -5)]) == 40
+  expect rest_for([holding(20, 10)]) is none
+  expect rest_for([holding(10, 10)]) == 0
+  expect rest_for([holding(0, -10.000001)]) is none
+}
+
+test "the joint that needs most rest decides, wherever it's listed" {
+  expect rest_for([holding(20, 0), holding(30, 0), holding(0, 10)]) == 80
+}
+
+test "a move past a peak rating fails, though rest would cool the motor" {
+  expect holding(30.000001, 0).rest_needed() is not none
+  expect rest_for([holding(0, 0), holding(30.000001, 0)]) is none
+  expect rest_for([Duty(Motor(free_joint(), 10), totals_of([10_001]))]) is none
+}
+
+test "service is due at whichever limit comes first" {
+  totals = totals_of([1000, 0, 1000, 500])  // 3.5 degrees, and 3 reversals.
+  expect service_life(Joint { ..free_joint(), service_travel: 35 }, totals)
+    == ServiceLife { plays: 10, limit: :travel }
+  expect service_life(Joint { ..free_joint(), service_reversals: 29 }, totals)
+    == ServiceLife { plays: 9, limit: :reversals }
+  expect service_life(Joint { ..free_joint(), service_travel: 3 }, totals)?.plays == 0
+  expect service_life(free_joint(), totals_of([0, 0])) is none
+}
