@@ -47,3 +47,10 @@ pub fn torque_of(joint: Joint, rate: F64, frame: Frame) -> F64 {
     + F64(joint.friction) * F64(frame.step.sign())
     + F64(joint.load)
 }
+
+// A joint's frames in the second of two performances, each of which ends by going back to the
+// opening pose and stopping there.
+pub fn repeated_frames_of(angles: [Angle]) -> List<Frame> {
+  once = (copy angles) + [angles[0], angles[0]]
+  copy frames_of(angles[0], once + once)[once.size..]
+}
