@@ -16,9 +16,13 @@ data Options {
   rig: cli.File,         // a CSV file of each joint's load figures and ratings
   show: cli.FileOrDash,  // a CSV file of each frame's scene and angles, or -
   rate: Rate,            // the show's frames per second
+  top: Size = 5,         // list the N scenes that cause most wear
+  scenes: Bool,          // list every joint's figures in every scene
 }
 
-Options is cli.Cli { rig as "RIG", show as "SHOW", rate as "--rate HZ" }
+Options is cli.Cli {
+  rig as "RIG", show as "SHOW", rate as "--rate HZ", top as "--top N"
+}
 
 // Holds the message for the user.
 data BadInput { message: Text }
@@ -69,7 +73,7 @@ fn main() -> u8 {
     return io.report(2, "dutycheck: {system.unquoted_line(e.message)}")
   }
 
-  io.write_stdout(outcome.text()) catch e {
+  io.write_stdout(outcome.text(options.top, options.scenes)) catch e {
     return io.report(3, "dutycheck: the report was lost: {e}")
   }
 

@@ -35,6 +35,11 @@ const passing_report = """
   neck   10.0 (50%)  20.000 (67%)  20.000 (200%)        40.0          2      24                25
   jaw    90.0 (45%)   3.642 (92%)    1.957 (98%)       270.0          4       0                25
 
+  most wear       joint  starts s           by  plays to service
+  roar            jaw       2.000  2 reversals                50
+  sleep, snoring  neck      4.000     20.0 deg                50
+  wake            neck      0.000     10.0 deg               100
+
   """
 
 test "a show that passes" with scenarios {
@@ -42,6 +47,28 @@ test "a show that passes" with scenarios {
     expect run_command("rig show --rate 1") == CommandResult { stdout: passing_report }
     expect run_command("rig - --rate 1", input: "\u{feff}{show_file.replace("\n", "\r\n")}")
       == CommandResult { stdout: passing_report }
+  })
+}
+
+test "--top shortens the list of wear, and --scenes lists every scene" with scenarios {
+  with_tool(() => {
+    expect run_command("rig show --rate 1 --top 1").stdout
+      .ends_with("plays to service\nroar       jaw       2.000  2 reversals                50\n")
+
+    sections =
+      run_command("rig show --rate 1 --top 0 --scenes").stdout.split_text("\n\n").map(s => Text(s))
+    expect sections.size == 3
+    expect sections[2].lines() == [
+      "scene           joint  starts s  peak deg/s       peak Nm         RMS Nm  travel deg  reversals",
+      "wake            neck      0.000  10.0 (50%)  20.000 (67%)  20.000 (200%)        10.0          1",
+      "wake            jaw       0.000    0.0 (0%)    0.000 (0%)     0.000 (0%)         0.0          0",
+      "roar            neck      2.000  10.0 (50%)  20.000 (67%)  20.000 (200%)        10.0          0",
+      "roar            jaw       2.000  90.0 (45%)   3.642 (92%)   2.963 (149%)       180.0          2",
+      "sleep, snoring  neck      4.000  10.0 (50%)  20.000 (67%)  20.000 (200%)        20.0          1",
+      "sleep, snoring  jaw       4.000  45.0 (23%)   2.857 (72%)   2.495 (125%)        90.0          2",
+      "(reset)         neck      6.000    0.0 (0%)  20.000 (67%)  20.000 (200%)         0.0          0",
+      "(reset)         jaw       6.000    0.0 (0%)   0.786 (20%)    0.556 (28%)         0.0          0",
+    ]
   })
 }
 

@@ -24,7 +24,13 @@ pub fn Report.new(take joints: List<Joint>, rate: Rate, take scenes: List<Scene>
   Report { rest: recommended_rest(duties), joints, rate, scenes, duties }
 }
 
-pub fn Report.text(self) -> Text { [@summary(), @joint_table()].join("\n") }
+// Lists the `top` scenes that cause most wear, and with `every_scene` the figures for all of them.
+pub fn Report.text(self, top: Size, every_scene: Bool) -> Text {
+  var sections: List<Text> = [@summary(), @joint_table()]
+  if @wear_table(top) is some(wear) { sections.push(wear) }
+  if every_scene { sections.push(@scene_table()) }
+  sections.join("\n")
+}
 
 fn Report.summary(self) -> Text {
   frames = @scenes.sum(scene => scene.frames)
@@ -123,6 +129,51 @@ fn Report.joint_table(self) -> Text {
   }
 
   format_table(rows, name_columns: 1)
+}
+
+// A scene's wear is judged by how many plays of it alone would bring some joint to its service.
+data SceneWear { scene: Size, joint: Size, life: ServiceLife }
+
+// Returns none if there's no scene to list.
+fn Report.wear_table(self, top: Size) -> Text? {
+  var wears = List<SceneWear>()
+  for at, scene in @scenes {
+    (joint, life) = @first_due(joint => scene.parts[joint].totals) else continue
+    wears.push(SceneWear { scene: at, joint, life })
+  }
+
+  wears.sort_by(wear => wear.life.plays)
+  wears.truncate(top)
+  if wears.is_empty() { return none }
+
+  var rows: List<List<Text>> = [["most wear", "joint", "starts s", "by", "plays to service"]]
+  for wear in wears {
+    scene = @scenes[wear.scene]
+    totals = scene.parts[wear.joint].totals
+    cause = match wear.life.limit {
+      :travel => "{figures.travel(totals)} deg"
+      :reversals => totals.reversals.with_noun("reversal", "reversals")
+    }
+
+    start = figures.seconds(scene.start, @rate)
+    rows.push([scene.name, @joints[wear.joint].name, start, cause, "{wear.life.plays}"])
+  }
+
+  format_table(rows, name_columns: 2)
+}
+
+fn Report.scene_table(self) -> Text {
+  var rows: List<List<Text>> = [["scene", "joint", "starts s"] + demand_headings]
+  for scene in @scenes {
+    start = figures.seconds(scene.start, @rate)
+    for at, part in scene.parts {
+      rows.push(
+        [scene.name, @joints[at].name, start] + demand_cells(@duties[at].motor, part.totals)
+      )
+    }
+  }
+
+  format_table(rows, name_columns: 2)
 }
 
 // Names come first and are aligned left, and numbers are aligned right.
