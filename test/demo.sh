@@ -1,0 +1,15 @@
+#!/bin/sh
+# Runs the README's examples through the built program, $PROGRAM.
+set -eu
+
+demo=$(dirname "$0")/../demo
+python3 "$demo/dragon.py" > show.csv
+
+"$PROGRAM" "$demo/rig.csv" show.csv --rate 50 > out
+grep -qxF 'PASS: rest 33 s between shows, for up to 29.25 shows an hour.' out
+grep -qxF 'Service is first due on eyelids, after 12821 shows.' out
+
+code=0
+"$PROGRAM" "$demo/rig.csv" show.csv --rate 65 > out || code=$?
+[ "$code" = 1 ]
+grep -qF 'neck exceeds its peak torque at 42.338 s, in roar.' out
