@@ -1,7 +1,9 @@
 // Reads the lines of a show: a CSV file with a row for each frame, which has the scene's name and
 // then each joint's angle in degrees.
+part rows_fast
+
 import csv
-import ./motion { Angle }
+import ./motion { Angle, max_angle }
 import ./rig { Degrees, Joint }
 
 // `line` counts from 1, at the start of the bytes that were being read.
@@ -50,20 +52,45 @@ pub fn Batch.angles_in(self, column: Size, run: Run) -> [Angle] {
 
 // Reads whole lines. `names` has the name of the joint in each column of angles.
 pub fn read_batch(bytes: [u8], names: [Text]) -> Batch {
-  // A row has a comma for each angle, so a file of blank lines can't make this large.
-  column_size = min(bytes.count(byte => byte == '\n') + 1, bytes.size / max(names.size, 1))
-  var batch = Batch { column_size, angles: List<Angle>.filled(column_size * names.size, 0) }
-  for line in bytes.lines() {
-    batch.lines += 1
-    batch.add_line(line, names)
+  require names.size > 0
+
+  var batch = Batch.with_room_for(bytes, names.size), group = Group(names.size), at: Size = 0
+  while at < bytes.size {
+    (line, after) = bytes[at..].cut('\n')
+    at = bytes.size - (after?.size else 0)
+    is_frame =
+      batch.add_line(if after is none { line } else { line.strip_suffix("\r") else line }, names)
+    if is_frame {
+      at = batch.add_rows_like(bytes, at, scene_prefix(line, names.size), edit group)
+    }
   }
 
   batch
 }
 
-fn Batch.add_line(edit self, line: [u8], names: [Text]) {
+fn Batch.with_room_for(bytes: [u8], columns: Size) -> Batch {
+  require columns > 0
+
+  // A row has a comma for each angle, so a file of blank lines can't make this large. The fast
+  // code writes a whole group, even after the last row.
+  column_size = min(count_newlines(bytes), bytes.size / columns) + 1 + group_rows
+  Batch { column_size, angles: List<Angle>.filled(column_size * columns, 0) }
+}
+
+simd fn count_newlines(bytes: [u8]) -> Size { bytes.count(byte => byte == '\n') }
+
+// A valid row up to its first angle. Commas are counted from the end, as a name may have some.
+fn scene_prefix(line: [u8], columns: Size) -> [u8] {
+  var name = line
+  for _ in 0..columns { name = name.cut_last(',').0 }
+  line[..name.size + 1]
+}
+
+// Reads any line, slowly. Returns false if it's blank.
+fn Batch.add_line(edit self, line: [u8], names: [Text]) -> Bool {
+  @lines += 1
   cells = read_cells(line, @lines)
-  if cells.is_empty() { return }
+  if cells.is_empty() { return false }
   if cells.size != names.size + 1 {
     message = "expected {names.size + 1} cells, but found {cells.size}"
     fail BadLine { line: @lines, message }
@@ -84,12 +111,13 @@ fn Batch.add_line(edit self, line: [u8], names: [Text]) {
     @runs.push(Run { scene: cells[0], start: @frames, frames: 0 })
   }
 
-  @end_frame()
+  @end_frames(1)
+  true
 }
 
-fn Batch.end_frame(edit self) {
-  @runs[@runs.size - 1].frames += 1
-  @frames += 1
+fn Batch.end_frames(edit self, count: Size) {
+  @runs[@runs.size - 1].frames += count
+  @frames += count
 }
 
 // Returns a line's cells without the spaces around them. A blank line has none.

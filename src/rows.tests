@@ -53,3 +53,113 @@ test "a row of the wrong shape is refused" {
   expect refusal([0xff, ',', '1', ',', '2']) == "1: the line isn't UTF-8"
   expect refusal("\"wake,1,2\n") == "1: a quote isn't closed"
 }
+
+// Reads every line the slow way. Returns the runs, or where and why the lines are refused.
+fn plain_outcome(bytes: [u8]) -> Text {
+  var batch = Batch.with_room_for(bytes, names.size)
+  for line in bytes.lines() {
+    _ = batch.add_line(line, names) catch e { return "{e}" }
+  }
+
+  "{batch.lines} {batch.contents()}"
+}
+
+fn outcome(bytes: [u8]) -> Text {
+  batch = read_batch(bytes, names) catch e { return "{e}" }
+  "{batch.lines} {batch.contents()}"
+}
+
+// The fast code leaves the end of a batch alone.
+const padding = "end,0,0\n".repeat(20)
+
+table Cell | text: Str {
+  whole    | "-12"
+  short    | "3.5"
+  full     | "-9999.999"
+  long     | "12345.678000"
+  spaced   | " 1 "
+  quoted   | "\"2\""
+  wide     | "0000000000000000000000000000000000000000000000000000000000000000007"
+}
+
+table SceneName | text: Str {
+  short         | "a"
+  longer        | "a1"
+  quoted        | "\"a\""
+  with_commas   | "\"a,1,2\""
+}
+
+data Row { scene: SceneName, neck: Cell, jaw: Cell, ends_with_cr: Bool, copies: u8 }
+
+test "fast and slow reading agree, even on damaged rows" (rows: List<Row>, damage: (u16, u8)?) {
+  var bytes = List<u8>()
+  for row in rows.first_items(6) {
+    ending = if row.ends_with_cr { "\r\n" } else { "\n" }
+    bytes.extend(
+      "{row.scene.text},{row.neck.text},{row.jaw.text}{ending}".repeat(1 + row.copies % 20)
+    )
+  }
+
+  bytes.extend(padding)
+  if damage is some((at, byte)) { bytes[Int(at) % bytes.size] = byte }
+  expect outcome(bytes) == plain_outcome(bytes)
+}
+
+test "the fast code doesn't accept a row that the slow code refuses" {
+  row = each(
+    "w,1",
+    "w,1,2,3",
+    "w,1\n2",
+    "w,1,",
+    "w,,1",
+    "w,1\r,2",
+    "w,1,2\r\r",
+    "w,1,\r",
+    "w,.,1",
+    "w,-,1",
+    "w,1,500001",
+  )
+  lines = "w,1.000,2.000\nw,1,2\n{row}\n{padding}"
+  expect read_batch(lines, names) fails BadLine { line: 3, .. }
+  expect outcome(lines) == plain_outcome(lines)
+}
+
+test "the fast code takes ordinary rows itself" {
+  lines = "\"a, b\",0,0\n\"a, b\",1.5,-2\r\n\"a, b\",-12345.125, 0.001\n{padding}"
+  var batch = Batch.with_room_for(lines, 2), group = Group(2)
+  expect batch.add_line(lines.lines()[0], names)
+  expect batch.add_rows_like(lines, 11, scene_prefix(lines.lines()[0], 2), edit group)
+    == lines.size - padding.size
+}
+
+fn short_angle_of(cell: [u8]) -> Angle? {
+  angle = short_angle(concat([cell, ",9.9-999"]).load_le64(0), cell.size)
+  if angle == not_short { none } else { angle }
+}
+
+test "a short number of any shape is read within a word" {
+  sign = each("", "-")
+  whole = "9075"[..each(1..=4 - sign.size)]
+  fraction = each("", ".", ".5", ".09", ".801", ".999")
+  expect short_angle_of("{sign}{whole}{fraction}") is some(angle)
+    and angle == read_angle("{sign}{whole}{fraction}")
+}
+
+test "with any byte changed, a short number is still never misread" {
+  var cell = copy each(
+    "7",
+    "-.5",
+    "1234",
+    "12345678",
+    "-123.456",
+    "1234.567",
+    "12345.67",
+    "1.2345",
+    "12.3",
+  ).bytes
+  at = each(0..cell.size)
+  for byte in 0..256 {
+    cell[at] = u8(byte)
+    if short_angle_of(cell) is some(angle) { expect read_angle(cell.utf8_lossy()) == angle }
+  }
+}
