@@ -1,5 +1,6 @@
 // The command: reads the rig and the show, and prints the report.
 import cli
+import cores
 import io
 import streams
 import system
@@ -36,22 +37,47 @@ fn read_rig(file: cli.File) -> List<Joint> {
   }
 }
 
-// Reads the show a batch of lines at a time, so that only its totals are kept in memory.
-fn measure(take input: io.Reader, joints: [Joint], rate: Rate) -> List<Scene>? {
-  columns = rows.read_header(try input.read_line(), joints)
-  names = columns.map(at => joints[at].name)
-  var show = Show(joints.map(joint => Motor(joint, rate)), columns)
-  var lines = streams.LineReader.new_batching(system.no_limit), lines_done = 1
-  while lines.next(() => input.next()) catch streams.LineTooLong(_) { panic("there's no limit") } {
-    batch = rows.read_batch(lines.line_with_ending(), names) catch e {
-      fail BadLine { ..e, line: lines_done + e.line }
-    }
+// The lines of a show that are still to be read.
+type Source { input: io.Reader, lines: streams.LineReader }
 
-    show.add(batch)
-    lines_done += batch.lines
+// Some whole lines, and how many came before them in the file.
+data Piece { bytes: List<u8>, lines_before: Size }
+
+fn Source.next(edit self) -> Piece? {
+  lines_before = 1 + @lines.number  // The header was read before the LineReader began.
+  has_more = @lines.next(() => @input.next()) catch streams.LineTooLong(_) {
+    panic("lines have no limit")
   }
 
-  show.finish()
+  if has_more {
+    Piece { bytes: @lines.take_line_with_ending(), lines_before }
+  } else {
+    none
+  }
+}
+
+// Reads pieces of the show on every core, and follows the joints through them in order. Only the
+// scenes' totals are kept. Returns none if there are no frames.
+fn measure(
+  take input: io.Reader,
+  joints: [Joint],
+  rate: Rate,
+  piece_bytes: Size = 1 << 20,
+) -> List<Scene>? {
+  columns = rows.read_header(try input.read_line(), joints)
+  names = columns.map(at => joints[at].name)
+  (measured, _) = cores.fold_stream(
+    Source { input, lines: streams.LineReader.new_batching(system.no_limit, piece_bytes) },
+    Source.next,
+    :in_order,
+    Show(joints.map(joint => Motor(joint, rate)), columns),
+    piece => rows.read_batch(piece.bytes, names) catch e {
+      fail BadLine { ..e, line: piece.lines_before + e.line }
+    },
+    (edit so_far, take batch) => so_far.add(batch),
+  )
+
+  measured.finish()
 }
 
 fn check_show(options: Options) -> Report {

@@ -1,4 +1,5 @@
 // These tests run the real main on a simulated machine.
+import system { FakeDisk }
 import server/scenarios { CommandResult, run_command, start_command, write_file }
 
 const rig_file = """
@@ -141,4 +142,21 @@ test "a report that's lost doesn't count as a pass" with scenarios {
     process.close_output()
     expect process.wait_for_exit(1m) == 3
   })
+}
+
+fn measure_in_pieces(show_text: Str, piece_bytes: Size) -> List<Scene>? {
+  var disk = FakeDisk.new()
+  disk.files["show"] = copy show_text.bytes
+  with Fs, Disk, FileInfo, FileControl = edit disk {
+    measure(io.reader("show"), rig.read(rig_file), 2.25, piece_bytes)
+  }
+}
+
+test "it makes no difference where the file is cut into pieces" {
+  piece_bytes = each(1, 10, 25, 40)
+  expect measure_in_pieces(show_file, piece_bytes) == measure_in_pieces(show_file, 1000)
+  expect measure_in_pieces("{show_file}\n\nbow,1\nbow,0,0\nbow,x,0", piece_bytes) fails BadLine {
+    line: 9,
+    ..,
+  }
 }
