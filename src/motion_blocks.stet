@@ -126,8 +126,34 @@ simd fn count_reversals(angles: [Angle], edit last_move: Heading) -> Size {
 // Marks the frames that move against the latest move before them. A bit is put just after each
 // move, and adding the still frames carries it across any pause to the next move.
 inline fn reversal_bits(rising: u64, falling: u64, last_move: Heading) -> u64 {
+  claim if (rising & falling) == 0 {
+    every k in 0..64 {
+      has_bit(result, k)
+        == ((has_bit(falling, k) and moved_last(rising, falling, k, last_move is :rising))
+          or (has_bit(rising, k) and moved_last(falling, rising, k, last_move is :falling)))
+    }
+  } by bits
+
   still = ~(rising | falling)
   after_rising = ((rising <<% 1) | u64(last_move is :rising)) +% still
   after_falling = ((falling <<% 1) | u64(last_move is :falling)) +% still
   (after_rising & falling) | (after_falling & rising)
+}
+
+spec fn has_bit(mask: u64, k: Int) -> Bool {
+  require 0 <= k < 64
+
+  ((mask >> k) & 1) == 1
+}
+
+// The latest move before frame k is one of `these`. If there's none, the answer is `did_before`.
+spec fn moved_last(these: u64, others: u64, k: Int, did_before: Bool) -> Bool {
+  require 0 <= k < 64
+
+  earlier = (u64(1) << k) - 1
+  if ((these | others) & earlier) == 0 {
+    did_before
+  } else {
+    (these & earlier) > (others & earlier)
+  }
 }

@@ -2,6 +2,8 @@
 //
 // In each frame, torque = inertia * acceleration + friction * heading + load. Torques are whole
 // numbers of a tiny unit, so that nothing is rounded before it's compared with a rating.
+part motor_proofs
+
 import big { Integer }
 import ./motion { Accelerations, Heading, Totals }
 import ./rig { Degrees, Joint, NewtonMeters }
@@ -97,6 +99,14 @@ pub fn Motor.exceeds(self, rating: PeakRating, totals: Totals) -> Bool {
   claim if not result and rating is :speed { @can_reach_speeds(totals) }
   claim if not result and rating is :torque { @can_give_torques(totals) }
 
+  // It raises no false alarm.
+  claim if result and rating is :speed { totals.peak_step * @rate.units > @peak_speed.units * 1000 }
+  claim if result and rating is :torque and @peak_torque.value() >= 0 {
+    @has_overload(:falling, totals.falling)
+      or @has_overload(:still, totals.still)
+      or @has_overload(:rising, totals.rising)
+  }
+
   match rating {
     :speed => @top_speed(totals) > i128(@peak_speed.units) * 1000
     :torque => @top_torque(totals).compare(@peak_torque) > 0
@@ -121,9 +131,21 @@ spec fn Motor.can_drive(self, heading: Heading, group: Accelerations) -> Bool {
   }
 }
 
+spec fn Motor.has_overload(self, heading: Heading, group: Accelerations) -> Bool {
+  group.frames > 0
+    and max(@frame_torque(heading, group.least), @frame_torque(heading, group.most))
+      > @peak_torque.value()
+}
+
 // The sum of each frame's squared torque, which a motor's heat is proportional to. Multiplying out
 // (inertia * acceleration + steady)^2 leaves only sums that the totals already have.
 pub fn Motor.heat(self, totals: Totals) -> Integer {
+  claim result.value()
+    == @inertia.value() * @inertia.value() * totals.squared_accelerations
+      + @steady_share(:falling, totals.falling)
+      + @steady_share(:still, totals.still)
+      + @steady_share(:rising, totals.rising)
+
   @inertia
     .mul(@inertia)
     .mul(Integer.from_i128(totals.squared_accelerations))
@@ -133,9 +155,16 @@ pub fn Motor.heat(self, totals: Totals) -> Integer {
 }
 
 fn Motor.steady_heat(self, heading: Heading, group: Accelerations) -> Integer {
+  claim result.value() == @steady_share(heading, group)
+
   steady = @steady_torque(heading)
   @inertia.mul(Integer.from_i128(group.sum))
     .mul_int(2)
     .add(steady.mul_int(group.frames))
     .mul(steady)
+}
+
+spec fn Motor.steady_share(self, heading: Heading, group: Accelerations) -> Int {
+  steady = @load.value() + @friction.value() * heading.sign
+  (2 * @inertia.value() * group.sum + steady * group.frames) * steady
 }
