@@ -54,16 +54,5 @@ proof fn frame_adds_its_square(
   steady = motor.load.value() + motor.friction.value() * heading.sign
   torque = motor.inertia.value() * acceleration + steady
   prove motor.frame_torque(heading, acceleration) * motor.frame_torque(heading, acceleration)
-      == torque * torque by {
-    cases torque >= 0
-  }
-
-  square_of_sum(motor.inertia.value(), steady, before.sum, before.frames, acceleration)
-}
-
-proof fn square_of_sum(inertia: Int, steady: Int, sum: Int, frames: Int, acceleration: Int) {
-  claim (2 * inertia * (sum + acceleration) + steady * (frames + 1)) * steady
-      + inertia * inertia * (acceleration * acceleration)
-    == (2 * inertia * sum + steady * frames) * steady
-      + (inertia * acceleration + steady) * (inertia * acceleration + steady)
+    == torque * torque
 }
