@@ -18,3 +18,20 @@
    shows. The counts match a plain version's.
 5. A joint is never run past its service limits within the performances that I'm promised.
 6. A joint or a sample is never left out of the check. Input that can't be read exactly is refused.
+
+## Other rules
+- A demand that equals its rating passes. Ratings are compared exactly, with pi to 18 places.
+- A joint whose resting load is above its continuous rating always fails the show.
+- Demands are printed rounded up, and shows an hour and shows to service rounded down.
+- A move, and any reversal that it makes, belongs to the scene of the row that it arrives at. A
+  reversal between two performances belongs to the first scene in which that joint moves.
+- Any change of direction is a reversal, even by a thousandth of a degree. There's no dead band.
+- A scene is a run of rows with one name. If the name comes back later, that's another scene.
+- Scenes with equal wear are listed in the show's order, and a tie between joints goes to the first
+  in the rig. A scene in which nothing moves isn't listed.
+- An overload is reported once for each scene, joint and rating, with the time that it first
+  happens and the scene's peak.
+- The show's columns have to match the rig's joints, in any order. Other columns in the rig are
+  ignored, and so are blank lines and spaces around cells. A cell of the show can't span lines.
+- Torques in the rig may have 6 decimal places, inertia 9, and speeds and the rate 3. Service limits
+  are whole numbers. A number that needs more places is refused, and never rounded.
