@@ -82,15 +82,15 @@ fn measure(
 
 fn check_show(options: Options) -> Report {
   joints = read_rig(options.rig)
-  scenes = measure(io.reader_or_stdin(options.show.path()), joints, options.rate) catch e {
+  measured = measure(io.reader_or_stdin(options.show.path()), joints, options.rate) catch e {
     fail match e {
       BadLine(bad) => BadInput { message: "{options.show}: {bad.message}, on line {bad.line}" }
       io.Error(reason) => BadInput { message: "{reason}" }
     }
   }
 
-  Report(joints, options.rate, scenes
-    else fail BadInput { message: "{options.show}: there are no frames" })
+  scenes = measured else fail BadInput { message: "{options.show}: there are no frames" }
+  Report(joints, options.rate, scenes)
 }
 
 fn main() -> u8 {

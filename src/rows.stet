@@ -81,6 +81,8 @@ simd fn count_newlines(bytes: [u8]) -> Size { bytes.count(byte => byte == '\n') 
 
 // A valid row up to its first angle. Commas are counted from the end, as a name may have some.
 fn scene_prefix(line: [u8], columns: Size) -> [u8] {
+  require line.has(',')
+
   var name = line
   for _ in 0..columns { name = name.cut_last(',').0 }
   line[..name.size + 1]

@@ -22,7 +22,8 @@ fn Group.new(columns: Size) -> Group {
 }
 
 // Adds the rows from `start` on that begin with `prefix`, and returns where it stopped. The prefix
-// is the last row's scene and the comma after it, just as they were written.
+// is the last row's scene and the comma after it, just as they were written. The batch has to have
+// been made with room for these same bytes.
 simd fn Batch.add_rows_like(
   edit self,
   bytes: [u8],
@@ -30,6 +31,8 @@ simd fn Batch.add_rows_like(
   prefix: [u8],
   edit group: Group,
 ) -> Size {
+  require start <= bytes.size
+
   var line_starts = [start; group_rows + 1]
   loop {
     var found = 0
