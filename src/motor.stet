@@ -59,7 +59,7 @@ spec fn Motor.frame_torque(self, heading: Heading, acceleration: Int) -> Int {
 }
 
 // The part of the torque that doesn't depend on acceleration.
-fn Motor.steady_torque(self, heading: Heading) -> Integer {
+pub fn Motor.steady_torque(self, heading: Heading) -> Integer {
   @load.add(@friction.mul_int(heading.sign))
 }
 

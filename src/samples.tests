@@ -1,5 +1,7 @@
 // Inputs that several modules' tests use.
-import ./rig { Joint }
+import random
+import ./motor { Hertz, Motor, Rate }
+import ./rig { Degrees, Joint, KilogramSquareMeters, NewtonMeters }
 
 // A joint with no loads, for a test to change.
 pub fn free_joint() -> Joint {
@@ -15,4 +17,31 @@ pub fn free_joint() -> Joint {
     service_travel: 1_000_000,
     service_reversals: 1_000_000,
   }
+}
+
+// A number above 0 with up to this many digits. It's often round, so that there are ties.
+fn random_amount(edit rng: random.Rng, digits: Size) -> Int {
+  size = rng.below(digits)
+  if rng.below(2) == 0 {
+    (1 + rng.below(9)) * 10.pow(size)
+  } else {
+    1 + rng.below(10.pow(size + 1))
+  }
+}
+
+// A motor whose figures are mostly of a likely size, but are sometimes 0 or enormous.
+pub fn random_motor(edit rng: random.Rng) -> Motor {
+  digits = if rng.below(4) == 0 { 18 } else { 9 }
+  ratings = [random_amount(edit rng, digits), random_amount(edit rng, digits)]
+  joint = Joint {
+    ..free_joint(),
+    inertia: KilogramSquareMeters.units(min(rng.below(4), 1) * random_amount(edit rng, digits)),
+    friction: NewtonMeters.units(rng.below(2) * random_amount(edit rng, digits - 2)),
+    load: NewtonMeters.units((rng.below(3) - 1) * random_amount(edit rng, digits - 2)),
+    continuous_torque: NewtonMeters.units(min(ratings[0], ratings[1])),
+    peak_torque: NewtonMeters.units(max(ratings[0], ratings[1])),
+    peak_speed: Degrees.units(random_amount(edit rng, digits)),
+  }
+
+  Motor(joint, Rate(Hertz.units(random_amount(edit rng, digits - 3))))
 }

@@ -1,6 +1,7 @@
 // Follows every joint through a show, and keeps its totals for each scene.
 import ./motion { Angle, Totals, Tracker }
 import ./motor { Motor, PeakRating }
+import ./overloads { Limits }
 import ./rows { Batch }
 
 // The first frame of a scene in which a joint exceeds a peak rating, counted from the show's start.
@@ -18,7 +19,7 @@ const reset_scene = "(reset)"
 // `columns` has the position in the rig of each column's joint. The other lists of joints are in
 // the rig's order.
 pub type Show {
-  motors: List<Motor>,
+  limits: List<Limits>,
   columns: List<Size>,
   opening_pose: List<Angle> = [],
   trackers: List<Tracker> = [],
@@ -26,10 +27,10 @@ pub type Show {
   frames: Size = 0,
 }
 
-pub fn Show.new(take motors: List<Motor>, take columns: List<Size>) -> Show {
+pub fn Show.new(motors: [Motor], take columns: List<Size>) -> Show {
   require motors.size == columns.size
 
-  Show { motors, columns }
+  Show { limits: motors.map(motor => Limits(motor)), columns }
 }
 
 pub fn Show.add(edit self, batch: Batch) {
@@ -49,12 +50,12 @@ pub fn Show.finish(take self) -> List<Scene>? {
   if @scenes.is_empty() { return none }
 
   @start_scene(reset_scene)
-  for joint in 0..@motors.size { @follow(joint, [@opening_pose[joint]; 2]) }
+  for joint in 0..@limits.size { @follow(joint, [@opening_pose[joint]; 2]) }
   @advance(2)
 
   // After an odd number of reversals, a joint's last move is against its first. So its first move
   // in the next performance is one more.
-  for joint in 0..@motors.size {
+  for joint in 0..@limits.size {
     if whole_show(@scenes, joint).reversals % 2 == 0 { continue }
     edit first = @scenes.first_where(scene => scene.parts[joint].totals.travel > 0)
       else panic("a joint that reverses has moved")
@@ -77,7 +78,7 @@ fn Show.stand_at_opening_pose(edit self, angle_in: fn(Size) -> Angle) {
 }
 
 fn Show.start_scene(edit self, name: Str) {
-  @scenes.push(Scene { name, start: @frames, parts: List.filled(@motors.size, Part {}) })
+  @scenes.push(Scene { name, start: @frames, parts: List.filled(@limits.size, Part {}) })
 }
 
 fn Show.advance(edit self, frames: Size) {
@@ -93,24 +94,8 @@ fn Show.follow(edit self, joint: Size, angles: [Angle]) {
 
   for rating in PeakRating.all {
     if part.overloads.any(overload => overload.rating == rating) { continue }
-    if not @motors[joint].exceeds(rating, totals) { continue }
-    frame = @frames + first_overload(@motors[joint], rating, before, angles)
+    if not @limits[joint].are_exceeded(rating, totals) { continue }
+    frame = @frames + @limits[joint].first_overload(rating, before, angles)
     part.overloads.push(Overload { rating, frame })
   }
-}
-
-// Finds the first of these angles that exceeds the rating, by halving. There has to be one.
-fn first_overload(motor: Motor, rating: PeakRating, before: Tracker, angles: [Angle]) -> Size {
-  var tracker = before, start: Size = 0, end = angles.size
-  while end - start > 1 {
-    middle = (start + end) / 2
-    var ahead = tracker
-    if motor.exceeds(rating, ahead.follow(angles[start..middle])) {
-      end = middle
-    } else {
-      (tracker, start) = (ahead, middle)
-    }
-  }
-
-  start
 }
