@@ -30,7 +30,7 @@
 - Scenes with equal wear are listed in the show's order, and a tie between joints goes to the first
   in the rig. A scene in which nothing moves isn't listed.
 - An overload is reported once for each scene, joint and rating, with the time that it first
-  happens and the scene's peak.
+  happens and the scene's peak. A joint's speed is listed before its torque.
 - The show's columns have to match the rig's joints, in any order. Other columns in the rig are
   ignored, and so are blank lines and spaces around cells. A cell of the show can't span lines.
 - Torques in the rig may have 6 decimal places, inertia 9, and speeds and the rate 3. Service limits

@@ -8,7 +8,7 @@ import ./motor { Motor, Rate }
 import ./report { Report }
 import ./rig { Joint }
 import ./rows { BadLine }
-import ./show { Scene, Show }
+import ./show { Scene, Show, Stretch, Wiring }
 
 // Totals the heating, travel and reversals that a show demands of each animatronic joint, and finds
 // how often it can safely repeat. Exits with 0 if the show passes, 1 if it fails, 2 for input that
@@ -56,8 +56,8 @@ fn Source.next(edit self) -> Piece? {
   }
 }
 
-// Reads pieces of the show on every core, and follows the joints through them in order. Only the
-// scenes' totals are kept. Returns none if there are no frames.
+// Measures pieces of the show on every core, and joins them in order. Only the scenes' totals are
+// kept. Returns none if there are no frames.
 fn measure(
   take input: io.Reader,
   joints: [Joint],
@@ -66,15 +66,22 @@ fn measure(
 ) -> List<Scene>? {
   columns = rows.read_header(try input.read_line(), joints)
   names = columns.map(at => joints[at].name)
+  wiring = Wiring(joints.map(joint => Motor(joint, rate)), columns)
   (measured, _) = cores.fold_stream(
     Source { input, lines: streams.LineReader.new_batching(system.no_limit, piece_bytes) },
     Source.next,
     :in_order,
-    Show(joints.map(joint => Motor(joint, rate)), columns),
-    piece => rows.read_batch(piece.bytes, names) catch e {
-      fail BadLine { ..e, line: piece.lines_before + e.line }
+    Show(wiring),
+    piece => {
+      batch = rows.read_batch(piece.bytes, names) catch e {
+        fail BadLine { ..e, line: piece.lines_before + e.line }
+      }
+
+      var stretch = Stretch()
+      stretch.add(wiring, batch)
+      stretch
     },
-    (edit so_far, take batch) => so_far.add(batch),
+    (edit so_far, take stretch) => so_far.add(stretch),
   )
 
   measured.finish()

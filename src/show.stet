@@ -1,4 +1,5 @@
-// Follows every joint through a show, and keeps its totals for each scene.
+// Follows every joint through a show, and keeps its totals for each scene. The show is cut into
+// stretches, which can be measured at the same time and are then joined in order.
 import ./motion { Angle, Totals, Tracker }
 import ./motor { Motor, PeakRating }
 import ./overloads { Limits }
@@ -7,8 +8,18 @@ import ./rows { Batch }
 // The first frame of a scene in which a joint exceeds a peak rating, counted from the show's start.
 pub data Overload { rating: PeakRating, frame: Size }
 
-// One joint's part in one scene.
+// One joint's part in one scene. An overload of speed comes before one of torque.
 pub data Part { totals: Totals = Totals {}, overloads: List<Overload> = [] }
+
+fn Part.has_overload(self, rating: PeakRating) -> Bool {
+  @overloads.any(overload => overload.rating == rating)
+}
+
+// Only the first overload of each rating is kept.
+fn Part.add_overload(edit self, overload: Overload) {
+  if @has_overload(overload.rating) { return }
+  @overloads.insert(if overload.rating is :speed { 0 } else { @overloads.size }, overload)
+}
 
 // `parts` is in the rig's order.
 pub data Scene { name: Text, start: Size, frames: Size = 0, parts: List<Part> }
@@ -16,86 +27,162 @@ pub data Scene { name: Text, start: Size, frames: Size = 0, parts: List<Part> }
 // The scene that's added to each show: a frame to go back to the opening pose, and one to stop.
 const reset_scene = "(reset)"
 
-// `columns` has the position in the rig of each column's joint. The other lists of joints are in
-// the rig's order.
-pub type Show {
-  limits: List<Limits>,
-  columns: List<Size>,
-  opening_pose: List<Angle> = [],
-  trackers: List<Tracker> = [],
-  scenes: List<Scene> = [],
-  frames: Size = 0,
-}
+// `columns` has the position in the rig of each column's joint. Every other list of joints in this
+// module is in the rig's order.
+pub type Wiring { limits: List<Limits>, columns: List<Size> }
 
-pub fn Show.new(motors: [Motor], take columns: List<Size>) -> Show {
+pub fn Wiring.new(motors: [Motor], take columns: List<Size>) -> Wiring {
   require motors.size == columns.size
 
-  Show { limits: motors.map(motor => Limits(motor)), columns }
+  Wiring { limits: motors.map(motor => Limits(motor)), columns }
 }
 
-pub fn Show.add(edit self, batch: Batch) {
-  for run in batch.runs {
-    if @scenes.is_empty() {
-      @stand_at_opening_pose(column => batch.angles_in(column, run)[0])
-    }
+// The scenes of some successive frames, and where they leave each joint.
+type Passage { trackers: List<Tracker> = [], scenes: List<Scene> = [], frames: Size = 0 }
 
-    if @scenes.last()?.name != run.scene { @start_scene(run.scene) }
-    for column in 0..@columns.size { @follow(@columns[column], batch.angles_in(column, run)) }
-    @advance(run.frames)
-  }
+// Starts a scene, unless the last one has this name.
+fn Passage.enter(edit self, name: Str) {
+  if @scenes.last()?.name != name { @start_scene(name) }
 }
 
-// Returns the scenes of a show that's played over and over, or none if it has no frames.
-pub fn Show.finish(take self) -> List<Scene>? {
-  if @scenes.is_empty() { return none }
-
-  @start_scene(reset_scene)
-  for joint in 0..@limits.size { @follow(joint, [@opening_pose[joint]; 2]) }
-  @advance(2)
-
-  // After an odd number of reversals, a joint's last move is against its first. So its first move
-  // in the next performance is one more.
-  for joint in 0..@limits.size {
-    if whole_show(@scenes, joint).reversals % 2 == 0 { continue }
-    edit first = @scenes.first_where(scene => scene.parts[joint].totals.travel > 0)
-      else panic("a joint that reverses has moved")
-    first.parts[joint].totals.reversals += 1
-  }
-
-  @scenes
+fn Passage.start_scene(edit self, name: Str) {
+  @scenes.push(Scene { name, start: @frames, parts: List.filled(@trackers.size, Part {}) })
 }
 
-pub fn whole_show(scenes: [Scene], joint: Size) -> Totals {
-  var totals = Totals {}
-  for scene in scenes { totals.add(scene.parts[joint].totals) }
-  totals
-}
-
-fn Show.stand_at_opening_pose(edit self, angle_in: fn(Size) -> Angle) {
-  @opening_pose = List<Angle>.filled(@columns.size, 0)
-  for column, joint in @columns { @opening_pose[joint] = angle_in(column) }
-  @trackers = @opening_pose.map(angle => Tracker { angle })
-}
-
-fn Show.start_scene(edit self, name: Str) {
-  @scenes.push(Scene { name, start: @frames, parts: List.filled(@limits.size, Part {}) })
-}
-
-fn Show.advance(edit self, frames: Size) {
+fn Passage.advance(edit self, frames: Size) {
   @scenes[@scenes.size - 1].frames += frames
   @frames += frames
 }
 
-fn Show.follow(edit self, joint: Size, angles: [Angle]) {
+fn Passage.follow(edit self, joint: Size, limits: Limits, angles: [Angle]) {
   before = @trackers[joint]
   totals = @trackers[joint].follow(angles)
   edit part = @scenes[@scenes.size - 1].parts[joint]
   part.totals.add(totals)
 
   for rating in PeakRating.all {
-    if part.overloads.any(overload => overload.rating == rating) { continue }
-    if not @limits[joint].are_exceeded(rating, totals) { continue }
-    frame = @frames + @limits[joint].first_overload(rating, before, angles)
-    part.overloads.push(Overload { rating, frame })
+    if not limits.are_exceeded(rating, totals) or part.has_overload(rating) { continue }
+    frame = @frames + limits.first_overload(rating, before, angles)
+    part.add_overload(Overload { rating, frame })
   }
+}
+
+fn Passage.follow_pose(edit self, wiring: Wiring, pose: [Angle]) {
+  for joint, angle in pose { @follow(joint, wiring.limits[joint], [angle]) }
+  @advance(1)
+}
+
+// Adds a passage that began where this one ends, but didn't know which way each joint last moved.
+fn Passage.append(edit self, take later: Passage) {
+  for joint, edit tracker in @trackers {
+    (before, after) = (tracker.last_move, later.trackers[joint].last_move)
+    tracker = later.trackers[joint]
+    if after is :still {
+      tracker.last_move = before
+    } else if before is not :still and (after != before) != has_turned(later.scenes, joint) {
+      reverse_first_move(edit later.scenes, joint)
+    }
+  }
+
+  offset = @frames
+  for scene in later.scenes {
+    @enter(scene.name)
+    for joint, edit part in @scenes[@scenes.size - 1].parts {
+      part.totals.add(scene.parts[joint].totals)
+      for overload in scene.parts[joint].overloads {
+        part.add_overload(Overload { ..overload, frame: offset + overload.frame })
+      }
+    }
+
+    @advance(scene.frames)
+  }
+}
+
+// After an odd number of reversals, a joint's last move is against its first.
+fn has_turned(scenes: [Scene], joint: Size) -> Bool {
+  scenes.sum(scene => scene.parts[joint].totals.reversals) % 2 == 1
+}
+
+// Counts a joint's first move in these scenes as a reversal.
+fn reverse_first_move(edit scenes: [Scene], joint: Size) {
+  edit first = scenes.first_where(scene => scene.parts[joint].totals.travel > 0)
+    else panic("a joint that reverses has moved")
+  first.parts[joint].totals.reversals += 1
+}
+
+data Frame { scene: Text, pose: List<Angle> }
+
+// Some successive frames of a show. The accelerations of the first two depend on what came before,
+// so they're kept as they are, and the rest are measured from them.
+pub type Stretch { opening: List<Frame> = [], rest: Passage = Passage {} }
+
+pub fn Stretch.new() -> Stretch { Stretch {} }
+
+pub fn Stretch.add(edit self, wiring: Wiring, batch: Batch) {
+  for run in batch.runs {
+    kept = min(2 - @opening.size, run.frames)
+    for frame in 0..kept {
+      var pose = List<Angle>.filled(wiring.columns.size, 0)
+      for column, joint in wiring.columns { pose[joint] = batch.angles_in(column, run)[frame] }
+      @keep(Frame { scene: run.scene, pose })
+    }
+
+    if kept == run.frames { continue }
+    @rest.enter(run.scene)
+    for column, joint in wiring.columns {
+      @rest.follow(joint, wiring.limits[joint], batch.angles_in(column, run)[kept..])
+    }
+
+    @rest.advance(run.frames - kept)
+  }
+}
+
+fn Stretch.keep(edit self, take frame: Frame) {
+  if @opening.first() is some(first) {
+    for joint, angle in frame.pose {
+      @rest.trackers.push(Tracker { angle, step: angle - first.pose[joint] })
+    }
+  }
+
+  @opening.push(frame)
+}
+
+pub type Show { wiring: Wiring, opening_pose: List<Angle> = [], played: Passage = Passage {} }
+
+pub fn Show.new(take wiring: Wiring) -> Show { Show { wiring } }
+
+// Adds the stretch that comes next.
+pub fn Show.add(edit self, take stretch: Stretch) {
+  for frame in stretch.opening {
+    if @played.frames == 0 {
+      @opening_pose = frame.pose
+      @played.trackers = frame.pose.map(angle => Tracker { angle })
+    }
+
+    @played.enter(frame.scene)
+    @played.follow_pose(@wiring, frame.pose)
+  }
+
+  if stretch.rest.frames > 0 { @played.append(take stretch.rest) }
+}
+
+// Returns the scenes of a show that's played over and over, or none if it has no frames.
+pub fn Show.finish(take self) -> List<Scene>? {
+  if @played.frames == 0 { return none }
+
+  @played.start_scene(reset_scene)
+  for _ in 0..2 { @played.follow_pose(@wiring, @opening_pose) }
+
+  // A joint that has turned goes against its last move when the next performance starts.
+  for joint in 0..@opening_pose.size {
+    if has_turned(@played.scenes, joint) { reverse_first_move(edit @played.scenes, joint) }
+  }
+
+  @played.scenes
+}
+
+pub fn whole_show(scenes: [Scene], joint: Size) -> Totals {
+  var totals = Totals {}
+  for scene in scenes { totals.add(scene.parts[joint].totals) }
+  totals
 }

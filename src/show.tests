@@ -2,11 +2,21 @@ import ./plain
 import ./rig { Joint }
 import ./samples { free_joint }
 
-// Plays rows for one joint, which may move 10 degrees in a frame, in batches of these lines.
-fn play(batches: [Str], joint: Joint = free_joint()) -> List<Scene> {
-  var show = Show([Motor(joint, 10)], [0])
-  for lines in batches { show.add(rows.read_batch(lines, ["neck"])) }
+// Plays rows in stretches of these lines.
+fn play_wired(wiring: Wiring, batches: [Str]) -> List<Scene> {
+  var show = Show(wiring)
+  for lines in batches {
+    var stretch = Stretch()
+    stretch.add(wiring, rows.read_batch(lines, wiring.columns.map(joint => "joint {joint}")))
+    show.add(stretch)
+  }
+
   show.finish() else []
+}
+
+// Plays rows for one joint, which may move 10 degrees in a frame.
+fn play(batches: [Str], joint: Joint = free_joint()) -> List<Scene> {
+  play_wired(Wiring([Motor(joint, 10)], [0]), batches)
 }
 
 fn reversals(lines: Str) -> List<Size> {
@@ -44,10 +54,27 @@ test "an overload is traced to its first frame" {
     == [Overload { rating: :speed, frame: at + 1 }, Overload { rating: :torque, frame: at + 1 }]
 }
 
+test "a reversal is counted once, wherever the stretches are cut" {
+  lines = ["a,0", "a,1", "a,1", "a,1", "b,1", "b,1", "b,0", "b,1", "c,1", "c,1", "c,2", "c,0"]
+  first = each(0..lines.size)
+  second = each(first..lines.size)
+  batches = [lines[..first], lines[first..second], lines[second..]].map(part => part.join("\n"))
+  expect play(batches.map(text => text[..])).map(scene => scene.parts[0].totals.reversals)
+    == [1, 2, 1, 0]
+}
+
+test "a scene's overloads are its first ones, with speed first, wherever the stretches are cut" {
+  lines = ["a,0", "a,0", "a,0", "a,5", "a,10", "a,21", "a,32", "a,0"]
+  cut = each(0..lines.size)
+  batches = [lines[..cut].join("\n"), lines[cut..].join("\n")]
+  scenes = play(batches.map(text => text[..]), Joint { ..free_joint(), inertia: 10 })
+  expect scenes[0].parts[0].overloads
+    == [Overload { rating: :speed, frame: 5 }, Overload { rating: :torque, frame: 3 }]
+}
+
 test "each column goes to its own joint" {
-  var show = Show(List.filled(3, Motor(free_joint(), 10)), [2, 0, 1])
-  show.add(rows.read_batch("a,10,20,30\na,11,22,33", ["c", "a", "b"]))
-  scenes = show.finish() else []
+  wiring = Wiring(List.filled(3, Motor(free_joint(), 10)), [2, 0, 1])
+  scenes = play_wired(wiring, ["a,10,20,30\na,11,22,33"])
   expect List.filled_by(3, joint => whole_show(scenes, joint).travel) == [4000, 6000, 2000]
 }
 
