@@ -7,7 +7,7 @@ import system
 import ./motor { Motor, Rate }
 import ./report { Report }
 import ./rig { Joint }
-import ./rows { BadLine }
+import ./rows { BadLine, RowReader }
 import ./show { Scene, Show, Stretch, Wiring }
 
 // Totals the heating, travel and reversals that a show demands of each animatronic joint, and finds
@@ -73,12 +73,12 @@ fn measure(
     :in_order,
     Show(wiring),
     piece => {
-      batch = rows.read_batch(piece.bytes, names) catch e {
+      var reader = RowReader(names, piece.bytes.size), stretch = Stretch()
+      reader.read(piece.bytes, run => stretch.add(wiring, run)) catch e {
         fail BadLine { ..e, line: piece.lines_before + e.line }
       }
 
-      var stretch = Stretch()
-      stretch.add(wiring, batch)
+      reader.flush(run => stretch.add(wiring, run))
       stretch
     },
     (edit so_far, take stretch) => so_far.add(stretch),

@@ -1,8 +1,9 @@
 // Reads the lines of a show: a CSV file with a row for each frame, which has the scene's name and
 // then each joint's angle in degrees.
-part rows_fast
+part rows_fast, rows_numbers
 
 import csv
+import masks
 import ./motion { Angle, max_angle }
 import ./rig { Degrees, Joint }
 
@@ -33,51 +34,104 @@ pub fn read_header(line: [u8], joints: [Joint]) -> List<Size> {
   columns
 }
 
-// Successive frames that have the same scene name.
-pub data Run { scene: Text, start: Size, frames: Size }
-
-// Some lines' frames, with the angles of each column side by side for the vector code.
-pub type Batch {
-  pub readonly lines: Size = 0,
-  pub readonly runs: List<Run> = [],
-  frames: Size = 0,
+// Successive frames of one scene, with the angles of each column side by side for the vector code.
+pub type Run {
+  pub readonly scene: Text = "",
+  pub readonly frames: Size = 0,
   column_size: Size,
   angles: List<Angle>,
 }
 
-pub fn Batch.angles_in(self, column: Size, run: Run) -> [Angle] {
-  start = column * @column_size + run.start
-  @angles[start..start + run.frames]
+pub fn Run.angles_in(self, column: Size) -> [Angle] {
+  @angles[column * @column_size..column * @column_size + @frames]
 }
 
-// Reads whole lines. `names` has the name of the joint in each column of angles.
-pub fn read_batch(bytes: [u8], names: [Text]) -> Batch {
+// A run is passed on once it has about this many angles, so that it stays in a core's cache.
+const run_angles = 48 * 1024
+
+// `names` has the name of the joint in each column of angles. `prefix` is the latest row's scene
+// and the comma after it, just as they were written.
+pub type RowReader {
+  names: List<Text>,
+  pub readonly lines: Size = 0,
+  run: Run,
+  prefix: List<u8> = [],
+  line_starts: List<Size> = [],
+  block: Block = Block {},
+}
+
+// The most that will be read is `bytes`, which only guides how much room is made.
+pub fn RowReader.new(take names: List<Text>, bytes: Size) -> RowReader {
   require names.size > 0
 
-  var batch = Batch.with_room_for(bytes, names.size), group = Group(names.size), at: Size = 0
-  while at < bytes.size {
-    (line, after) = bytes[at..].cut('\n')
-    at = bytes.size - (after?.size else 0)
-    is_frame =
-      batch.add_line(if after is none { line } else { line.strip_suffix("\r") else line }, names)
-    if is_frame {
-      at = batch.add_rows_like(bytes, at, scene_prefix(line, names.size), edit group)
+  column_size = min(run_angles, bytes / 2).ceil_div(names.size).round_up(lanes) + block_rows
+  angles = List<Angle>.filled(column_size * names.size, 0)
+  RowReader { names, run: Run { column_size, angles } }
+}
+
+// Reads whole lines, and passes each run to `add` as it ends. The last one is left for `flush`.
+pub fn RowReader.read(edit self, bytes: [u8], add: fn(Run)) {
+  find_line_starts(bytes, edit @line_starts)
+  var next: Size = 0
+  while next < @line_starts.size - 1 {
+    if @run.frames + block_rows > @run.column_size { @flush(add) }
+    rows = @find_block(bytes, next)
+    if rows >= min_block_rows and @add_block(bytes, rows) {
+      next += rows
+      continue
+    }
+
+    for _ in 0..max(rows, 1) {
+      line = without_ending(bytes[@line_starts[next]..@line_starts[next + 1]])
+      if not @add_simple_row(line, add) { @add_line(line, add) }
+      next += 1
+    }
+  }
+}
+
+// Passes on the frames that have been read, if there are any.
+pub fn RowReader.flush(edit self, add: fn(Run)) {
+  if @run.frames > 0 { add(@run) }
+  @run.frames = 0
+}
+
+fn without_ending(line: [u8]) -> [u8] {
+  line.strip_suffix("\r\n") else line.strip_suffix("\n") else line
+}
+
+// Reads any line, slowly.
+fn RowReader.add_line(edit self, line: [u8], add: fn(Run)) {
+  @lines += 1
+  cells = read_cells(line, @lines)
+  if cells.is_empty() { return }
+  if cells.size != @names.size + 1 {
+    message = "expected {@names.size + 1} cells, but found {cells.size}"
+    fail BadLine { line: @lines, message }
+  }
+
+  if cells[0].is_empty() {
+    fail BadLine { line: @lines, message: "the scene has no name" }
+  }
+
+  @enter(cells[0], scene_prefix(line, @names.size), add)
+  for column, name in @names {
+    @run.angles[column * @run.column_size + @run.frames] = read_angle(cells[column + 1]) else {
+      message = "{name} must be -500000 to 500000 degrees, with at most 3 decimal places"
+      fail BadLine { line: @lines, message }
     }
   }
 
-  batch
+  @run.frames += 1
 }
 
-fn Batch.with_room_for(bytes: [u8], columns: Size) -> Batch {
-  require columns > 0
+fn RowReader.enter(edit self, scene: Str, prefix: [u8], add: fn(Run)) {
+  if scene != @run.scene {
+    @flush(add)
+    @run.scene = scene
+  }
 
-  // A row has a comma for each angle, so a file of blank lines can't make this large. The fast
-  // code writes a whole group, even after the last row.
-  column_size = min(count_newlines(bytes), bytes.size / columns) + 1 + group_rows
-  Batch { column_size, angles: List<Angle>.filled(column_size * columns, 0) }
+  @prefix = copy prefix
 }
-
-simd fn count_newlines(bytes: [u8]) -> Size { bytes.count(byte => byte == '\n') }
 
 // A valid row up to its first angle. Commas are counted from the end, as a name may have some.
 fn scene_prefix(line: [u8], columns: Size) -> [u8] {
@@ -86,40 +140,6 @@ fn scene_prefix(line: [u8], columns: Size) -> [u8] {
   var name = line
   for _ in 0..columns { name = name.cut_last(',').0 }
   line[..name.size + 1]
-}
-
-// Reads any line, slowly. Returns false if it's blank.
-fn Batch.add_line(edit self, line: [u8], names: [Text]) -> Bool {
-  @lines += 1
-  cells = read_cells(line, @lines)
-  if cells.is_empty() { return false }
-  if cells.size != names.size + 1 {
-    message = "expected {names.size + 1} cells, but found {cells.size}"
-    fail BadLine { line: @lines, message }
-  }
-
-  if cells[0].is_empty() {
-    fail BadLine { line: @lines, message: "the scene has no name" }
-  }
-
-  for column, name in names {
-    @angles[column * @column_size + @frames] = read_angle(cells[column + 1]) else {
-      message = "{name} must be -500000 to 500000 degrees, with at most 3 decimal places"
-      fail BadLine { line: @lines, message }
-    }
-  }
-
-  if @runs.last()?.scene != cells[0] {
-    @runs.push(Run { scene: cells[0], start: @frames, frames: 0 })
-  }
-
-  @end_frames(1)
-  true
-}
-
-fn Batch.end_frames(edit self, count: Size) {
-  @runs[@runs.size - 1].frames += count
-  @frames += count
 }
 
 // Returns a line's cells without the spaces around them. A blank line has none.

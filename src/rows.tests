@@ -1,3 +1,4 @@
+import random
 import ./samples { free_joint }
 
 const names: List<Text> = ["neck", "jaw"]
@@ -6,9 +7,19 @@ fn header_of(line: Str) -> List<Size> {
   read_header(line, names.map(name => Joint { ..free_joint(), name }))
 }
 
-// Each run's scene, and its angles by column.
-fn Batch.contents(self) -> List<(Text, List<List<Angle>>)> {
-  @runs.map(run => (run.scene, List.filled_by(names.size, column => copy @angles_in(column, run))))
+// How many lines were read, and each scene with its angles by column.
+data Batch { lines: Size = 0, scenes: List<(Text, List<List<Angle>>)> = [] }
+
+fn Batch.add(edit self, run: Run, columns: Size) {
+  if @scenes.last()?.0 != run.scene { @scenes.push((run.scene, List.filled(columns, []))) }
+  for column, edit angles in @scenes[@scenes.size - 1].1 { angles.extend(run.angles_in(column)) }
+}
+
+fn read_batch(bytes: [u8], joints: [Text]) -> Batch {
+  var reader = RowReader(copy joints, bytes.size), batch = Batch {}
+  reader.read(bytes, run => batch.add(run, joints.size))
+  reader.flush(run => batch.add(run, joints.size))
+  Batch { ..batch, lines: reader.lines }
 }
 
 fn refusal(lines: [u8]) -> Text {
@@ -33,7 +44,7 @@ test "rows are grouped into runs of one scene" {
     names,
   )
   expect batch.lines == 5
-  expect batch.contents() == [
+  expect batch.scenes == [
     ("wake", [[1000, 1], [-2500, 100_000]]),
     ("roar, loudly", [[-500_000_000], [100]]),
     ("wake", [[7000], [8000]]),
@@ -54,19 +65,20 @@ test "a row of the wrong shape is refused" {
   expect refusal("\"wake,1,2\n") == "1: a quote isn't closed"
 }
 
-// Reads every line the slow way. Returns the runs, or where and why the lines are refused.
-fn plain_outcome(bytes: [u8]) -> Text {
-  var batch = Batch.with_room_for(bytes, names.size)
+// Reads every line the slow way. Returns the scenes, or where and why the lines are refused.
+fn plain_outcome(bytes: [u8], joints: [Text] = names) -> Text {
+  var reader = RowReader(copy joints, 0), batch = Batch {}
   for line in bytes.lines() {
-    _ = batch.add_line(line, names) catch e { return "{e}" }
+    reader.add_line(line, run => batch.add(run, joints.size)) catch e { return "{e}" }
+    reader.flush(run => batch.add(run, joints.size))
   }
 
-  "{batch.lines} {batch.contents()}"
+  "{reader.lines} {batch.scenes}"
 }
 
-fn outcome(bytes: [u8]) -> Text {
-  batch = read_batch(bytes, names) catch e { return "{e}" }
-  "{batch.lines} {batch.contents()}"
+fn outcome(bytes: [u8], joints: [Text] = names) -> Text {
+  batch = read_batch(bytes, joints) catch e { return "{e}" }
+  "{batch.lines} {batch.scenes}"
 }
 
 // The fast code leaves the end of a batch alone.
@@ -125,11 +137,112 @@ test "the fast code doesn't accept a row that the slow code refuses" {
 }
 
 test "the fast code takes ordinary rows itself" {
-  lines = "\"a, b\",0,0\n\"a, b\",1.5,-2\r\n\"a, b\",-12345.125, 0.001\n{padding}"
-  var batch = Batch.with_room_for(lines, 2), group = Group(2)
-  expect batch.add_line(lines.lines()[0], names)
-  expect batch.add_rows_like(lines, 11, scene_prefix(lines.lines()[0], 2), edit group)
-    == lines.size - padding.size
+  block = "\"a, b\",1.5,-2\r\n\"a, b\",-120.000,-2\n\"a, b\",.001,-2\n"
+  var reader = RowReader(names, 0)
+  expect reader.add_simple_row("\"a, b\",-12345.125, 0.001", _ => {})
+  reader.flush(_ => {})
+  find_line_starts("\n{block}{padding}", edit reader.line_starts)
+  expect reader.find_block("\n{block}{padding}", 1) == 3
+  expect reader.add_block("\n{block}{padding}", 3)
+}
+
+test "a bad row is refused in the middle of a block too" {
+  row = each(
+    "w,1.000",
+    "w,1.000,2.000,3.000",
+    "w,1.000\n2.000",
+    "w,1.000,",
+    "w,,2.000",
+    "w,1.000\r,2.000",
+    "w,1.000,2.000\r\r",
+    "w,1-1.000,2.000",
+    "w,1.000,5-120.000",
+    "w,--1.000,2.000",
+    "w,x1234.567,2.000",
+    "w,1.000\nw,1.000,2.000,3.000",
+    "w,1.000,2.000,3.000\nw,1.000",
+  )
+  good = "w,1.000,2.000\n".repeat(5)
+  lines = "{good}{row}\n{good}{padding}"
+  expect read_batch(lines, names) fails BadLine { line: 6, .. }
+  expect outcome(lines) == plain_outcome(lines)
+}
+
+fn three_places(angle: Int) -> Text {
+  "{if angle < 0 { "-" } else { "" }}{angle.abs() / 1000}.{(angle.abs() % 1000).zero_pad(3)}"
+}
+
+// Rows of up to 16 joints. Each holds still or wanders, and is written in a style of its own.
+fn random_rows(edit rng: random.Rng, columns: Size) -> List<u8> {
+  reach = [10, 12_000, 120_000, 999_000, 1_100_000][rng.below(5)]
+  var angles = List.filled_by(columns, _ => rng.below(2 * reach) - reach)
+  steps = List.filled_by(columns, _ => [0, 1, reach / 20][rng.below(3)])
+  trims = List.filled_by(columns, _ => rng.below(6) == 0)
+  ending = if rng.below(4) == 0 { "\r\n" } else { "\n" }
+  var text = "", scene = "the opening scene"[..1 + rng.below(17)].replace(" ", "_")
+  for _ in 0..rng.below(1600 / max(columns, 8)) {
+    if rng.below(60) == 0 { scene = "{rng.below(10)}{scene[1..]}" }
+    text.add(scene)
+    for column, edit angle in angles {
+      angle += rng.below(2 * steps[column] + 1) - steps[column]
+      cell = three_places(angle)
+      text.add(",{if trims[column] { cell.trim_suffix("0").trim_suffix("0") } else { cell[..] }}")
+    }
+
+    text.add(ending)
+  }
+
+  text.into_bytes()
+}
+
+test "fast and slow reading agree on blocks of any width" (seed: u64, is_damaged: Bool) {
+  var rng = random.new(seed)
+  joints = List.filled_by(1 + rng.below(16), column => "joint {column}")
+  var bytes = random_rows(edit rng, joints.size)
+  if is_damaged and not bytes.is_empty() {
+    bytes[rng.below(bytes.size)] = ",,\n\r-.07 /+\"x"[rng.below(13)]
+  }
+
+  expect outcome(bytes, joints) == plain_outcome(bytes, joints)
+}
+
+test "lines are found on both sides of every scan" (gaps: List<u8>, ends_with_newline: Bool) {
+  var bytes = List<u8>(), expected: List<Size> = [0]
+  for gap in gaps.first_items(10) + [200] {
+    for _ in 0..20 {
+      bytes.extend("{"x".repeat(gap)}\n")
+      expected.push(bytes.size)
+    }
+  }
+
+  if not ends_with_newline {
+    bytes.push('x')
+    expected.push(bytes.size)
+  }
+
+  var starts = List<Size>()
+  find_line_starts(bytes, edit starts)
+  expect starts == expected
+}
+
+// Converts a cell in the last lane, after a cell that could be mistaken for part of it.
+fn three_places_of(cell: [u8]) -> Angle? {
+  row = concat(["-9.9-999,", cell])
+  var words = ["1,-1.000".load_le64(0); lanes], angles = [Angle(0); lanes]
+  words[lanes - 1] = row.load_le64(row.size - 8)
+  size = try convert_three_places(words, edit angles)
+  if size == 6 * (lanes - 1) + cell.size { angles[lanes - 1] } else { none }
+}
+
+test "with any byte changed, a number with three places is never misread" {
+  var cell = copy each(".125", "-.125", "0.000", "-7.001", "45.678", "999.999", "-120.050").bytes
+  expect three_places_of(cell) is some(angle) and angle == read_angle(cell.utf8_lossy())
+
+  at = each(0..cell.size)
+  for byte in 0..256 {
+    cell[at] = u8(byte)
+    if three_places_of(cell) is some(changed) { expect read_angle(cell.utf8_lossy()) == changed }
+  }
 }
 
 fn short_angle_of(cell: [u8]) -> Angle? {

@@ -1,152 +1,200 @@
-// The fast way to read rows that are in the same scene as the row before. It finds their cells with
-// vector compares, and then converts a column's numbers side by side, each in a 64-bit lane. It
-// never rejects a row: any that it's unsure of is left to `add_line`.
+// The fast ways to read rows. They never reject one: any that they're unsure of is left to
+// `add_line`.
+//
+// A *block* is some rows that begin with the same prefix as the row before them. Their commas are
+// found with vector compares, and their cells are sorted into columns, to be converted side by
+// side.
 part of rows
 
-import masks
-
 const scan_bytes = 64
-const group_rows = 16
+const block_rows = 64
 
-type Lane = Int where 0 <= it < group_rows
+// Fewer rows than this are read faster one at a time.
+const min_block_rows = 3
 
-// The cells of up to group_rows rows, by column and then row. `words` has each cell's first eight
-// bytes. A cell ends a byte before the next one starts, so `starts` has an extra column.
-data Group { words: List<[u64; group_rows]>, starts: List<[Int; group_rows]> }
+// This many short cells and their commas always fit in one scan.
+const scan_cells = 7
 
-fn Group.new(columns: Size) -> Group {
-  Group {
-    words: List.filled(columns, [u64(0); group_rows]),
-    starts: List.filled(columns + 1, [0; group_rows]),
+// `cursors` has where each row's next cell starts, and `ends` where its last one ends. `words` has
+// the words of the columns from one scan.
+data Block {
+  cursors: [Size; block_rows] = [0; block_rows],
+  ends: [Size; block_rows] = [0; block_rows],
+  words: [[u64; block_rows]; scan_cells] = [[0; block_rows]; scan_cells],
+}
+
+// Lists where each line starts, and then where the last one ends.
+simd fn find_line_starts(bytes: [u8], edit starts: List<Size>) {
+  starts.clear()
+  starts.push(0)
+
+  // Most scans find nothing, so 64 are made before any is looked at.
+  var newlines = [u64(0); 64], at: Size = 0
+  while at + 64 * scan_bytes <= bytes.size {
+    page = bytes[at..at + 64 * scan_bytes]
+    for scan in 0..64 {
+      newlines[scan] = masks.bitmask_x64(k => page[scan * scan_bytes + k] == '\n')
+    }
+
+    var scans = masks.bitmask_x64(k => newlines[k] != 0)
+    while scans != 0 {
+      scan = masks.first_set_bit(scans)
+      scans = masks.clear_first_set_bit(scans)
+      push_line_starts(newlines[scan], at + scan * scan_bytes, edit starts)
+    }
+
+    at += 64 * scan_bytes
+  }
+
+  while at + scan_bytes <= bytes.size {
+    push_line_starts(masks.bitmask_x64(k => bytes[at + k] == '\n'), at, edit starts)
+    at += scan_bytes
+  }
+
+  for k in at..bytes.size {
+    if bytes[k] == '\n' { starts.push(k + 1) }
+  }
+
+  if starts.last() != bytes.size { starts.push(bytes.size) }
+}
+
+inline fn push_line_starts(newlines: u64, at: Size, edit starts: List<Size>) {
+  var left = newlines
+  while left != 0 {
+    starts.push(at + masks.first_set_bit(left) + 1)
+    left = masks.clear_first_set_bit(left)
   }
 }
 
-// Adds the rows from `start` on that begin with `prefix`, and returns where it stopped. The prefix
-// is the last row's scene and the comma after it, just as they were written. The batch has to have
-// been made with room for these same bytes.
-simd fn Batch.add_rows_like(
-  edit self,
-  bytes: [u8],
-  start: Size,
-  prefix: [u8],
-  edit group: Group,
-) -> Size {
-  require start <= bytes.size
+// Makes a block of the lines from `first` on, and returns how many it has. A line is left out if
+// it's too near either end of the bytes for a word to be loaded or a scan to be made.
+fn RowReader.find_block(edit self, bytes: [u8], first: Size) -> Size {
+  size = @prefix.size
+  if size == 0 or @line_starts[first] + size < 8 { return 0 }
 
-  var line_starts = [start; group_rows + 1]
-  loop {
-    var found = 0
-    while found < group_rows and bytes[line_starts[found]..].starts_with(prefix) {
-      cell = line_starts[found] + prefix.size
-      line_starts[found + 1] = group.find_cells(found, bytes, cell) else break
-      found += 1
-    }
-
-    added = @store_angles(bytes, group, found)
-    @lines += added
-    @end_frames(added)
-    if added < group_rows { return line_starts[added] }
-    line_starts[0] = line_starts[group_rows]
-  }
-}
-
-// Splits a row at its commas and its line ending, and returns where the next line starts. If the
-// row has too few or too many commas, a cell gets a newline or a comma, and so won't convert.
-inline fn Group.find_cells(edit self, row: Lane, bytes: [u8], start: Size) -> Size? {
-  last = @words.size - 1
-  var cell = start, scanned = start, commas = try bits_for(',', bytes, start)
-  for column in 0..last {
-    while commas == 0 {
-      scanned += scan_bytes
-      commas = try bits_for(',', bytes, scanned)
-    }
-
-    @words[column][row] = bytes.load_le64(cell)
-    @starts[column][row] = cell
-    cell = scanned + masks.first_set_bit(commas) + 1
-    commas = masks.clear_first_set_bit(commas)
+  // The prefix is compared a word at a time. Its last word may overlap the one before.
+  var last_word: u64 = 0, last_mask: u64 = 0
+  for byte in @prefix.last_items(8) {
+    last_word = (last_word >> 8) | (u64(byte) << 56)
+    last_mask = (last_mask >> 8) | (0xff << 56)
   }
 
-  newlines = try bits_for('\n', bytes, cell)
-  if newlines == 0 { return none }
-  next_line = cell + masks.first_set_bit(newlines) + 1
-  @words[last][row] = bytes.load_le64(cell)
-  @starts[last][row] = cell
-  @starts[last + 1][row] = next_line - Int(bytes[next_line - 2] == '\r')
-  next_line
-}
+  starts = @line_starts[first..].first_items(block_rows + 1)
+  for row in 0..starts.size - 1 {
+    (cell, next) = (starts[row] + size, starts[row + 1])
+    if cell >= next or next + scan_bytes > bytes.size { return row }
+    if (bytes.load_le64(cell - 8) & last_mask) != last_word { return row }
 
-// Marks where a byte is, in the scan_bytes from `at`. Returns none if the bytes end too soon for a
-// word to be loaded from each of those.
-inline fn bits_for(byte: u8, bytes: [u8], at: Size) -> u64? {
-  if at + scan_bytes + 8 > bytes.size { return none }
-  masks.bitmask_x64(k => bytes[at + k] == byte)
-}
-
-// Stores the angles of a group's first rows after the batch's frames. Returns how many of those
-// rows come before the first that has a cell which isn't an angle.
-inline fn Batch.store_angles(edit self, bytes: [u8], group: Group, rows: Size) -> Size {
-  var good_rows = rows
-  for column, words in group.words {
-    (starts, next_starts) = (group.starts[column], group.starts[column + 1])
-    var values = [i32(0); group_rows]
-    for k in 0..group_rows {
-      values[k] = short_angle(words[k], next_starts[k] -% starts[k] -% 1)
+    var at: Size = 0
+    while at + 8 < size {
+      if bytes.load_le64(starts[row] + at) != @prefix.load_le64(at) { return row }
+      at += 8
     }
 
-    slot = column * @column_size + @frames
-    edit angles = @angles[slot..slot + group_rows]
-    for k in 0..group_rows { angles[k] = values[k] }
+    @block.cursors[row] = cell
+    @block.ends[row] = next - 1 - Int(bytes[next - 2] == '\r')
+  }
 
-    var missed = u64(masks.bitmask_x16(k => values[k] == not_short))
-    while missed != 0 and masks.first_set_bit(missed) < good_rows {
-      row = masks.first_set_bit(missed)
-      missed = masks.clear_first_set_bit(missed)
-      match long_angle(bytes[group.starts[column][row]..group.starts[column + 1][row] - 1]) {
-        some(angle) => angles[row] = angle
-        none => good_rows = row
-      }
+  starts.size - 1
+}
+
+// Adds all of a block's rows, or returns false and adds none. The run has to have room for a block.
+simd fn RowReader.add_block(edit self, bytes: [u8], rows: Size) -> Bool {
+  require 0 < rows <= block_rows
+
+  // Spare lanes read the last row again, and their angles are left beyond the run's frames.
+  padded = rows.round_up(lanes)
+  for row in rows..padded {
+    (@block.cursors[row], @block.ends[row]) = (@block.cursors[rows - 1], @block.ends[rows - 1])
+  }
+
+  // Each byte but the commas has to be accounted for by a cell that was converted.
+  last = @names.size - 1
+  var unread = -padded * last
+  for row in 0..padded { unread +%= @block.ends[row] - @block.cursors[row] }
+
+  for first in 0..=last by scan_cells {
+    commas = min(last - first, scan_cells)
+    is_split = if commas == scan_cells {
+      @block.split(bytes, padded, scan_cells)
+    } else {
+      @block.split(bytes, padded, commas) and @block.split_last(bytes, padded, commas)
+    }
+
+    if not is_split { return false }
+    for cell in 0..min(commas + 1, scan_cells) {
+      slot = (first + cell) * @run.column_size + @run.frames
+      unread -= convert_column(@block.words[cell][..padded], edit @run.angles[slot..slot + padded])
+        else return false
     }
   }
 
-  good_rows
+  if unread != 0 { return false }
+  @lines += rows
+  @run.frames += rows
+  true
 }
 
-// This is more than any short number, but can be stored as an angle until it's replaced.
-const not_short = max_angle
+// Takes the words before each row's next few commas. Returns false if a scan has too few.
+inline fn Block.split(edit self, bytes: [u8], rows: Size, commas: Size) -> Bool {
+  require rows <= block_rows, commas <= scan_cells
 
-// Reads the first `size` bytes of a word, if they're an optional minus, up to four digits, and then
-// perhaps a point and up to three more. Otherwise it returns not_short. It has no branches or
-// guards, so that it can run in a lane, and takes any size, as a spare lane's is stale.
-inline fn short_angle(word: u64, size: Int) -> Angle {
-  // Digits become 0 to 9, a minus 0 and a point 0x1e. The number then moves to the word's end.
-  is_negative = (word & 0xff) == '-'
-  flips: u64 = if is_negative { 0x3030_3030_3030_302d } else { 0x3030_3030_3030_3030 }
-  cell = (word ^ flips) <<% ((0 -% size *% 8) & 63)
+  if commas == 0 { return true }
+  var all_offsets = 0
+  for row in 0..rows {
+    cell = @cursors[row]
+    if cell < 8 or cell > bytes.size - scan_bytes { return false }
+    window = bytes[cell - 8..cell + scan_bytes]
+    var found = masks.bitmask_x64(k => window[8 + k] == ','), offset = 0
+    for comma in 0..scan_cells {
+      if comma == commas { break }
+      offset = masks.first_set_bit(found)
+      found = masks.clear_first_set_bit(found)
+      @words[comma][row] = window.load_le64(offset)
+    }
 
-  // Shift it into the form dddd.ddd, as if a whole number had a point after it. Only a point has
-  // bit 4, and the shift is 8 for each of the last four bytes that comes before it.
-  point = (cell >> 36) & 0x0101_0101
-  eights = (point -% 1) & 0x0808_0808
-  sixteens = eights +% (eights >> 16)
-  shift = Int((sixteens +% (sixteens >> 8)) & 63)
-  digits = (cell >> shift) ^ if point == 0 { u64(0) } else { 0x1e_0000_0000 }
+    all_offsets |= offset
+    @cursors[row] = cell + offset + 1
+  }
 
-  // Every byte has to be a digit, with 0 where the point was, and none can be lost by the shift.
-  too_high = ((digits +% 0x7676_767f_7676_7676) | digits) & 0x8080_8080_8080_8080
-  lost = cell ^ ((cell >> shift) <<% shift)
-  marks = Int(is_negative) + Int(point != 0)
-  is_valid = ((too_high | lost) == 0) & (marks < size) & (size <= 8)
-
-  // Join neighboring digits into pairs, and pairs into the two halves.
-  pairs = (digits *% 10 +% (digits >> 8)) & 0x00ff_00ff_00ff_00ff
-  halves = pairs *% 100 +% (pairs >> 16)
-  magnitude = Int((halves & 0xffff) * 1000 + ((halves >> 32) & 0xffff))
-  i32(if not is_valid { not_short } else if is_negative { -magnitude } else { magnitude })
+  all_offsets < scan_bytes
 }
 
-fn long_angle(cell: [u8]) -> Angle? {
-  text = try cell.utf8()
-  unquoted = text.strip_prefix("\"")?.strip_suffix("\"") else text
-  read_angle(unquoted.trim_chars(" "))
+// Takes each row's last word. Returns false if a row had too few commas, and ran into the next.
+inline fn Block.split_last(edit self, bytes: [u8], rows: Size, cell: Size) -> Bool {
+  require rows <= block_rows, cell < scan_cells
+
+  for row in 0..rows {
+    if @cursors[row] > @ends[row] { return false }
+    @words[cell][row] = bytes.load_le64(@ends[row] - 8)
+  }
+
+  true
+}
+
+// Adds a row a cell at a time, or returns false. Only a new scene's name goes to the CSV reader.
+fn RowReader.add_simple_row(edit self, line: [u8], add: fn(Run)) -> Bool {
+  if @prefix.is_empty() or not line.starts_with(@prefix) {
+    if not line.has(',') { return false }
+    prefix = scene_prefix(line, @names.size)
+    [scene, ""] = (read_cells(prefix, 1) catch BadLine(_) { return false }) else return false
+    if scene.is_empty() { return false }
+    @enter(scene, prefix, add)
+  }
+
+  var start = @prefix.size
+  for column in 0..@names.size {
+    if start > line.size { return false }
+    end = start + line[start..].find_or_end(',')
+    var angle: Angle = not_short
+    if end >= 8 and end - start <= 8 { angle = word_angle(line.load_le64(end - 8), end - start) }
+    if angle == not_short { angle = long_angle(line[start..end]) else return false }
+    @run.angles[column * @run.column_size + @run.frames] = angle
+    start = end + 1
+  }
+
+  if start <= line.size { return false }
+  @lines += 1
+  @run.frames += 1
+  true
 }

@@ -3,7 +3,7 @@
 import ./motion { Angle, Totals, Tracker }
 import ./motor { Motor, PeakRating }
 import ./overloads { Limits }
-import ./rows { Batch }
+import ./rows { Run }
 
 // The first frame of a scene in which a joint exceeds a peak rating, counted from the show's start.
 pub data Overload { rating: PeakRating, frame: Size }
@@ -118,23 +118,21 @@ pub type Stretch { opening: List<Frame> = [], rest: Passage = Passage {} }
 
 pub fn Stretch.new() -> Stretch { Stretch {} }
 
-pub fn Stretch.add(edit self, wiring: Wiring, batch: Batch) {
-  for run in batch.runs {
-    kept = min(2 - @opening.size, run.frames)
-    for frame in 0..kept {
-      var pose = List<Angle>.filled(wiring.columns.size, 0)
-      for column, joint in wiring.columns { pose[joint] = batch.angles_in(column, run)[frame] }
-      @keep(Frame { scene: run.scene, pose })
-    }
-
-    if kept == run.frames { continue }
-    @rest.enter(run.scene)
-    for column, joint in wiring.columns {
-      @rest.follow(joint, wiring.limits[joint], batch.angles_in(column, run)[kept..])
-    }
-
-    @rest.advance(run.frames - kept)
+pub fn Stretch.add(edit self, wiring: Wiring, run: Run) {
+  kept = min(2 - @opening.size, run.frames)
+  for frame in 0..kept {
+    var pose = List<Angle>.filled(wiring.columns.size, 0)
+    for column, joint in wiring.columns { pose[joint] = run.angles_in(column)[frame] }
+    @keep(Frame { scene: run.scene, pose })
   }
+
+  if kept == run.frames { return }
+  @rest.enter(run.scene)
+  for column, joint in wiring.columns {
+    @rest.follow(joint, wiring.limits[joint], run.angles_in(column)[kept..])
+  }
+
+  @rest.advance(run.frames - kept)
 }
 
 fn Stretch.keep(edit self, take frame: Frame) {

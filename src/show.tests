@@ -6,8 +6,10 @@ import ./samples { free_joint }
 fn play_wired(wiring: Wiring, batches: [Str]) -> List<Scene> {
   var show = Show(wiring)
   for lines in batches {
+    var reader = rows.RowReader(wiring.columns.map(joint => "joint {joint}"), lines.size)
     var stretch = Stretch()
-    stretch.add(wiring, rows.read_batch(lines, wiring.columns.map(joint => "joint {joint}")))
+    reader.read(lines, run => stretch.add(wiring, run))
+    reader.flush(run => stretch.add(wiring, run))
     show.add(stretch)
   }
 
