@@ -2,9 +2,9 @@
 import cli
 import cores
 import io
-import streams
 import system
 import ./motor { Motor, Rate }
+import ./pieces
 import ./report { Report }
 import ./rig { Joint }
 import ./rows { BadLine, RowReader }
@@ -37,59 +37,83 @@ fn read_rig(file: cli.File) -> List<Joint> {
   }
 }
 
-// The lines of a show that are still to be read.
-type Source { input: io.Reader, lines: streams.LineReader }
+// How much of a show a core takes at a time, and how much of that it holds in memory.
+data Sizes { range_bytes: Size = 8 << 20, chunk_bytes: Size = 256 << 10 }
 
-// Some whole lines, and how many came before them in the file.
-data Piece { bytes: List<u8>, lines_before: Size }
+// A bad line is held here, as its number isn't known until the pieces before it have been counted.
+data Measured { stretch: Stretch, lines: Size, bad_line: BadLine? }
 
-fn Source.next(edit self) -> Piece? {
-  lines_before = 1 + @lines.number  // The header was read before the LineReader began.
-  has_more = @lines.next(() => @input.next()) catch streams.LineTooLong(_) {
-    panic("lines have no limit")
+// `read` passes whole lines to the function that it's given, about `bytes` of them in all.
+fn measure_piece(
+  names: [Text],
+  wiring: Wiring,
+  bytes: Size,
+  read: fn(fn([u8]) fails BadLine | io.Error) fails BadLine | io.Error,
+) -> Measured {
+  var reader = RowReader(copy names, bytes), stretch = Stretch()
+  read(lines => reader.read(lines, run => stretch.add(wiring, run))) catch BadLine(bad) {
+    return Measured { stretch, lines: reader.lines, bad_line: bad }
   }
 
-  if has_more {
-    Piece { bytes: @lines.take_line_with_ending(), lines_before }
-  } else {
-    none
-  }
+  reader.flush(run => stretch.add(wiring, run))
+  Measured { stretch, lines: reader.lines, bad_line: none }
 }
 
-// Measures pieces of the show on every core, and joins them in order. Only the scenes' totals are
-// kept. Returns none if there are no frames.
+// The pieces that have been joined so far, after the header's line.
+data Progress { show: Show, lines: Size = 1 }
+
+fn Progress.add(edit self, take piece: Measured) {
+  if piece.bad_line is some(bad) { fail BadLine { ..bad, line: @lines + bad.line } }
+  @lines += piece.lines
+  @show.add(take piece.stretch)
+}
+
+// Measures pieces of the show on every core, and joins them in order. `file` is what `input` reads,
+// if it's a file. Only the scenes' totals are kept. Returns none if there are no frames.
 fn measure(
   take input: io.Reader,
+  file: io.File?,
   joints: [Joint],
   rate: Rate,
-  piece_bytes: Size = 1 << 20,
+  sizes: Sizes = Sizes {},
 ) -> List<Scene>? {
   columns = rows.read_header(try input.read_line(), joints)
   names = columns.map(at => joints[at].name)
   wiring = Wiring(joints.map(joint => Motor(joint, rate)), columns)
-  (measured, _) = cores.fold_stream(
-    Source { input, lines: streams.LineReader.new_batching(system.no_limit, piece_bytes) },
-    Source.next,
-    :in_order,
-    Show(wiring),
-    piece => {
-      var reader = RowReader(names, piece.bytes.size), stretch = Stretch()
-      reader.read(piece.bytes, run => stretch.add(wiring, run)) catch e {
-        fail BadLine { ..e, line: piece.lines_before + e.line }
-      }
+  start = Progress { show: Show(wiring) }
+  progress = if file is some(open) and input.size() is some(size) and input.position() < size {
+    cores.fold(
+      pieces.ranges(input.position(), size, sizes.range_bytes),
+      :in_order,
+      start,
+      range => measure_piece(names, wiring, range.end - range.start, add => {
+        range.read(open, sizes.chunk_bytes, add)
+      }),
+      Progress.add,
+    )
+  } else {
+    cores.fold_stream(
+      input,
+      (edit stream) => pieces.next_lines(edit stream, sizes.chunk_bytes),
+      :in_order,
+      start,
+      lines => measure_piece(names, wiring, lines.size, add => add(lines)),
+      Progress.add,
+    ).0
+  }
 
-      reader.flush(run => stretch.add(wiring, run))
-      stretch
-    },
-    (edit so_far, take stretch) => so_far.add(stretch),
-  )
+  progress.show.finish()
+}
 
-  measured.finish()
+fn measure_show(options: Options, joints: [Joint]) -> List<Scene>? {
+  file = if options.show.path() is some(path) { io.open(path) } else { io.open_stdin() }
+  input = if file is some(open) { open.reader() } else { io.stdin() }
+  measure(input, file, joints, options.rate)
 }
 
 fn check_show(options: Options) -> Report {
   joints = read_rig(options.rig)
-  measured = measure(io.reader_or_stdin(options.show.path()), joints, options.rate) catch e {
+  measured = measure_show(options, joints) catch e {
     fail match e {
       BadLine(bad) => BadInput { message: "{options.show}: {bad.message}, on line {bad.line}" }
       io.Error(reason) => BadInput { message: "{reason}" }

@@ -144,19 +144,24 @@ test "a report that's lost doesn't count as a pass" with scenarios {
   })
 }
 
-fn measure_in_pieces(show_text: Str, piece_bytes: Size) -> List<Scene>? {
+// Reads the show as a stream, or else by ranges, as a file is.
+fn measure_in_pieces(show_text: Str, piece_bytes: Size, is_stream: Bool) -> List<Scene>? {
   var disk = FakeDisk.new()
   disk.files["show"] = copy show_text.bytes
   with Fs, Disk, FileInfo, FileControl = edit disk {
-    measure(io.reader("show"), rig.read(rig_file), 2.25, piece_bytes)
+    file = if is_stream { none } else { some(io.open("show")) }
+    sizes = Sizes { range_bytes: piece_bytes, chunk_bytes: 1 + piece_bytes / 2 }
+    measure(io.reader("show"), file, rig.read(rig_file), 2.25, sizes)
   }
 }
 
 test "it makes no difference where the file is cut into pieces" {
-  piece_bytes = each(1, 10, 25, 40)
-  expect measure_in_pieces(show_file, piece_bytes) == measure_in_pieces(show_file, 1000)
-  expect measure_in_pieces("{show_file}\n\nbow,1\nbow,0,0\nbow,x,0", piece_bytes) fails BadLine {
-    line: 9,
-    ..,
-  }
+  (piece_bytes, is_stream) = (each(1, 10, 25, 40), each(false, true))
+  expect measure_in_pieces(show_file, piece_bytes, is_stream)
+    == measure_in_pieces(show_file, 1000, false)
+  expect measure_in_pieces(
+    "{show_file}\n\nbow,1\nbow,0,0\nbow,x,0",
+    piece_bytes,
+    is_stream,
+  ) fails BadLine { line: 9, .. }
 }
