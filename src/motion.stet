@@ -65,8 +65,8 @@ pub fn Tracker.follow(edit self, angles: [Angle]) -> Totals {
   // A block reads the two angles before it, so the first two frames are followed singly.
   var totals = Totals {}, at: Size = min(2, angles.size)
   for angle in angles[..at] { @follow_frame(angle, edit totals) }
-  while angles.size - at >= mask_frames {
-    end = at + min(block_frames, (angles.size - at).round_down(mask_frames))
+  while angles.size - at >= lanes {
+    end = min(at + block_frames, angles.size)
     if not @follow_block(angles[at - 2..end], edit totals) {
       for angle in angles[at..end] { @follow_frame(angle, edit totals) }
     }

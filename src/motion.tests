@@ -92,5 +92,13 @@ test "a large step just before a block is measured" {
 }
 
 test "the vector code takes ordinary motion itself" {
-  expect reduce_block(List.filled_by(66, at => Angle(at % 2 * max_block_step))) is not none
+  var last_move = Heading.still
+  angles = List.filled_by(66, at => Angle(at % 2 * max_block_step))
+  expect reduce_block(angles, edit last_move) is not none
+}
+
+test "one twitch is found anywhere in a block of any length" {
+  frames = each(2 + lanes - 1, 2 + lanes, 2 + lanes + 1, 3 * lanes, 3 * lanes + 1, 70)
+  twitch = each(0..=frames)
+  expect_plain_totals(7, List.filled_by(frames, at => Angle(7 + Int(at == twitch))), [])
 }

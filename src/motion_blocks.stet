@@ -4,8 +4,7 @@ part of motion
 
 import masks
 
-const lanes = 8
-const mask_frames = 64
+const lanes = 16
 const block_frames = 2048
 
 type Lane = Int where 0 <= it < lanes
@@ -17,110 +16,142 @@ const max_block_step = (1 << 18) - 1
 // Follows a block and adds its totals. If it has a step above max_block_step, this changes nothing
 // and returns false.
 fn Tracker.follow_block(edit self, window: [Angle], edit totals: Totals) -> Bool {
-  require 2 + mask_frames <= window.size <= 2 + block_frames, window.size % mask_frames == 2
+  require 2 + lanes <= window.size <= 2 + block_frames
 
-  var block = reduce_block(window) else return false
-  block.reversals = count_reversals(window[1..], edit @last_move)
-  totals.add(block)
+  if is_standing(window) {
+    totals.still.add(Accelerations { frames: window.size - 2, least: 0, most: 0 })
+  } else {
+    totals.add(reduce_block(window, edit @last_move) else return false)
+  }
+
   @angle = window[window.size - 1]
   @step = @angle - window[window.size - 2]
   true
 }
 
-// A lane's share of an Accelerations. The extremes are kept as distances from `bias`, which are
-// always positive. So a frame with another heading can be masked to 0, which is faster than a
-// blend.
-data HeadingLanes {
-  frames: [u32; lanes] = [0; lanes],
-  sum: [i32; lanes] = [0; lanes],
-  bias_less_least: [i32; lanes] = [0; lanes],
-  bias_plus_most: [i32; lanes] = [0; lanes],
-}
+simd fn is_standing(window: [Angle]) -> Bool {
+  require window.size >= lanes
 
-const bias = 2 * max_block_step + 1
+  angle = window[window.size - 1]
+  if window[0] != angle { return false }
 
-inline fn HeadingLanes.add(edit self, k: Lane, has_heading: Bool, acceleration: i32) {
-  mask: i32 = if has_heading { -1 } else { 0 }
-  @frames[k] -%= u32.wrap(mask)
-  @sum[k] +%= acceleration & mask
-  @bias_less_least[k] = max(@bias_less_least[k], (bias -% acceleration) & mask)
-  @bias_plus_most[k] = max(@bias_plus_most[k], (bias +% acceleration) & mask)
-}
-
-inline fn HeadingLanes.total(self) -> Accelerations {
-  var frames: u32 = 0, sum: i32 = 0, below: i32 = 0, above: i32 = 0
-  for k in 0..lanes {
-    frames +%= @frames[k]
-    sum +%= @sum[k]
-    below = max(below, @bias_less_least[k])
-    above = max(above, @bias_plus_most[k])
-  }
-
-  if frames == 0 { return Accelerations {} }
-  Accelerations { frames, sum, least: bias - below, most: above - bias }
-}
-
-// Returns all of a block's totals but its reversals, or none if a step is too large. The lanes only
-// wrap if there is such a step, and then they're thrown away.
-simd fn reduce_block(window: [Angle]) -> Totals? {
-  require 2 <= window.size <= 2 + block_frames, window.size % lanes == 2
-
-  var falling = HeadingLanes {}, still = HeadingLanes {}, rising = HeadingLanes {}
-  var peak_steps = [u32(0); lanes], travels = [u32(0); lanes], squares = [0; lanes]
-  var at: Size = 0
-  while at + lanes + 2 <= window.size {
-    for k in 0..lanes {
-      step = window[at + k + 2] - window[at + k + 1]
-      acceleration = step - (window[at + k + 1] - window[at + k])
-      peak_steps[k] = max(peak_steps[k], u32(step.abs()))
-      travels[k] +%= u32(step.abs())
-      squares[k] +%= Int(acceleration) * Int(acceleration)
-      falling.add(k, step < 0, acceleration)
-      still.add(k, step == 0, acceleration)
-      rising.add(k, step > 0, acceleration)
-    }
-
+  var changes = [i32(0); lanes], at: Size = 0
+  while at + lanes < window.size {
+    for k in 0..lanes { changes[k] |= window[at + k] ^ angle }
     at += lanes
   }
 
-  var peak_step: u32 = 0, travel: u32 = 0, squared_accelerations = 0
-  for k in 0..lanes {
-    peak_step = max(peak_step, peak_steps[k])
-    travel +%= travels[k]
-    squared_accelerations +%= squares[k]
-  }
-
-  if peak_step > max_block_step or (window[1] - window[0]).abs() > max_block_step { return none }
-
-  Totals {
-    falling: falling.total(),
-    still: still.total(),
-    rising: rising.total(),
-    squared_accelerations,
-    peak_step,
-    travel,
-  }
+  for k in 0..lanes { changes[k] |= window[window.size - lanes + k] ^ angle }
+  masks.bitmask_x16(k => changes[k] != 0) == 0
 }
 
-// Counts the reversals among the steps between these angles, with a bit for each step.
-simd fn count_reversals(angles: [Angle], edit last_move: Heading) -> Size {
-  require angles.size % mask_frames == 1
+// A lane's share of an Accelerations.
+data HeadingLanes {
+  sum: [i32; lanes] = [0; lanes],
+  least: [i32; lanes] = [i32.max_value(); lanes],
+  most: [i32; lanes] = [i32.min_value(); lanes],
+}
 
-  var reversals: Size = 0, at: Size = 0
-  while at + mask_frames < angles.size {
-    rising = masks.bitmask_x64(k => angles[at + k + 1] > angles[at + k])
-    falling = masks.bitmask_x64(k => angles[at + k + 1] < angles[at + k])
+inline fn HeadingLanes.add(edit self, k: Lane, has_heading: Bool, acceleration: i32) {
+  @sum[k] = if has_heading { @sum[k] +% acceleration } else { @sum[k] }
+  @least[k] = if has_heading { min(@least[k], acceleration) } else { @least[k] }
+  @most[k] = if has_heading { max(@most[k], acceleration) } else { @most[k] }
+}
+
+inline fn HeadingLanes.total(self, frames: Size) -> Accelerations {
+  var sum: i32 = 0, least = i32.max_value(), most = i32.min_value()
+  for k in 0..lanes { sum +%= @sum[k] }
+  for k in 0..lanes { least = min(least, @least[k]) }
+  for k in 0..lanes { most = max(most, @most[k]) }
+  Accelerations { frames, sum, least, most }
+}
+
+// Each lane's share of a block's totals. The lanes only wrap if there's a step above
+// max_block_step, and then they're thrown away.
+data BlockLanes {
+  falling: HeadingLanes = HeadingLanes {},
+  still: HeadingLanes = HeadingLanes {},
+  rising: HeadingLanes = HeadingLanes {},
+  peak_steps: [u32; lanes] = [0; lanes],
+  travels: [u32; lanes] = [0; lanes],
+  squares: [Int; lanes / 2] = [0; lanes / 2],
+}
+
+// Adds a vector of frames, apart from the first `skipped`. Returns masks of those that fall and
+// rise.
+inline fn BlockLanes.add(edit self, window: [Angle], skipped: i32) -> (u16, u16) {
+  require window.size == lanes + 2
+
+  var steps = [i32(0); lanes], accelerations = [i32(0); lanes]
+  for k in 0..lanes {
+    is_new = i32(k) >= skipped
+    step = if is_new { window[k + 2] - window[k + 1] } else { 0 }
+    acceleration = if is_new { step - (window[k + 1] - window[k]) } else { 0 }
+    @peak_steps[k] = max(@peak_steps[k], step.abs())
+    @travels[k] +%= step.abs()
+    @falling.add(k, step < 0, acceleration)
+    @still.add(k, is_new & (step == 0), acceleration)
+    @rising.add(k, step > 0, acceleration)
+    (steps[k], accelerations[k]) = (step, acceleration)
+  }
+
+  for k in 0..lanes / 2 {
+    (even, odd) = (Int(accelerations[2 * k]), Int(accelerations[2 * k + 1]))
+    @squares[k] +%= even * even +% odd * odd
+  }
+
+  (masks.bitmask_x16(k => steps[k] < 0), masks.bitmask_x16(k => steps[k] > 0))
+}
+
+// Returns a block's totals. If a step is too large, it returns none and leaves `last_move` alone.
+simd fn reduce_block(window: [Angle], edit last_move: Heading) -> Totals? {
+  require 2 + lanes <= window.size <= 2 + block_frames
+
+  // These have a bit for each frame. One that's skipped looks still, and so hides no reversal.
+  var falls = [u8(0); block_frames / 8], rises = [u8(0); block_frames / 8]
+  var block = BlockLanes {}
+  frames = window.size - 2
+  for vector in 0..frames / lanes {
+    (falling, rising) = block.add(window[vector * lanes..vector * lanes + lanes + 2], 0)
+    falls.store_le16(2 * vector, falling)
+    rises.store_le16(2 * vector, rising)
+  }
+
+  // The last vector overlaps the one before it.
+  if frames % lanes != 0 {
+    (falling, rising) = block.add(window[frames - lanes..], i32(lanes - frames % lanes))
+    falls.store_le16(2 * (frames / lanes), falling)
+    rises.store_le16(2 * (frames / lanes), rising)
+  }
+
+  var peak_step: u32 = 0, travel: u32 = 0, squared_accelerations = 0
+  for k in 0..lanes { peak_step = max(peak_step, block.peak_steps[k]) }
+  for k in 0..lanes { travel +%= block.travels[k] }
+  for k in 0..lanes / 2 { squared_accelerations +%= block.squares[k] }
+  if peak_step > max_block_step or (window[1] - window[0]).abs() > max_block_step { return none }
+
+  var falling_frames: Size = 0, rising_frames: Size = 0, reversals: Size = 0
+  for word in 0..frames.ceil_div(64) {
+    (falling, rising) = (falls.load_le64(8 * word), rises.load_le64(8 * word))
+    falling_frames += falling.count_ones()
+    rising_frames += rising.count_ones()
     reversals += reversal_bits(rising, falling, last_move).count_ones()
 
     // The masks share no bit, so the greater one has the latest move.
     if rising != falling {
       last_move = if rising > falling { :rising } else { :falling }
     }
-
-    at += mask_frames
   }
 
-  reversals
+  Totals {
+    falling: block.falling.total(falling_frames),
+    still: block.still.total(frames - falling_frames - rising_frames),
+    rising: block.rising.total(rising_frames),
+    squared_accelerations,
+    peak_step,
+    travel,
+    reversals,
+  }
 }
 
 // Marks the frames that move against the latest move before them. A bit is put just after each
