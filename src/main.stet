@@ -3,12 +3,13 @@ import cli
 import cores
 import io
 import system
+import ./digest { Contents, Digest }
 import ./motor { Motor, Rate }
 import ./pieces
 import ./report { Report }
 import ./rig { Joint }
 import ./rows { BadLine, RowReader }
-import ./show { Scene, Show, Stretch, Wiring }
+import ./show { Show, Stretch, Wiring }
 
 // Totals the heating, travel and reversals that a show demands of each animatronic joint, and finds
 // how often it can safely repeat. Exits with 0 if the show passes, 1 if it fails, 2 for input that
@@ -60,27 +61,37 @@ fn measure_piece(
 }
 
 // The pieces that have been joined so far, after the header's line.
-data Progress { show: Show, lines: Size = 1 }
+data Progress { show: Show, digest: Digest, lines: Size = 1 }
 
 fn Progress.add(edit self, take piece: Measured) {
   if piece.bad_line is some(bad) { fail BadLine { ..bad, line: @lines + bad.line } }
   @lines += piece.lines
   @show.add(take piece.stretch)
+  for scene in @show.take_finished() { @digest.add(scene) }
+}
+
+fn Progress.finish(take self) -> Digest? {
+  Progress { show, digest, .. } = take self
+  var whole = digest
+  for scene in try show.finish() { whole.add(scene) }
+  whole.finish()
+  whole
 }
 
 // Measures pieces of the show on every core, and joins them in order. `file` is what `input` reads,
-// if it's a file. Only the scenes' totals are kept. Returns none if there are no frames.
+// if it's a file. Returns none if there are no frames.
 fn measure(
   take input: io.Reader,
   file: io.File?,
   joints: [Joint],
   rate: Rate,
+  contents: Contents,
   sizes: Sizes = Sizes {},
-) -> List<Scene>? {
+) -> Digest? {
   columns = rows.read_header(try input.read_line(), joints)
   names = columns.map(at => joints[at].name)
   wiring = Wiring(joints.map(joint => Motor(joint, rate)), columns)
-  start = Progress { show: Show(wiring) }
+  start = Progress { show: Show(wiring), digest: Digest(copy joints, contents) }
   progress = if file is some(open) and input.size() is some(size) and input.position() < size {
     cores.fold(
       pieces.ranges(input.position(), size, sizes.range_bytes),
@@ -102,13 +113,14 @@ fn measure(
     ).0
   }
 
-  progress.show.finish()
+  progress.finish()
 }
 
-fn measure_show(options: Options, joints: [Joint]) -> List<Scene>? {
+fn measure_show(options: Options, joints: [Joint]) -> Digest? {
   file = if options.show.path() is some(path) { io.open(path) } else { io.open_stdin() }
   input = if file is some(open) { open.reader() } else { io.stdin() }
-  measure(input, file, joints, options.rate)
+  contents = Contents { top: options.top, every_scene: options.scenes }
+  measure(input, file, joints, options.rate, contents)
 }
 
 fn check_show(options: Options) -> Report {
@@ -120,8 +132,8 @@ fn check_show(options: Options) -> Report {
     }
   }
 
-  scenes = measured else fail BadInput { message: "{options.show}: there are no frames" }
-  Report(joints, options.rate, scenes)
+  digest = measured else fail BadInput { message: "{options.show}: there are no frames" }
+  Report(digest, options.rate)
 }
 
 fn main() -> u8 {
@@ -130,7 +142,7 @@ fn main() -> u8 {
     return io.report(2, "dutycheck: {system.unquoted_line(e.message)}")
   }
 
-  io.write_stdout(outcome.text(options.top, options.scenes)) catch e {
+  io.write_stdout(outcome.text()) catch e {
     return io.report(3, "dutycheck: the report was lost: {e}")
   }
 

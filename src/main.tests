@@ -145,13 +145,15 @@ test "a report that's lost doesn't count as a pass" with scenarios {
 }
 
 // Reads the show as a stream, or else by ranges, as a file is.
-fn measure_in_pieces(show_text: Str, piece_bytes: Size, is_stream: Bool) -> List<Scene>? {
+fn measure_in_pieces(show_text: Str, piece_bytes: Size, is_stream: Bool) -> Text? {
   var disk = FakeDisk.new()
   disk.files["show"] = copy show_text.bytes
   with Fs, Disk, FileInfo, FileControl = edit disk {
     file = if is_stream { none } else { some(io.open("show")) }
     sizes = Sizes { range_bytes: piece_bytes, chunk_bytes: 1 + piece_bytes / 2 }
-    measure(io.reader("show"), file, rig.read(rig_file), 2.25, sizes)
+    contents = Contents { top: 5, every_scene: true }
+    measured = try measure(io.reader("show"), file, rig.read(rig_file), 2.25, contents, sizes)
+    Report(measured, 2.25).text()
   }
 }
 

@@ -2,38 +2,35 @@
 import big { Integer }
 import printf { replace_control_chars }
 import unicode
-import ./duty { Duty, ServiceLife, recommended_rest, service_life }
+import ./digest { Digest, first_due }
+import ./duty { Duty, recommended_rest, service_life }
 import ./figures
 import ./motion { Totals }
 import ./motor { Motor, Rate }
-import ./rig { Joint }
-import ./show { Scene, whole_show }
 
-// `duties` is in the order of `joints`. `rest` is in seconds, and is none if the show fails.
-pub type Report {
-  joints: List<Joint>,
-  rate: Rate,
-  scenes: List<Scene>,
-  duties: List<Duty>,
-  pub readonly rest: Integer?,
-}
+// `duties` is in the order of the joints. `rest` is in seconds, and is none if the show fails.
+pub type Report { digest: Digest, rate: Rate, duties: List<Duty>, pub readonly rest: Integer? }
   claim @rest == recommended_rest(@duties)
 
-pub fn Report.new(take joints: List<Joint>, rate: Rate, take scenes: List<Scene>) -> Report {
-  duties = List.filled_by(joints.size, at => Duty(Motor(joints[at], rate), whole_show(scenes, at)))
-  Report { rest: recommended_rest(duties), joints, rate, scenes, duties }
+pub fn Report.new(take digest: Digest, rate: Rate) -> Report {
+  duties = List.filled_by(digest.joints.size, at => {
+    Duty(Motor(digest.joints[at], rate), digest.totals[at])
+  })
+
+  Report { rest: recommended_rest(duties), digest, rate, duties }
 }
 
-// Lists the `top` scenes that cause most wear, and with `every_scene` the figures for all of them.
-pub fn Report.text(self, top: Size, every_scene: Bool) -> Text {
+pub fn Report.text(self) -> Text {
   var sections: List<Text> = [@summary(), @joint_table()]
-  if @wear_table(top) is some(wear) { sections.push(wear) }
-  if every_scene { sections.push(@scene_table()) }
+  if not @digest.wears.is_empty() { sections.push(@wear_table()) }
+  if @digest.contents.every_scene { sections.push(@scene_table()) }
   sections.join("\n")
 }
 
+fn Report.name_of(self, joint: Size) -> Str { @digest.joints[joint].name }
+
 fn Report.summary(self) -> Text {
-  frames = @scenes.sum(scene => scene.frames)
+  frames = @digest.frames
   length = "The show lasts {figures.seconds(frames, @rate)} s."
   var lines = List<Text>()
   if @rest is some(rest) {
@@ -45,8 +42,8 @@ fn Report.summary(self) -> Text {
   }
 
   lines.push(length)
-  lines.push(match @first_due(at => @duties[at].totals) {
-    some((at, life)) => "Service is first due on {@joints[at].name}, after {shows(life.plays)}."
+  lines.push(match first_due(@digest.joints, at => @duties[at].totals) {
+    some((at, life)) => "Service is first due on {@name_of(at)}, after {shows(life.plays)}."
     none => "No joint moves, so none wears."
   })
 
@@ -59,7 +56,7 @@ fn shows(count: i128) -> Text {
 
 fn Report.failures(self) -> List<Text> {
   var lines = List<Text>()
-  for scene in @scenes {
+  for scene in @digest.listed {
     for at, part in scene.parts {
       for overload in part.overloads {
         reached = match overload.rating {
@@ -69,7 +66,7 @@ fn Report.failures(self) -> List<Text> {
 
         when = "{figures.seconds(overload.frame, @rate)} s, in {scene.name}"
         lines.push(
-          "  {@joints[at].name} exceeds its peak {overload.rating.name} at {when}. Peak {reached}."
+          "  {@name_of(at)} exceeds its peak {overload.rating.name} at {when}. Peak {reached}."
         )
       }
     }
@@ -77,25 +74,11 @@ fn Report.failures(self) -> List<Text> {
 
   for at, demand in @duties {
     if demand.rest_needed() is none {
-      lines.push(
-        "  {@joints[at].name} can't cool: its resting load uses all of its continuous rating."
-      )
+      lines.push("  {@name_of(at)} can't cool: its resting load uses all of its continuous rating.")
     }
   }
 
   lines
-}
-
-// The first joint that would need service, if each played these totals over and over.
-fn Report.first_due(self, totals_of: fn(Size) -> Totals) -> (Size, ServiceLife)? {
-  var first: (Size, ServiceLife)? = none
-  for at, joint in @joints {
-    life = service_life(joint, totals_of(at)) else continue
-    if first is some((_, soonest)) and soonest.plays <= life.plays { continue }
-    first = (at, life)
-  }
-
-  first
 }
 
 const demand_headings: List<Text> = ["peak deg/s", "peak Nm", "RMS Nm", "travel deg", "reversals"]
@@ -113,7 +96,7 @@ fn demand_cells(motor: Motor, totals: Totals) -> List<Text> {
 fn Report.joint_table(self) -> Text {
   var rows: List<List<Text>> = [["joint"] + demand_headings + ["rest s", "shows to service"]]
   for at, demand in @duties {
-    var row: List<Text> = [@joints[at].name]
+    var row: List<Text> = [@name_of(at)]
     row.append(demand_cells(demand.motor, demand.totals))
     row.push(
       if not demand.exceeds_a_peak() and demand.rest_needed() is some(rest) {
@@ -123,7 +106,11 @@ fn Report.joint_table(self) -> Text {
       }
     )
     row.push(
-      if service_life(@joints[at], demand.totals) is some(life) { "{life.plays}" } else { "-" }
+      if service_life(@digest.joints[at], demand.totals) is some(life) {
+        "{life.plays}"
+      } else {
+        "-"
+      }
     )
     rows.push(row)
   }
@@ -131,32 +118,16 @@ fn Report.joint_table(self) -> Text {
   format_table(rows, name_columns: 1)
 }
 
-// A scene's wear is judged by how many plays of it alone would bring some joint to its service.
-data SceneWear { scene: Size, joint: Size, life: ServiceLife }
-
-// Returns none if there's no scene to list.
-fn Report.wear_table(self, top: Size) -> Text? {
-  var wears = List<SceneWear>()
-  for at, scene in @scenes {
-    (joint, life) = @first_due(joint => scene.parts[joint].totals) else continue
-    wears.push(SceneWear { scene: at, joint, life })
-  }
-
-  wears.sort_by(wear => wear.life.plays)
-  wears.truncate(top)
-  if wears.is_empty() { return none }
-
+fn Report.wear_table(self) -> Text {
   var rows: List<List<Text>> = [["most wear", "joint", "starts s", "by", "plays to service"]]
-  for wear in wears {
-    scene = @scenes[wear.scene]
-    totals = scene.parts[wear.joint].totals
+  for wear in @digest.wears {
     cause = match wear.life.limit {
-      :travel => "{figures.travel(totals)} deg"
-      :reversals => totals.reversals.with_noun("reversal", "reversals")
+      :travel => "{figures.travel(Totals { travel: wear.travel })} deg"
+      :reversals => wear.reversals.with_noun("reversal", "reversals")
     }
 
-    start = figures.seconds(scene.start, @rate)
-    rows.push([scene.name, @joints[wear.joint].name, start, cause, "{wear.life.plays}"])
+    start = figures.seconds(wear.start, @rate)
+    rows.push([wear.name, @name_of(wear.joint), start, cause, "{wear.life.plays}"])
   }
 
   format_table(rows, name_columns: 2)
@@ -164,12 +135,10 @@ fn Report.wear_table(self, top: Size) -> Text? {
 
 fn Report.scene_table(self) -> Text {
   var rows: List<List<Text>> = [["scene", "joint", "starts s"] + demand_headings]
-  for scene in @scenes {
+  for scene in @digest.listed {
     start = figures.seconds(scene.start, @rate)
     for at, part in scene.parts {
-      rows.push(
-        [scene.name, @joints[at].name, start] + demand_cells(@duties[at].motor, part.totals)
-      )
+      rows.push([scene.name, @name_of(at), start] + demand_cells(@duties[at].motor, part.totals))
     }
   }
 

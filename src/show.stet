@@ -77,9 +77,11 @@ fn Passage.append(edit self, take later: Passage) {
   for joint, edit tracker in @trackers {
     (before, after) = (tracker.last_move, later.trackers[joint].last_move)
     tracker = later.trackers[joint]
-    if after is :still {
-      tracker.last_move = before
-    } else if before is not :still and (after != before) != has_turned(later.scenes, joint) {
+    if after is :still { tracker.last_move = before }
+    if before is :still or after is :still { continue }
+
+    // Going from one heading to the other takes an odd number of reversals.
+    if (after != before) != (reversals_in(later.scenes, joint) % 2 == 1) {
       reverse_first_move(edit later.scenes, joint)
     }
   }
@@ -98,9 +100,8 @@ fn Passage.append(edit self, take later: Passage) {
   }
 }
 
-// After an odd number of reversals, a joint's last move is against its first.
-fn has_turned(scenes: [Scene], joint: Size) -> Bool {
-  scenes.sum(scene => scene.parts[joint].totals.reversals) % 2 == 1
+fn reversals_in(scenes: [Scene], joint: Size) -> Int {
+  scenes.sum(scene => scene.parts[joint].totals.reversals)
 }
 
 // Counts a joint's first move in these scenes as a reversal.
@@ -145,9 +146,21 @@ fn Stretch.keep(edit self, take frame: Frame) {
   @opening.push(frame)
 }
 
-pub type Show { wiring: Wiring, opening_pose: List<Angle> = [], played: Passage = Passage {} }
+// `first_moves` has the scenes that are over, and in which some joint first moves. `has_moved` and
+// `reversals` are about all the scenes that have left `played`.
+pub type Show {
+  wiring: Wiring,
+  opening_pose: List<Angle> = [],
+  played: Passage = Passage {},
+  first_moves: List<Scene> = [],
+  has_moved: List<Bool>,
+  reversals: List<Size>,
+}
 
-pub fn Show.new(take wiring: Wiring) -> Show { Show { wiring } }
+pub fn Show.new(take wiring: Wiring) -> Show {
+  joints = wiring.columns.size
+  Show { wiring, has_moved: List.filled(joints, false), reversals: List<Size>.filled(joints, 0) }
+}
 
 // Adds the stretch that comes next.
 pub fn Show.add(edit self, take stretch: Stretch) {
@@ -164,23 +177,39 @@ pub fn Show.add(edit self, take stretch: Stretch) {
   if stretch.rest.frames > 0 { @played.append(take stretch.rest) }
 }
 
-// Returns the scenes of a show that's played over and over, or none if it has no frames.
+// Removes and returns the scenes that are over. One in which a joint first moves is held back,
+// since it may yet get a reversal from the end of the show.
+pub fn Show.take_finished(edit self) -> List<Scene> {
+  current = @played.scenes.pop() else return []
+  var finished = List<Scene>()
+  for scene in replace(edit @played.scenes, [current]) {
+    var has_first_move = false
+    for joint, part in scene.parts {
+      @reversals[joint] += part.totals.reversals
+      if @has_moved[joint] or part.totals.travel == 0 { continue }
+      (@has_moved[joint], has_first_move) = (true, true)
+    }
+
+    if has_first_move { @first_moves.push(scene) } else { finished.push(scene) }
+  }
+
+  finished
+}
+
+// Returns the remaining scenes of a show that's played over and over, or none if it has no frames.
 pub fn Show.finish(take self) -> List<Scene>? {
   if @played.frames == 0 { return none }
 
   @played.start_scene(reset_scene)
   for _ in 0..2 { @played.follow_pose(@wiring, @opening_pose) }
+  for joint, edit count in @reversals { count += reversals_in(@played.scenes, joint) }
 
-  // A joint that has turned goes against its last move when the next performance starts.
-  for joint in 0..@opening_pose.size {
-    if has_turned(@played.scenes, joint) { reverse_first_move(edit @played.scenes, joint) }
+  // After an odd number of reversals, a joint's last move is against its first. So its first move
+  // in the next performance is one more.
+  var scenes = @first_moves + @played.scenes
+  for joint, count in @reversals {
+    if count % 2 == 1 { reverse_first_move(edit scenes, joint) }
   }
 
-  @played.scenes
-}
-
-pub fn whole_show(scenes: [Scene], joint: Size) -> Totals {
-  var totals = Totals {}
-  for scene in scenes { totals.add(scene.parts[joint].totals) }
-  totals
+  scenes
 }

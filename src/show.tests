@@ -4,16 +4,24 @@ import ./samples { free_joint }
 
 // Plays rows in stretches of these lines.
 fn play_wired(wiring: Wiring, batches: [Str]) -> List<Scene> {
-  var show = Show(wiring)
+  var show = Show(wiring), scenes = List<Scene>()
   for lines in batches {
     var reader = rows.RowReader(wiring.columns.map(joint => "joint {joint}"), lines.size)
     var stretch = Stretch()
     reader.read(lines, run => stretch.add(wiring, run))
     reader.flush(run => stretch.add(wiring, run))
     show.add(stretch)
+    scenes.append(show.take_finished())
   }
 
-  show.finish() else []
+  scenes.append(show.finish() else [])
+  scenes.sorted_by(scene => scene.start)
+}
+
+fn whole_show(scenes: [Scene], joint: Size) -> Totals {
+  var totals = Totals {}
+  for scene in scenes { totals.add(scene.parts[joint].totals) }
+  totals
 }
 
 // Plays rows for one joint, which may move 10 degrees in a frame.
@@ -39,6 +47,13 @@ test "the turn between two performances counts, in the first scene that moves" {
   expect reversals("wait,0\nup,1\ndown,0") == [0, 1, 1, 0]
   expect reversals("up,0\nup,1\ndown,-1\nup,0") == [0, 1, 1, 0]
   expect reversals("wait,5\nwait,5") == [0, 0]
+}
+
+test "each joint's turn between performances goes to its own first scene" {
+  wiring = Wiring(List.filled(2, Motor(free_joint(), 10)), [0, 1])
+  scenes = play_wired(wiring, ["a,0,0\n", "b,1,0\n", "c,2,0\n", "d,2,1\n", "e,1,0\n", "f,0,0\n"])
+  expect scenes.map(scene => scene.parts.map(part => part.totals.reversals))
+    == [[0, 0], [1, 0], [0, 0], [0, 1], [1, 1], [0, 0], [0, 0]]
 }
 
 test "the jump back to the opening pose is checked like any other move" {

@@ -1,0 +1,72 @@
+// Keeps just what the report needs of each scene, so that a long show takes little memory.
+import ./duty { ServiceLife, service_life }
+import ./motion { Totals }
+import ./rig { Joint }
+import ./show { Scene }
+
+// List the `top` scenes that cause most wear, and with `every_scene` the figures for all of them.
+pub data Contents { top: Size, every_scene: Bool }
+
+// A scene's wear is judged by how many plays of it alone would bring some joint to its service.
+pub data SceneWear {
+  name: Text,
+  start: Size,
+  joint: Size,
+  life: ServiceLife,
+  travel: i128,
+  reversals: Size,
+}
+
+// `totals` has each joint's whole show, in the order of `joints`. `listed` has the scenes that the
+// report has lines about.
+pub type Digest {
+  pub readonly joints: List<Joint>,
+  pub readonly contents: Contents,
+  pub readonly frames: Size = 0,
+  pub readonly totals: List<Totals>,
+  pub readonly wears: List<SceneWear> = [],
+  pub readonly listed: List<Scene> = [],
+}
+
+pub fn Digest.new(take joints: List<Joint>, contents: Contents) -> Digest {
+  Digest { totals: List.filled(joints.size, Totals {}), joints, contents }
+}
+
+// Scenes may come in any order.
+pub fn Digest.add(edit self, take scene: Scene) {
+  @frames += scene.frames
+  for joint, edit totals in @totals { totals.add(scene.parts[joint].totals) }
+
+  if first_due(@joints, joint => scene.parts[joint].totals) is some((joint, life)) {
+    Totals { travel, reversals, .. } = scene.parts[joint].totals
+    @wears.push(SceneWear { name: scene.name, start: scene.start, joint, life, travel, reversals })
+    if @wears.size / 2 > @contents.top { @rank_wears() }
+  }
+
+  if @contents.every_scene or scene.parts.any(part => not part.overloads.is_empty()) {
+    @listed.push(scene)
+  }
+}
+
+// Puts the lists in order, once every scene has been added.
+pub fn Digest.finish(edit self) {
+  @rank_wears()
+  @listed.sort_by(scene => scene.start)
+}
+
+fn Digest.rank_wears(edit self) {
+  @wears.sort_by(wear => (wear.life.plays, wear.start))
+  @wears.truncate(@contents.top)
+}
+
+// The first joint that would need service, if each played these totals over and over.
+pub fn first_due(joints: [Joint], totals_of: fn(Size) -> Totals) -> (Size, ServiceLife)? {
+  var first: (Size, ServiceLife)? = none
+  for at, joint in joints {
+    life = service_life(joint, totals_of(at)) else continue
+    if first is some((_, soonest)) and soonest.plays <= life.plays { continue }
+    first = (at, life)
+  }
+
+  first
+}
