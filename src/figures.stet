@@ -4,6 +4,25 @@ import big { Integer }
 import ./motion { Totals }
 import ./motor { Motor, Rate, in_torque_units }
 
+// The figures that are listed for a joint, in the order of their columns.
+pub table Demand | heading: Str | places: Size | is_rated: Bool {
+  speed          | "peak deg/s" | 1            | true
+  torque         | "peak Nm"    | 3            | true
+  rms            | "RMS Nm"     | 3            | true
+  travel         | "travel deg" | 1            | false
+  reversals      | "reversals"  | 0            | false
+}
+
+pub fn exact(demand: Demand, motor: Motor, totals: Totals) -> Text {
+  match demand {
+    :speed => top_speed(motor, totals)
+    :torque => top_torque(motor, totals)
+    :rms => rms_torque(motor, totals)
+    :travel => travel(totals)
+    :reversals => "{totals.reversals}"
+  }
+}
+
 // The top speed in degrees per second, and as a share of the peak rating.
 pub fn top_speed(motor: Motor, totals: Totals) -> Text {
   speed = Integer.from_i128(motor.top_speed(totals))

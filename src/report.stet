@@ -4,7 +4,7 @@ import printf { replace_control_chars }
 import unicode
 import ./digest { Digest, first_due }
 import ./duty { Duty, recommended_rest, service_life }
-import ./figures
+import ./figures { Demand }
 import ./motion { Totals }
 import ./motor { Motor, Rate }
 
@@ -81,16 +81,10 @@ fn Report.failures(self) -> List<Text> {
   lines
 }
 
-const demand_headings: List<Text> = ["peak deg/s", "peak Nm", "RMS Nm", "travel deg", "reversals"]
+const demand_headings: List<Text> = Demand.all.map(demand => Text(demand.heading))
 
 fn demand_cells(motor: Motor, totals: Totals) -> List<Text> {
-  [
-    figures.top_speed(motor, totals),
-    figures.top_torque(motor, totals),
-    figures.rms_torque(motor, totals),
-    figures.travel(totals),
-    "{totals.reversals}",
-  ]
+  Demand.all.map(demand => figures.exact(demand, motor, totals))
 }
 
 fn Report.joint_table(self) -> Text {
