@@ -1,6 +1,8 @@
 // Keeps just what the report needs of each scene, so that a long show takes little memory.
 import ./duty { ServiceLife, service_life }
+import ./listing { Listing }
 import ./motion { Totals }
+import ./motor { Rate }
 import ./rig { Joint }
 import ./show { Scene }
 
@@ -17,46 +19,44 @@ pub data SceneWear {
   reversals: Size,
 }
 
-// `totals` has each joint's whole show, in the order of `joints`. `listed` has the scenes that the
-// report has lines about.
+// `totals` has each joint's whole show, in the order of `joints`.
 pub type Digest {
   pub readonly joints: List<Joint>,
-  pub readonly contents: Contents,
+  top: Size,
   pub readonly frames: Size = 0,
   pub readonly totals: List<Totals>,
   pub readonly wears: List<SceneWear> = [],
-  pub readonly listed: List<Scene> = [],
+  pub readonly listing: Listing,
 }
 
-pub fn Digest.new(take joints: List<Joint>, contents: Contents) -> Digest {
-  Digest { totals: List.filled(joints.size, Totals {}), joints, contents }
+pub fn Digest.new(take joints: List<Joint>, rate: Rate, contents: Contents) -> Digest {
+  listing = Listing(joints, rate, contents.every_scene)
+  Digest { totals: List.filled(joints.size, Totals {}), joints, top: contents.top, listing }
 }
 
 // Scenes may come in any order.
-pub fn Digest.add(edit self, take scene: Scene) {
+pub fn Digest.add(edit self, scene: Scene) {
   @frames += scene.frames
   for joint, edit totals in @totals { totals.add(scene.parts[joint].totals) }
 
   if first_due(@joints, joint => scene.parts[joint].totals) is some((joint, life)) {
     Totals { travel, reversals, .. } = scene.parts[joint].totals
     @wears.push(SceneWear { name: scene.name, start: scene.start, joint, life, travel, reversals })
-    if @wears.size / 2 > @contents.top { @rank_wears() }
+    if @wears.size / 2 > @top { @rank_wears() }
   }
 
-  if @contents.every_scene or scene.parts.any(part => not part.overloads.is_empty()) {
-    @listed.push(scene)
-  }
+  @listing.add(scene)
 }
 
 // Puts the lists in order, once every scene has been added.
 pub fn Digest.finish(edit self) {
   @rank_wears()
-  @listed.sort_by(scene => scene.start)
+  @listing.finish()
 }
 
 fn Digest.rank_wears(edit self) {
   @wears.sort_by(wear => (wear.life.plays, wear.start))
-  @wears.truncate(@contents.top)
+  @wears.truncate(@top)
 }
 
 // The first joint that would need service, if each played these totals over and over.

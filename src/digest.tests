@@ -14,12 +14,12 @@ test "the most wearing scenes are kept, and ties stay in the show's order" (
 
   var rng = random.new(seed), shuffled = copy scenes
   rng.shuffle(edit shuffled)
-  var digest = Digest([free_joint()], Contents { top: top % 6, every_scene: false })
-  for scene in take shuffled { digest.add(scene) }
+  var digest = Digest([free_joint()], 10, Contents { top: top % 6, every_scene: false })
+  for scene in shuffled { digest.add(scene) }
   digest.finish()
 
   moving = scenes.filter(scene => scene.parts[0].totals.travel > 0)
   expected = moving.sorted_by(scene => -scene.parts[0].totals.travel)
   expect digest.wears.map(wear => wear.name) == expected.first_items(top % 6).map(s => s.name)
-  expect digest.listed.is_empty()
+  expect digest.listing.pages(:rows, 1).is_empty()
 }

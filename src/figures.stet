@@ -52,8 +52,10 @@ pub fn travel(totals: Totals) -> Text {
   decimal(Integer.from_i128(totals.travel), Integer.from_int(1000), 1, :ceiling)
 }
 
+// Rounded to the nearest thousandth, and upward from a half.
 pub fn seconds(frames: Size, rate: Rate) -> Text {
-  decimal(Integer.from_int(frames).mul_int(1000), Integer.from_int(rate.units), 3, :half_up)
+  thousandths = (i128(frames) * 2_000_000 + rate.units) / (i128(rate.units) * 2)
+  "{thousandths / 1000}.{Int(thousandths % 1000).zero_pad(3)}"
 }
 
 // Rounded down, so that a schedule made from it leaves enough rest.

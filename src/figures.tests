@@ -25,3 +25,9 @@ test "travel and times" {
   expect seconds(3000, 29.97) == "100.100"
   expect shows_per_hour(600, Integer.from_int(10), 10) == "51.42"
 }
+
+test "a time is the one that big numbers give" (frames: Size, rate: Rate) {
+  (thousands, units) = (Integer.from_int(frames).mul_int(1000), Integer.from_int(rate.units))
+  expect seconds(frames, rate) == decimal(thousands, units, 3, :half_up)
+  expect seconds(1, 2000) == "0.001" and seconds(1, 2000.001) == "0.000"
+}

@@ -91,7 +91,7 @@ fn measure(
   columns = rows.read_header(try input.read_line(), joints)
   names = columns.map(at => joints[at].name)
   wiring = Wiring(joints.map(joint => Motor(joint, rate)), columns)
-  start = Progress { show: Show(wiring), digest: Digest(copy joints, contents) }
+  start = Progress { show: Show(wiring), digest: Digest(copy joints, rate, contents) }
   progress = if file is some(open) and input.size() is some(size) and input.position() < size {
     cores.fold(
       pieces.ranges(input.position(), size, sizes.range_bytes),
@@ -136,15 +136,32 @@ fn check_show(options: Options) -> Report {
   Report(digest, options.rate)
 }
 
+// Less than this is gathered up, so that a short report is written all at once.
+const least_write_bytes = 32 << 10
+
+// Turns the report's sections into text on every core, and prints them in order.
+fn print_report(outcome: Report) {
+  unwritten = cores.fold(
+    outcome.sections(),
+    :in_order,
+    List<u8>(),
+    section => outcome.text_of(section),
+    (edit gathered, take text) => {
+      if gathered.is_empty() { gathered = text } else { gathered.append(text) }
+      if gathered.size >= least_write_bytes { io.write_stdout(replace(edit gathered, [])) }
+    },
+  )
+
+  if not unwritten.is_empty() { io.write_stdout(unwritten) }
+}
+
 fn main() -> u8 {
   options = cli.read<Options>("dutycheck") catch e { return cli.report(e) }
   outcome = check_show(options) catch e {
     return io.report(2, "dutycheck: {system.unquoted_line(e.message)}")
   }
 
-  io.write_stdout(outcome.text()) catch e {
-    return io.report(3, "dutycheck: the report was lost: {e}")
-  }
+  print_report(outcome) catch e { return io.report(3, "dutycheck: the report was lost: {e}") }
 
   if outcome.rest is none { 1 } else { 0 }
 }

@@ -153,7 +153,8 @@ fn measure_in_pieces(show_text: Str, piece_bytes: Size, is_stream: Bool) -> Text
     sizes = Sizes { range_bytes: piece_bytes, chunk_bytes: 1 + piece_bytes / 2 }
     contents = Contents { top: 5, every_scene: true }
     measured = try measure(io.reader("show"), file, rig.read(rig_file), 2.25, contents, sizes)
-    Report(measured, 2.25).text()
+    outcome = Report(measured, 2.25)
+    outcome.sections().map(section => outcome.text_of(section).utf8_lossy()).join("")
   }
 }
 

@@ -5,6 +5,7 @@ import unicode
 import ./digest { Digest, first_due }
 import ./duty { Duty, recommended_rest, service_life }
 import ./figures { Demand }
+import ./listing { Page }
 import ./motion { Totals }
 import ./motor { Motor, Rate }
 
@@ -20,28 +21,50 @@ pub fn Report.new(take digest: Digest, rate: Rate) -> Report {
   Report { rest: recommended_rest(duties), digest, rate, duties }
 }
 
-pub fn Report.text(self) -> Text {
-  var sections: List<Text> = [@summary(), @joint_table()]
-  if not @digest.wears.is_empty() { sections.push(@wear_table()) }
-  if @digest.contents.every_scene { sections.push(@scene_table()) }
-  sections.join("\n")
+// The long parts of a report are only turned into text a page at a time.
+pub type Section = text(Text) | page(Page)
+
+// A page of this many packed bytes is about 64 KB of text.
+const page_bytes = 6000
+
+pub fn Report.sections(self) -> List<Section> {
+  var sections: List<Section> = [:text(@verdict())]
+  for page in @digest.listing.pages(:overloads, page_bytes) { sections.push(:page(page)) }
+  sections.push(:text("{@summary()}\n{@joint_table()}"))
+  if not @digest.wears.is_empty() { sections.push(:text("\n{@wear_table()}")) }
+  if @digest.listing.has_rows {
+    sections.push(:text("\n{@digest.listing.headings()}"))
+    for page in @digest.listing.pages(:rows, page_bytes) { sections.push(:page(page)) }
+  }
+
+  sections
+}
+
+pub fn Report.text_of(self, section: Section) -> List<u8> {
+  match section {
+    :text(text) => copy text.bytes
+    :page(page) => @digest.listing.page_text(page)
+  }
 }
 
 fn Report.name_of(self, joint: Size) -> Str { @digest.joints[joint].name }
 
+fn Report.verdict(self) -> Text {
+  rest = @rest else return "FAIL: no rest makes this show safe.\n"
+  per_hour = figures.shows_per_hour(@digest.frames, rest, @rate)
+  "PASS: rest {rest} s between shows, for up to {per_hour} shows an hour.\n"
+}
+
+// The lines that follow the verdict and any overloads.
 fn Report.summary(self) -> Text {
-  frames = @digest.frames
-  length = "The show lasts {figures.seconds(frames, @rate)} s."
   var lines = List<Text>()
-  if @rest is some(rest) {
-    per_hour = figures.shows_per_hour(frames, rest, @rate)
-    lines.push("PASS: rest {rest} s between shows, for up to {per_hour} shows an hour.")
-  } else {
-    lines.push("FAIL: no rest makes this show safe.")
-    lines.append(@failures())
+  for at, demand in @duties {
+    if demand.rest_needed() is none {
+      lines.push("  {@name_of(at)} can't cool: its resting load uses all of its continuous rating.")
+    }
   }
 
-  lines.push(length)
+  lines.push("The show lasts {figures.seconds(@digest.frames, @rate)} s.")
   lines.push(match first_due(@digest.joints, at => @duties[at].totals) {
     some((at, life)) => "Service is first due on {@name_of(at)}, after {shows(life.plays)}."
     none => "No joint moves, so none wears."
@@ -54,44 +77,12 @@ fn shows(count: i128) -> Text {
   if count == 1 { "1 show" } else { "{count} shows" }
 }
 
-fn Report.failures(self) -> List<Text> {
-  var lines = List<Text>()
-  for scene in @digest.listed {
-    for at, part in scene.parts {
-      for overload in part.overloads {
-        reached = match overload.rating {
-          :speed => "deg/s {figures.top_speed(@duties[at].motor, part.totals)}"
-          :torque => "Nm {figures.top_torque(@duties[at].motor, part.totals)}"
-        }
-
-        when = "{figures.seconds(overload.frame, @rate)} s, in {scene.name}"
-        lines.push(
-          "  {@name_of(at)} exceeds its peak {overload.rating.name} at {when}. Peak {reached}."
-        )
-      }
-    }
-  }
-
-  for at, demand in @duties {
-    if demand.rest_needed() is none {
-      lines.push("  {@name_of(at)} can't cool: its resting load uses all of its continuous rating.")
-    }
-  }
-
-  lines
-}
-
-const demand_headings: List<Text> = Demand.all.map(demand => Text(demand.heading))
-
-fn demand_cells(motor: Motor, totals: Totals) -> List<Text> {
-  Demand.all.map(demand => figures.exact(demand, motor, totals))
-}
-
 fn Report.joint_table(self) -> Text {
-  var rows: List<List<Text>> = [["joint"] + demand_headings + ["rest s", "shows to service"]]
+  headings = Demand.all.map(column => Text(column.heading))
+  var rows: List<List<Text>> = [["joint"] + headings + ["rest s", "shows to service"]]
   for at, demand in @duties {
     var row: List<Text> = [@name_of(at)]
-    row.append(demand_cells(demand.motor, demand.totals))
+    row.append(Demand.all.map(column => figures.exact(column, demand.motor, demand.totals)))
     row.push(
       if not demand.exceeds_a_peak() and demand.rest_needed() is some(rest) {
         "{rest}"
@@ -122,18 +113,6 @@ fn Report.wear_table(self) -> Text {
 
     start = figures.seconds(wear.start, @rate)
     rows.push([wear.name, @name_of(wear.joint), start, cause, "{wear.life.plays}"])
-  }
-
-  format_table(rows, name_columns: 2)
-}
-
-fn Report.scene_table(self) -> Text {
-  var rows: List<List<Text>> = [["scene", "joint", "starts s"] + demand_headings]
-  for scene in @digest.listed {
-    start = figures.seconds(scene.start, @rate)
-    for at, part in scene.parts {
-      rows.push([scene.name, @name_of(at), start] + demand_cells(@duties[at].motor, part.totals))
-    }
   }
 
   format_table(rows, name_columns: 2)

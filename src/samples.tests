@@ -29,11 +29,11 @@ fn random_amount(edit rng: random.Rng, digits: Size) -> Int {
   }
 }
 
-// A motor whose figures are mostly of a likely size, but are sometimes 0 or enormous.
-pub fn random_motor(edit rng: random.Rng) -> Motor {
+// A joint whose figures are mostly of a likely size, but are sometimes 0 or enormous.
+pub fn random_joint(edit rng: random.Rng) -> Joint {
   digits = if rng.below(4) == 0 { 18 } else { 9 }
   ratings = [random_amount(edit rng, digits), random_amount(edit rng, digits)]
-  joint = Joint {
+  Joint {
     ..free_joint(),
     inertia: KilogramSquareMeters.units(min(rng.below(4), 1) * random_amount(edit rng, digits)),
     friction: NewtonMeters.units(rng.below(2) * random_amount(edit rng, digits - 2)),
@@ -42,6 +42,12 @@ pub fn random_motor(edit rng: random.Rng) -> Motor {
     peak_torque: NewtonMeters.units(max(ratings[0], ratings[1])),
     peak_speed: Degrees.units(random_amount(edit rng, digits)),
   }
+}
 
-  Motor(joint, Rate(Hertz.units(random_amount(edit rng, digits - 3))))
+pub fn random_rate(edit rng: random.Rng) -> Rate {
+  Rate(Hertz.units(random_amount(edit rng, if rng.below(8) == 0 { 15 } else { 6 })))
+}
+
+pub fn random_motor(edit rng: random.Rng) -> Motor {
+  Motor(random_joint(edit rng), random_rate(edit rng))
 }
