@@ -5,6 +5,7 @@ part rows_fast, rows_numbers
 import csv
 import masks
 import ./motion { Angle, max_angle }
+import ./patterns { Patterns, batch_rows }
 import ./rig { Degrees, Joint }
 
 // `line` counts from 1, at the start of the bytes that were being read.
@@ -56,6 +57,7 @@ pub type RowReader {
   pub readonly lines: Size = 0,
   run: Run,
   prefix: List<u8> = [],
+  patterns: Patterns,
   line_starts: List<Size> = [],
   block: Block = Block {},
 }
@@ -66,11 +68,55 @@ pub fn RowReader.new(take names: List<Text>, bytes: Size) -> RowReader {
 
   column_size = min(run_angles, bytes / 2).ceil_div(names.size).round_up(lanes) + block_rows
   angles = List<Angle>.filled(column_size * names.size, 0)
-  RowReader { names, run: Run { column_size, angles } }
+  RowReader { patterns: Patterns(names.size), names, run: Run { column_size, angles } }
 }
 
 // Reads whole lines, and passes each run to `add` as it ends. The last one is left for `flush`.
 pub fn RowReader.read(edit self, bytes: [u8], add: fn(Run)) {
+  end = if @names.size >= min_patterned_columns { @read_patterned(bytes, add) } else { 0 }
+  if end < bytes.size { @read_blocks(bytes[end..], add) }
+}
+
+// Narrower rows than this leave most of a pattern's vector empty.
+const min_patterned_columns = 3
+
+// Reads rows for as long as patterns suit them, and returns where they end.
+fn RowReader.read_patterned(edit self, bytes: [u8], add: fn(Run)) -> Size {
+  @patterns.renew_credit()
+  var at: Size = 0
+  while at < bytes.size and @patterns.are_paying_off() {
+    if not @enter_scene_of(bytes[at..].cut('\n').0, add) { break }
+    end = @add_patterned_rows(bytes, at, add)
+    if end == at { break }
+    at = end
+  }
+
+  at
+}
+
+// The same, within the current scene.
+fn RowReader.add_patterned_rows(edit self, bytes: [u8], start: Size, add: fn(Run)) -> Size {
+  var at = start
+  while @patterns.are_paying_off() {
+    if @run.frames + batch_rows > @run.column_size { @flush(add) }
+
+    // One short batch makes up for another, so that the rest are stored as whole cache lines.
+    most = batch_rows - @run.frames % batch_rows
+    batch = @patterns.read(bytes[at..], @prefix, most)
+    if batch.rows > 0 {
+      @patterns.store(edit @run.angles, @run.column_size, @run.frames)
+    }
+
+    @lines += batch.rows
+    @run.frames += batch.rows
+    at += batch.bytes
+    if batch.rows < most { break }
+  }
+
+  at
+}
+
+fn RowReader.read_blocks(edit self, bytes: [u8], add: fn(Run)) {
   find_line_starts(bytes, edit @line_starts)
   var next: Size = 0
   while next < @line_starts.size - 1 {

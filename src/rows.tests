@@ -81,6 +81,14 @@ fn outcome(bytes: [u8], joints: [Text] = names) -> Text {
   "{batch.lines} {batch.scenes}"
 }
 
+// The same without patterns, which would otherwise take many of the rows from the blocks.
+fn blocks_outcome(bytes: [u8], joints: [Text]) -> Text {
+  var reader = RowReader(copy joints, bytes.size), batch = Batch {}
+  reader.read_blocks(bytes, run => batch.add(run, joints.size)) catch e { return "{e}" }
+  reader.flush(run => batch.add(run, joints.size))
+  "{reader.lines} {batch.scenes}"
+}
+
 // The fast code leaves the end of a batch alone.
 const padding = "end,0,0\n".repeat(20)
 
@@ -172,12 +180,13 @@ fn three_places(angle: Int) -> Text {
   "{if angle < 0 { "-" } else { "" }}{angle.abs() / 1000}.{(angle.abs() % 1000).zero_pad(3)}"
 }
 
-// Rows of up to 16 joints. Each holds still or wanders, and is written in a style of its own.
-fn random_rows(edit rng: random.Rng, columns: Size) -> List<u8> {
+// Rows of up to 16 joints. Each holds still or wanders, and with `may_trim` some lose their last
+// zeros.
+fn random_rows(edit rng: random.Rng, columns: Size, may_trim: Bool) -> List<u8> {
   reach = [10, 12_000, 120_000, 999_000, 1_100_000][rng.below(5)]
   var angles = List.filled_by(columns, _ => rng.below(2 * reach) - reach)
   steps = List.filled_by(columns, _ => [0, 1, reach / 20][rng.below(3)])
-  trims = List.filled_by(columns, _ => rng.below(6) == 0)
+  trims = List.filled_by(columns, _ => may_trim and rng.below(6) == 0)
   ending = if rng.below(4) == 0 { "\r\n" } else { "\n" }
   var text = "", scene = "the opening scene"[..1 + rng.below(17)].replace(" ", "_")
   for _ in 0..rng.below(1600 / max(columns, 8)) {
@@ -195,13 +204,28 @@ fn random_rows(edit rng: random.Rng, columns: Size) -> List<u8> {
   text.into_bytes()
 }
 
+fn damage_a_byte(edit bytes: [u8], edit rng: random.Rng) {
+  if not bytes.is_empty() {
+    bytes[rng.below(bytes.size)] = ",,\n\r-.07 /+\"x"[rng.below(13)]
+  }
+}
+
 test "fast and slow reading agree on blocks of any width" (seed: u64, is_damaged: Bool) {
   var rng = random.new(seed)
   joints = List.filled_by(1 + rng.below(16), column => "joint {column}")
-  var bytes = random_rows(edit rng, joints.size)
-  if is_damaged and not bytes.is_empty() {
-    bytes[rng.below(bytes.size)] = ",,\n\r-.07 /+\"x"[rng.below(13)]
-  }
+  var bytes = random_rows(edit rng, joints.size, may_trim: true)
+  if is_damaged { damage_a_byte(edit bytes, edit rng) }
+
+  expected = plain_outcome(bytes, joints)
+  expect outcome(bytes, joints) == expected
+  expect blocks_outcome(bytes, joints) == expected
+}
+
+test "fast and slow reading agree when every angle has three places" (seed: u64, is_damaged: Bool) {
+  var rng = random.new(seed)
+  joints = List.filled_by(min_patterned_columns + rng.below(14), column => "joint {column}")
+  var bytes = random_rows(edit rng, joints.size, may_trim: false)
+  if is_damaged { damage_a_byte(edit bytes, edit rng) }
 
   expect outcome(bytes, joints) == plain_outcome(bytes, joints)
 }

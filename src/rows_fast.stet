@@ -172,15 +172,20 @@ inline fn Block.split_last(edit self, bytes: [u8], rows: Size, cell: Size) -> Bo
   true
 }
 
-// Adds a row a cell at a time, or returns false. Only a new scene's name goes to the CSV reader.
+// Takes a line's scene and prefix, if they're new. Returns false if they can't be read.
+fn RowReader.enter_scene_of(edit self, line: [u8], add: fn(Run)) -> Bool {
+  if not @prefix.is_empty() and line.starts_with(@prefix) { return true }
+  if not line.has(',') { return false }
+  prefix = scene_prefix(line, @names.size)
+  [scene, ""] = (read_cells(prefix, 1) catch BadLine(_) { return false }) else return false
+  if scene.is_empty() { return false }
+  @enter(scene, prefix, add)
+  true
+}
+
+// Adds a row a cell at a time, or returns false.
 fn RowReader.add_simple_row(edit self, line: [u8], add: fn(Run)) -> Bool {
-  if @prefix.is_empty() or not line.starts_with(@prefix) {
-    if not line.has(',') { return false }
-    prefix = scene_prefix(line, @names.size)
-    [scene, ""] = (read_cells(prefix, 1) catch BadLine(_) { return false }) else return false
-    if scene.is_empty() { return false }
-    @enter(scene, prefix, add)
-  }
+  if not @enter_scene_of(line, add) { return false }
 
   var start = @prefix.size
   for column in 0..@names.size {
