@@ -38,8 +38,11 @@ fn read_rig(file: cli.File) -> List<Joint> {
   }
 }
 
-// How much of a show a core takes at a time, and how much of that it holds in memory.
-data Sizes { range_bytes: Size = 8 << 20, chunk_bytes: Size = 256 << 10 }
+data Sizes {
+  range_bytes: Size = 8 << 20,     // how much of a file a core takes at a time
+  chunk_bytes: Size = 128 << 10,   // how much of that it holds in memory
+  stream_bytes: Size = 256 << 10,  // how much of a pipe it takes
+}
 
 // A bad line is held here, as its number isn't known until the pieces before it have been counted.
 data Measured { stretch: Stretch, lines: Size, bad_line: BadLine? }
@@ -105,7 +108,7 @@ fn measure(
   } else {
     cores.fold_stream(
       input,
-      (edit stream) => pieces.next_lines(edit stream, sizes.chunk_bytes),
+      (edit stream) => pieces.next_lines(edit stream, sizes.stream_bytes),
       :in_order,
       start,
       lines => measure_piece(names, wiring, lines.size, add => add(lines)),

@@ -150,7 +150,8 @@ fn measure_in_pieces(show_text: Str, piece_bytes: Size, is_stream: Bool) -> Text
   disk.files["show"] = copy show_text.bytes
   with Fs, Disk, FileInfo, FileControl = edit disk {
     file = if is_stream { none } else { some(io.open("show")) }
-    sizes = Sizes { range_bytes: piece_bytes, chunk_bytes: 1 + piece_bytes / 2 }
+    half = 1 + piece_bytes / 2
+    sizes = Sizes { range_bytes: piece_bytes, chunk_bytes: half, stream_bytes: half }
     contents = Contents { top: 5, every_scene: true }
     measured = try measure(io.reader("show"), file, rig.read(rig_file), 2.25, contents, sizes)
     outcome = Report(measured, 2.25)

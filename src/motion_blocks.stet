@@ -112,6 +112,7 @@ simd fn reduce_block(window: [Angle], edit last_move: Heading) -> Totals? {
   var block = BlockLanes {}
   frames = window.size - 2
   for vector in 0..frames / lanes {
+    window.prefetch((vector + 16) * lanes)
     (falling, rising) = block.add(window[vector * lanes..vector * lanes + lanes + 2], 0)
     falls.store_le16(2 * vector, falling)
     rises.store_le16(2 * vector, rising)

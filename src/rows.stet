@@ -48,7 +48,7 @@ pub fn Run.angles_in(self, column: Size) -> [Angle] {
 }
 
 // A run is passed on once it has about this many angles, so that it stays in a core's cache.
-const run_angles = 48 * 1024
+const run_angles = 64 * 1024
 
 // `names` has the name of the joint in each column of angles. `prefix` is the latest row's scene
 // and the comma after it, just as they were written.
@@ -66,7 +66,7 @@ pub type RowReader {
 pub fn RowReader.new(take names: List<Text>, bytes: Size) -> RowReader {
   require names.size > 0
 
-  column_size = min(run_angles, bytes / 2).ceil_div(names.size).round_up(lanes) + block_rows
+  column_size = min(run_angles, bytes / 8).ceil_div(names.size).round_up(lanes) + block_rows
   angles = List<Angle>.filled(column_size * names.size, 0)
   RowReader { patterns: Patterns(names.size), names, run: Run { column_size, angles } }
 }
