@@ -4,10 +4,9 @@
 // usually has its digits, signs, points and commas just where the row above has them. One vector
 // compare with that *pattern* checks every byte, one shuffle lines the digits up, and one multiply
 // turns them into numbers. When the compare fails, a new pattern is learned from the row.
-import arrays
-import hint
 import masks
 import ./motion { Angle }
+import ./tiles { tiled }
 
 const window_bytes = 64
 
@@ -95,14 +94,12 @@ simd fn read_batch(edit groups: [Group], bytes: [u8], prefix: [u8], most: RowCou
       if cell <= bytes.size - window_bytes {
         for k in 0..window_bytes { window[k] = bytes[cell + k] }
       } else {
-        hint.cold_path()
         window = last_window(bytes[cell..])
       }
 
       bytes.prefetch(cell + 16 * window_bytes)
       var values = group.values_in(window)
       if not group.matches(values) {
-        hint.cold_path()
         if not group.learn(window) { return Batch { rows: row, bytes: at, changes } }
         values = group.values_in(window)
         changes += 1
@@ -165,8 +162,8 @@ inline fn Group.convert(edit self, values: Window, row: Row) {
 }
 
 // For each of a cell's eight bytes, its distance from the point and its place value.
-const distances: [i8; window_bytes] = arrays.filled_by(k => i8(k % 8 - 4))
-const place_values: [i8; window_bytes] = arrays.filled_by(k => i8([0, 100, 10, 1][k % 4]))
+const distances: [i8; window_bytes] = tiled<i8>([-4, -3, -2, -1, 0, 1, 2, 3])
+const place_values: [i8; window_bytes] = tiled<i8>([0, 100, 10, 1])
 
 // Takes the pattern of a window's first cells. Each has to be an optional minus, up to three
 // digits, a point and three more. If not, this returns false and changes nothing.

@@ -2,7 +2,7 @@
 // cell's word also has the comma before it.
 part of rows
 
-import arrays
+import ./tiles { tiled }
 
 const lanes = 16
 
@@ -96,8 +96,8 @@ inline fn convert_three_places(words: [u64], edit angles: [Angle]) -> Size? {
 // A mark is in the top five bits.
 inline fn is_minus(mark: u32) -> Bool { (mark & (1 << 27)) != 0 }
 
-const highest_digits: [u8; 4 * lanes] = arrays.filled_by(k => u8([0, 9, 9, 9][k % 4]))
-const place_values: [i8; 4 * lanes] = arrays.filled_by(k => i8([0, 100, 10, 1][k % 4]))
+const highest_digits: [u8; 4 * lanes] = tiled<u8>([0, 9, 9, 9])
+const place_values: [i8; 4 * lanes] = tiled<i8>([0, 100, 10, 1])
 
 // This takes no instructions, as the vector's bits stay where they are.
 inline fn bytes_of(numbers: [u32; lanes]) -> [u8; 4 * lanes] {
