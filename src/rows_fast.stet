@@ -111,7 +111,7 @@ simd fn RowReader.add_block(edit self, bytes: [u8], rows: Size) -> Bool {
   // Each byte but the commas has to be accounted for by a cell that was converted.
   last = @names.size - 1
   var unread = -padded * last
-  for row in 0..padded { unread +%= @block.ends[row] - @block.cursors[row] }
+  for row in 0..padded { unread += @block.ends[row] - @block.cursors[row] }
 
   for first in 0..=last by scan_cells {
     commas = min(last - first, scan_cells)

@@ -49,6 +49,7 @@ inline fn convert_still(words: [u64], edit angles: [Angle]) -> Size? {
 inline fn convert_three_places(words: [u64], edit angles: [Angle]) -> Size? {
   require words.size == angles.size, lanes <= words.size <= block_rows, words.size % lanes == 0
 
+  // A cell adds at most 35 to `bits`, and a block has 64 cells, so their sums never wrap.
   var highest = [u8(0); 4 * lanes], odd_marks = [u32(0); lanes], bits = [u32(0); lanes]
   for at in 0..words.size by lanes {
     var halves = [u32(0); 2 * lanes]
@@ -121,6 +122,7 @@ inline fn three_digits(digits: [u8; 4 * lanes], k: Lane) -> i32 {
 simd fn convert_short(words: [u64], edit angles: [Angle]) -> Size? {
   require words.size == angles.size, words.size <= block_rows, words.size % lanes == 0
 
+  // A lane adds up at most four sizes of up to 8, so it never wraps.
   var sizes = [0; lanes], misses: u16 = 0
   for at in 0..words.size by lanes {
     var values = [i32(0); lanes]
