@@ -86,17 +86,30 @@ fn Passage.append(edit self, take later: Passage) {
     }
   }
 
-  offset = @frames
-  for scene in later.scenes {
-    @enter(scene.name)
-    for joint, edit part in @scenes[@scenes.size - 1].parts {
-      part.totals.add(scene.parts[joint].totals)
-      for overload in scene.parts[joint].overloads {
-        part.add_overload(Overload { ..overload, frame: offset + overload.frame })
-      }
+  for edit scene in later.scenes { scene.delay(@frames) }
+  @frames += later.frames
+  for scene in take later.scenes {
+    if @scenes.last()?.name == scene.name {
+      @scenes[@scenes.size - 1].extend(scene)
+    } else {
+      @scenes.push(scene)
     }
+  }
+}
 
-    @advance(scene.frames)
+fn Scene.delay(edit self, frames: Size) {
+  @start += frames
+  for edit part in @parts {
+    for edit overload in part.overloads { overload.frame += frames }
+  }
+}
+
+// Adds the rest of a scene that was cut in two.
+fn Scene.extend(edit self, rest: Scene) {
+  @frames += rest.frames
+  for joint, edit part in @parts {
+    part.totals.add(rest.parts[joint].totals)
+    for overload in rest.parts[joint].overloads { part.add_overload(overload) }
   }
 }
 
