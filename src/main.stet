@@ -39,10 +39,18 @@ fn read_rig(file: cli.File) -> List<Joint> {
 }
 
 data Sizes {
-  range_bytes: Size = 8 << 20,     // how much of a file a core takes at a time
+  range_bytes: Size = 8 << 20,     // the most of a file that a core takes at a time
   chunk_bytes: Size = 128 << 10,   // how much of that it holds in memory
   stream_bytes: Size = 256 << 10,  // how much of a pipe it takes
 }
+
+// A small file gets smaller ranges, so that there are enough to keep every core busy.
+fn Sizes.range_for(self, file_size: Size) -> Size {
+  min(@range_bytes, max(file_size / 64, 2 * @chunk_bytes))
+}
+
+expect [100, 64 << 20, 5 << 30].map(size => Sizes {}.range_for(size))
+  == [256 << 10, 1 << 20, 8 << 20]
 
 // A bad line is held here, as its number isn't known until the pieces before it have been counted.
 data Measured { stretch: Stretch, lines: Size, bad_line: BadLine? }
@@ -97,7 +105,7 @@ fn measure(
   start = Progress { show: Show(wiring), digest: Digest(copy joints, rate, contents) }
   progress = if file is some(open) and input.size() is some(size) and input.position() < size {
     cores.fold(
-      pieces.ranges(input.position(), size, sizes.range_bytes),
+      pieces.ranges(input.position(), size, sizes.range_for(size)),
       :in_order,
       start,
       range => measure_piece(names, wiring, range.end - range.start, add => {
