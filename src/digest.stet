@@ -1,5 +1,5 @@
 // Keeps just what the report needs of each scene, so that a long show takes little memory.
-import ./duty { ServiceLife, service_life }
+import ./duty { ServiceLife, is_within_service, service_life }
 import ./listing { Listing }
 import ./motion { Totals }
 import ./motor { Rate }
@@ -61,12 +61,37 @@ fn Digest.rank_wears(edit self) {
 
 // The first joint that would need service, if each played these totals over and over.
 pub fn first_due(joints: [Joint], totals_of: fn(Size) -> Totals) -> (Size, ServiceLife)? {
+  claim is_first_due(joints, joints.size, totals_of, result)
+
   var first: (Size, ServiceLife)? = none
   for at, joint in joints {
+    invariant is_first_due(joints, at, totals_of, first)
+    invariant every done in 0..at { totals_of(done).travel >= 0 }
+
     life = service_life(joint, totals_of(at)) else continue
     if first is some((_, soonest)) and soonest.plays <= life.plays { continue }
     first = (at, life)
   }
 
   first
+}
+
+// None of the first `count` joints passes a service limit in this many plays, and this one is the
+// first that would in one more. There's no such joint only if none of them wears.
+spec fn is_first_due(
+  joints: [Joint],
+  count: Int,
+  totals_of: fn(Size) -> Totals,
+  first: (Size, ServiceLife)?,
+) -> Bool {
+  require 0 <= count <= joints.size <= Size.largest()
+
+  match first {
+    none => every at in 0..count { totals_of(at).travel == 0 and totals_of(at).reversals == 0 }
+    some((due, life)) => due < count
+      and life.plays >= 0
+      and not is_within_service(joints[due], totals_of(due), life.plays + 1)
+      and (every at in 0..count { is_within_service(joints[at], totals_of(at), life.plays) })
+      and (every at in 0..due { is_within_service(joints[at], totals_of(at), life.plays + 1) })
+  }
 }

@@ -133,7 +133,7 @@ pub fn service_life(joint: Joint, totals: Totals) -> ServiceLife? {
   life
 }
 
-spec fn is_within_service(joint: Joint, totals: Totals, plays: Int) -> Bool {
+pub spec fn is_within_service(joint: Joint, totals: Totals, plays: Int) -> Bool {
   plays * totals.travel <= joint.service_travel * 1000
     and plays * totals.reversals <= joint.service_reversals
 }

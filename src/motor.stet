@@ -35,6 +35,8 @@ pub data Motor {
 }
 
 pub fn Motor.new(joint: Joint, rate: Rate) -> Motor {
+  claim result.is_for(joint, rate)
+
   inertia = Integer.from_int(joint.inertia.units)
   Motor {
     rate,
@@ -46,6 +48,25 @@ pub fn Motor.new(joint: Joint, rate: Rate) -> Motor {
     peak_torque: in_torque_units(joint.peak_torque),
     peak_speed: joint.peak_speed,
   }
+}
+
+// Each of the motor's figures is the rig's own. The units are worked out afresh here, so that a
+// slip in one of the constants above can't hide.
+pub spec fn Motor.is_for(self, joint: Joint, rate: Rate) -> Bool {
+  million = 1_000_000
+  billion = 1000 * million
+  newton_meter = 180 * 1000 * billion * million * (billion * billion)
+  pi = 3 * billion * billion + 141_592_653 * billion + 589_793_239
+  @rate == rate
+    and @peak_speed == joint.peak_speed
+    and @friction.value() * million == joint.friction.units * newton_meter
+    and @load.value() * million == joint.load.units * newton_meter
+    and @rest_load.value() * million == joint.rest_load.units * newton_meter
+    and @continuous_torque.value() * million == joint.continuous_torque.units * newton_meter
+    and @peak_torque.value() * million == joint.peak_torque.units * newton_meter
+    // Nm = kg m^2 * Hz^2 * (pi / 180) / 1000, for a thousandth of a degree per frame squared.
+    and @inertia.value() * (billion * million * (billion * billion) * 180 * 1000)
+      == joint.inertia.units * rate.units * rate.units * pi * newton_meter
 }
 
 pub fn in_torque_units(torque: NewtonMeters) -> Integer {
