@@ -3,7 +3,7 @@
 // Everything here is a whole number of thousandths of a degree, or of frames, so totals are exact
 // however the samples are split up. A frame's *step* is its angle less the one before, and its
 // *acceleration* is its step less the one before.
-part motion_blocks
+part motion_blocks, motion_model
 
 // With this limit an acceleration fits in a 32-bit lane.
 pub const max_angle = 500_000_000
@@ -45,6 +45,8 @@ fn Accelerations.add(edit self, other: Accelerations) {
 }
 
 pub fn Totals.add(edit self, other: Totals) {
+  claim @tally() == (old self).tally().plus(other.tally())
+
   @falling.add(other.falling)
   @still.add(other.still)
   @rising.add(other.rising)
@@ -79,6 +81,9 @@ pub fn Tracker.follow(edit self, angles: [Angle]) -> Totals {
 }
 
 fn Tracker.follow_frame(edit self, angle: Angle, edit totals: Totals) {
+  claim self == (old self).moved_to(angle)
+  claim totals.tally() == (old totals).tally().plus((old self).frame_to(angle).tally())
+
   step: Step = angle - @angle
   acceleration = step - @step
   frame = Accelerations { frames: 1, sum: acceleration, least: acceleration, most: acceleration }

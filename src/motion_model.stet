@@ -1,0 +1,136 @@
+// The plain version that the proofs go by. It says what a joint's frames are, one at a time, and
+// what their totals should be. None of it is built into the program.
+part of motion
+
+pub type Acceleration = i32 where -4 * max_angle <= it <= 4 * max_angle
+
+// `is_reversal` says that the frame moves against the latest move before it.
+pub data Frame { step: Step, acceleration: Acceleration, is_reversal: Bool }
+
+pub spec fn Frame.heading(self) -> Heading {
+  if @step > 0 { :rising } else if @step < 0 { :falling } else { :still }
+}
+
+// The frame that takes the joint to this angle.
+pub spec fn Tracker.frame_to(self, angle: Angle) -> Frame {
+  step = angle - @angle
+  is_reversal = (step > 0 and @last_move is :falling) or (step < 0 and @last_move is :rising)
+  Frame { step, acceleration: step - @step, is_reversal }
+}
+
+pub spec fn Tracker.moved_to(self, angle: Angle) -> Tracker {
+  frame = @frame_to(angle)
+  last_move = if frame.step == 0 { @last_move } else { frame.heading() }
+  Tracker { angle, step: frame.step, last_move }
+}
+
+// Where these angles leave the joint.
+pub spec fn Tracker.after(self, angles: [Angle]) -> Tracker {
+  last = angles.last() else return self
+  @after(angles[..angles.size - 1]).moved_to(last)
+}
+
+// The frames that take it through them.
+pub spec fn Tracker.frames(self, angles: [Angle]) -> [Frame] {
+  claim result.size == angles.size
+
+  last = angles.last() else return []
+  earlier = angles[..angles.size - 1]
+  @frames(earlier) + [@after(earlier).frame_to(last)]
+}
+
+// These two are Accelerations and Totals, with no limit on their numbers.
+pub spec data Group { frames: Int, sum: Int, least: Int, most: Int }
+
+pub spec data Tally {
+  falling: Group,
+  still: Group,
+  rising: Group,
+  squared_accelerations: Int,
+  peak_step: Int,
+  travel: Int,
+  reversals: Int,
+}
+
+pub spec fn Accelerations.group(self) -> Group {
+  Group { frames: @frames, sum: @sum, least: @least, most: @most }
+}
+
+pub spec fn Totals.tally(self) -> Tally {
+  Tally {
+    falling: @falling.group(),
+    still: @still.group(),
+    rising: @rising.group(),
+    squared_accelerations: @squared_accelerations,
+    peak_step: @peak_step,
+    travel: @travel,
+    reversals: @reversals,
+  }
+}
+
+pub spec fn Group.plus(self, other: Group) -> Group {
+  Group {
+    frames: @frames + other.frames,
+    sum: @sum + other.sum,
+    least: min(@least, other.least),
+    most: max(@most, other.most),
+  }
+}
+
+pub spec fn Tally.plus(self, other: Tally) -> Tally {
+  Tally {
+    falling: @falling.plus(other.falling),
+    still: @still.plus(other.still),
+    rising: @rising.plus(other.rising),
+    squared_accelerations: @squared_accelerations + other.squared_accelerations,
+    peak_step: max(@peak_step, other.peak_step),
+    travel: @travel + other.travel,
+    reversals: @reversals + other.reversals,
+  }
+}
+
+pub spec fn empty_group() -> Group {
+  Group { frames: 0, sum: 0, least: i32.max_value(), most: i32.min_value() }
+}
+
+pub spec fn empty_tally() -> Tally {
+  Tally {
+    falling: empty_group(),
+    still: empty_group(),
+    rising: empty_group(),
+    squared_accelerations: 0,
+    peak_step: 0,
+    travel: 0,
+    reversals: 0,
+  }
+}
+
+pub spec fn Frame.group(self, heading: Heading) -> Group {
+  if @heading() != heading { return empty_group() }
+  Group { frames: 1, sum: @acceleration, least: @acceleration, most: @acceleration }
+}
+
+pub spec fn Frame.tally(self) -> Tally {
+  Tally {
+    falling: @group(:falling),
+    still: @group(:still),
+    rising: @group(:rising),
+    squared_accelerations: Int(@acceleration) * @acceleration,
+    peak_step: max(@step, -@step),
+    travel: max(@step, -@step),
+    reversals: Int(@is_reversal),
+  }
+}
+
+pub spec fn tally_of(frames: [Frame]) -> Tally {
+  last = frames.last() else return empty_tally()
+  tally_of(frames[..frames.size - 1]).plus(last.tally())
+}
+
+// Each frame is counted once, and so are its travel and its reversal.
+pub proof fn tally_counts_each_frame(frames: [Frame]) {
+  spec tally = tally_of(frames)
+  claim tally.falling.frames + tally.still.frames + tally.rising.frames == frames.size
+  claim tally.travel == frames.sum(frame => max(frame.step, -frame.step))
+  claim tally.reversals == frames.count(frame => frame.is_reversal)
+}
