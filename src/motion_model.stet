@@ -122,7 +122,18 @@ pub spec fn Frame.tally(self) -> Tally {
   }
 }
 
+// The numbers could be those of some frames.
+pub spec fn Group.is_sound(self) -> Bool {
+  self == empty_group() or (@frames > 0 and -4 * max_angle <= @least <= @most <= 4 * max_angle)
+}
+
+pub spec fn Tally.is_sound(self) -> Bool {
+  @falling.is_sound() and @still.is_sound() and @rising.is_sound() and @peak_step >= 0
+}
+
 pub spec fn tally_of(frames: [Frame]) -> Tally {
+  claim result.is_sound()
+
   last = frames.last() else return empty_tally()
   tally_of(frames[..frames.size - 1]).plus(last.tally())
 }

@@ -5,7 +5,7 @@
 part motor_proofs
 
 import big { Integer }
-import ./motion { Accelerations, Heading, Totals }
+import ./motion { Accelerations, Frame, Group, Heading, Tally, Totals, tally_of }
 import ./rig { Degrees, Joint, NewtonMeters }
 
 pub type Hertz = Decimal(3)
@@ -23,16 +23,17 @@ const units_per_micronewton_meter: i128 = 180_000_000_000_000_000_000_000_000_00
 
 // A joint's figures at a frame rate, in the torque unit. `inertia` is the torque for one unit of
 // acceleration.
-pub data Motor {
-  rate: Rate,
-  inertia: Integer,
-  friction: Integer,
-  load: Integer,
-  rest_load: Integer,
-  continuous_torque: Integer,
-  peak_torque: Integer,
-  peak_speed: Degrees,
+pub type Motor {
+  pub readonly rate: Rate,
+  pub readonly inertia: Integer,
+  pub readonly friction: Integer,
+  pub readonly load: Integer,
+  pub readonly rest_load: Integer,
+  pub readonly continuous_torque: Integer,
+  pub readonly peak_torque: Integer,
+  pub readonly peak_speed: Degrees,
 }
+  claim @inertia.value() >= 0 and @peak_torque.value() > 0 and @peak_speed > 0
 
 pub fn Motor.new(joint: Joint, rate: Rate) -> Motor {
   claim result.is_for(joint, rate)
@@ -74,7 +75,7 @@ pub fn in_torque_units(torque: NewtonMeters) -> Integer {
 }
 
 // The size of the torque in one frame.
-spec fn Motor.frame_torque(self, heading: Heading, acceleration: Int) -> Int {
+pub spec fn Motor.frame_torque(self, heading: Heading, acceleration: Int) -> Int {
   torque = @inertia.value() * acceleration + @friction.value() * heading.sign + @load.value()
   max(torque, -torque)
 }
@@ -116,17 +117,33 @@ pub fn Motor.top_speed(self, totals: Totals) -> i128 { i128(totals.peak_step) * 
 
 pub type PeakRating = speed | torque
 
+// This one frame asks for more than the rating.
+pub spec fn Motor.is_overloaded_by(self, rating: PeakRating, frame: Frame) -> Bool {
+  match rating {
+    :speed => max(frame.step, -frame.step) * @rate.units > @peak_speed.units * 1000
+    :torque => @frame_torque(frame.heading(), frame.acceleration) > @peak_torque.value()
+  }
+}
+
+pub spec fn Motor.squared_torque(self, frame: Frame) -> Int {
+  torque = @frame_torque(frame.heading(), frame.acceleration)
+  torque * torque
+}
+
+// The totals of some frames show that one of them does.
+pub spec fn Motor.is_overloaded_in(self, rating: PeakRating, tally: Tally) -> Bool {
+  match rating {
+    :speed => tally.peak_step * @rate.units > @peak_speed.units * 1000
+    :torque => @has_overload(:falling, tally.falling)
+      or @has_overload(:still, tally.still)
+      or @has_overload(:rising, tally.rising)
+  }
+}
+
 pub fn Motor.exceeds(self, rating: PeakRating, totals: Totals) -> Bool {
+  claim result == @is_overloaded_in(rating, totals.tally())
   claim if not result and rating is :speed { @can_reach_speeds(totals) }
   claim if not result and rating is :torque { @can_give_torques(totals) }
-
-  // It raises no false alarm.
-  claim if result and rating is :speed { totals.peak_step * @rate.units > @peak_speed.units * 1000 }
-  claim if result and rating is :torque and @peak_torque.value() >= 0 {
-    @has_overload(:falling, totals.falling)
-      or @has_overload(:still, totals.still)
-      or @has_overload(:rising, totals.rising)
-  }
 
   match rating {
     :speed => @top_speed(totals) > i128(@peak_speed.units) * 1000
@@ -152,7 +169,7 @@ spec fn Motor.can_drive(self, heading: Heading, group: Accelerations) -> Bool {
   }
 }
 
-spec fn Motor.has_overload(self, heading: Heading, group: Accelerations) -> Bool {
+spec fn Motor.has_overload(self, heading: Heading, group: Group) -> Bool {
   group.frames > 0
     and max(@frame_torque(heading, group.least), @frame_torque(heading, group.most))
       > @peak_torque.value()
@@ -161,11 +178,7 @@ spec fn Motor.has_overload(self, heading: Heading, group: Accelerations) -> Bool
 // The sum of each frame's squared torque, which a motor's heat is proportional to. Multiplying out
 // (inertia * acceleration + steady)^2 leaves only sums that the totals already have.
 pub fn Motor.heat(self, totals: Totals) -> Integer {
-  claim result.value()
-    == @inertia.value() * @inertia.value() * totals.squared_accelerations
-      + @steady_share(:falling, totals.falling)
-      + @steady_share(:still, totals.still)
-      + @steady_share(:rising, totals.rising)
+  claim result.value() == @heat_of(totals.tally())
 
   @inertia
     .mul(@inertia)
@@ -176,7 +189,7 @@ pub fn Motor.heat(self, totals: Totals) -> Integer {
 }
 
 fn Motor.steady_heat(self, heading: Heading, group: Accelerations) -> Integer {
-  claim result.value() == @steady_share(heading, group)
+  claim result.value() == @steady_share(heading, group.group())
 
   steady = @steady_torque(heading)
   @inertia.mul(Integer.from_i128(group.sum))
@@ -185,7 +198,14 @@ fn Motor.steady_heat(self, heading: Heading, group: Accelerations) -> Integer {
     .mul(steady)
 }
 
-spec fn Motor.steady_share(self, heading: Heading, group: Accelerations) -> Int {
+pub spec fn Motor.heat_of(self, tally: Tally) -> Int {
+  @inertia.value() * @inertia.value() * tally.squared_accelerations
+    + @steady_share(:falling, tally.falling)
+    + @steady_share(:still, tally.still)
+    + @steady_share(:rising, tally.rising)
+}
+
+spec fn Motor.steady_share(self, heading: Heading, group: Group) -> Int {
   steady = @load.value() + @friction.value() * heading.sign
   (2 * @inertia.value() * group.sum + steady * group.frames) * steady
 }

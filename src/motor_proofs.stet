@@ -1,51 +1,38 @@
-// Proves that the heat which is worked out from totals is what a sum over the frames would give.
+// Proves that what's worked out from totals is what a look at each frame would give.
 part of motor
 
-// The heat of no frames is 0, and each frame that's added to the totals adds its squared torque.
-pub proof fn heat_is_the_sum_of_squared_torques(
-  motor: Motor,
-  before: Totals,
-  after: Totals,
-  heading: Heading,
-  acceleration: Int,
-) {
-  require after.squared_accelerations == before.squared_accelerations + acceleration * acceleration
-  require gains_frame_if(heading is :falling, before.falling, after.falling, acceleration)
-  require gains_frame_if(heading is :still, before.still, after.still, acceleration)
-  require gains_frame_if(heading is :rising, before.rising, after.rising, acceleration)
-  claim motor.heat(Totals {}).value() == 0
-  claim motor.heat(after).value()
-    == motor.heat(before).value()
-      + motor.frame_torque(heading, acceleration) * motor.frame_torque(heading, acceleration)
+pub proof fn heat_is_the_sum_of_squared_torques(motor: Motor, frames: [Frame]) {
+  claim motor.heat_of(tally_of(frames)) == frames.sum(frame => motor.squared_torque(frame))
 
-  match heading {
-    :falling => frame_adds_its_square(motor, heading, before.falling, after.falling, acceleration)
-    :still => frame_adds_its_square(motor, heading, before.still, after.still, acceleration)
-    :rising => frame_adds_its_square(motor, heading, before.rising, after.rising, acceleration)
+  if frames.last() is some(last) {
+    earlier = frames[..frames.size - 1]
+    heat_is_the_sum_of_squared_torques(motor, earlier)
+    frame_adds_its_heat(motor, tally_of(earlier), last)
   }
 }
 
-spec fn gains_frame_if(
-  gains: Bool,
-  before: Accelerations,
-  after: Accelerations,
-  acceleration: Int,
-) -> Bool {
-  if gains {
-    after.frames == before.frames + 1 and after.sum == before.sum + acceleration
-  } else {
-    after == before
+proof fn frame_adds_its_heat(motor: Motor, before: Tally, frame: Frame) {
+  claim motor.heat_of(before.plus(frame.tally()))
+    == motor.heat_of(before) + motor.squared_torque(frame)
+
+  after = before.plus(frame.tally())
+  match frame.heading() {
+    :falling =>
+      frame_adds_its_square(motor, :falling, before.falling, after.falling, frame.acceleration)
+    :still => frame_adds_its_square(motor, :still, before.still, after.still, frame.acceleration)
+    :rising =>
+      frame_adds_its_square(motor, :rising, before.rising, after.rising, frame.acceleration)
   }
 }
 
 proof fn frame_adds_its_square(
   motor: Motor,
   heading: Heading,
-  before: Accelerations,
-  after: Accelerations,
+  before: Group,
+  after: Group,
   acceleration: Int,
 ) {
-  require gains_frame_if(true, before, after, acceleration)
+  require after.frames == before.frames + 1 and after.sum == before.sum + acceleration
   claim motor.steady_share(heading, after)
       + motor.inertia.value() * motor.inertia.value() * (acceleration * acceleration)
     == motor.steady_share(heading, before)
@@ -55,4 +42,33 @@ proof fn frame_adds_its_square(
   torque = motor.inertia.value() * acceleration + steady
   prove motor.frame_torque(heading, acceleration) * motor.frame_torque(heading, acceleration)
     == torque * torque
+}
+
+// No overload is missed, and there's no false alarm.
+pub proof fn totals_show_every_overload(motor: Motor, rating: PeakRating, frames: [Frame]) {
+  claim motor.is_overloaded_in(rating, tally_of(frames))
+    == any frame in frames { motor.is_overloaded_by(rating, frame) }
+
+  if frames.last() is some(last) {
+    earlier = frames[..frames.size - 1]
+    totals_show_every_overload(motor, rating, earlier)
+    frame_adds_its_overload(motor, rating, tally_of(earlier), last)
+  }
+}
+
+proof fn frame_adds_its_overload(motor: Motor, rating: PeakRating, before: Tally, frame: Frame) {
+  require before.is_sound()
+  claim motor.is_overloaded_in(rating, before.plus(frame.tally()))
+    == (motor.is_overloaded_in(rating, before) or motor.is_overloaded_by(rating, frame))
+
+  group_adds_overload(motor, :falling, before.falling, frame)
+  group_adds_overload(motor, :still, before.still, frame)
+  group_adds_overload(motor, :rising, before.rising, frame)
+}
+
+proof fn group_adds_overload(motor: Motor, heading: Heading, before: Group, frame: Frame) {
+  require before.is_sound()
+  claim motor.has_overload(heading, before.plus(frame.group(heading)))
+    == (motor.has_overload(heading, before)
+      or (frame.heading() == heading and motor.is_overloaded_by(:torque, frame)))
 }
