@@ -128,7 +128,10 @@ pub spec fn Group.is_sound(self) -> Bool {
 }
 
 pub spec fn Tally.is_sound(self) -> Bool {
-  @falling.is_sound() and @still.is_sound() and @rising.is_sound() and @peak_step >= 0
+  @falling.is_sound()
+    and @still.is_sound()
+    and @rising.is_sound()
+    and 0 <= @peak_step <= 2 * max_angle
 }
 
 pub spec fn tally_of(frames: [Frame]) -> Tally {
@@ -144,4 +147,18 @@ pub proof fn tally_counts_each_frame(frames: [Frame]) {
   claim tally.falling.frames + tally.still.frames + tally.rising.frames == frames.size
   claim tally.travel == frames.sum(frame => max(frame.step, -frame.step))
   claim tally.reversals == frames.count(frame => frame.is_reversal)
+}
+
+pub proof fn frames_follow_angles(start: Tracker, angles: [Angle]) {
+  spec frames = start.frames(angles)
+  claim every at, frame in frames {
+    frame.step == angles[at] - (if at == 0 { start.angle } else { angles[at - 1] })
+      and frame.acceleration
+        == frame.step - (if at == 0 { start.step } else { frames[at - 1].step })
+  }
+
+  claim if angles.size > 0 {
+    start.after(angles).angle == angles[angles.size - 1]
+      and start.after(angles).step == frames[angles.size - 1].step
+  }
 }
