@@ -13,6 +13,19 @@ type Lane = Int where 0 <= it < lanes
 // that are each below 2^19.
 const max_block_step = (1 << 18) - 1
 
+// Where a joint is as a block begins.
+spec fn start_of(window: [Angle], last_move: Heading) -> Tracker {
+  require window.size >= 2
+
+  Tracker { angle: window[1], step: window[1] - window[0], last_move }
+}
+
+spec fn block_tally(window: [Angle], last_move: Heading) -> Tally {
+  require window.size >= 2
+
+  tally_of(start_of(window, last_move).frames(window[2..]))
+}
+
 // Follows a block and adds its totals. If it has a step above max_block_step, this changes nothing
 // and returns false.
 fn Tracker.follow_block(edit self, window: [Angle], edit totals: Totals) -> Bool {
@@ -78,12 +91,20 @@ data BlockLanes {
 }
 
 // Adds a vector of frames, apart from the first `skipped`. Returns masks of those that fall and
-// rise.
+// rise, in which the skipped ones look still.
 inline fn BlockLanes.add(edit self, window: [Angle], skipped: i32) -> (u16, u16) {
   require window.size == lanes + 2
+  claim every k in 0..lanes {
+    has_bit(result.0, k) == (k >= skipped and heads(window, k, :falling))
+      and has_bit(result.1, k) == (k >= skipped and heads(window, k, :rising))
+  }
 
   var steps = [i32(0); lanes], accelerations = [i32(0); lanes]
   for k in 0..lanes {
+    invariant every done in 0..k {
+      steps[done] == if done >= skipped { window[done + 2] - window[done + 1] } else { 0 }
+    }
+
     is_new = i32(k) >= skipped
     step = if is_new { window[k + 2] - window[k + 1] } else { 0 }
     acceleration = if is_new { step - (window[k + 1] - window[k]) } else { 0 }
@@ -106,24 +127,38 @@ inline fn BlockLanes.add(edit self, window: [Angle], skipped: i32) -> (u16, u16)
 // Returns a block's totals. If a step is too large, it returns none and leaves `last_move` alone.
 simd fn reduce_block(window: [Angle], edit last_move: Heading) -> Totals? {
   require 2 + lanes <= window.size <= 2 + block_frames
+  claim if result is some(totals) {
+    totals.reversals == block_tally(window, old last_move).reversals
+      and last_move == start_of(window, old last_move).after(window[2..]).last_move
+  } else {
+    last_move == old last_move
+  }
 
-  // These have a bit for each frame. One that's skipped looks still, and so hides no reversal.
+  // These have a bit for each frame.
   var falls = [u8(0); block_frames / 8], rises = [u8(0); block_frames / 8]
   var block = BlockLanes {}
   frames = window.size - 2
   for vector in 0..frames / lanes {
+    invariant marks(falls, window, vector * lanes, :falling)
+    invariant marks(rises, window, vector * lanes, :rising)
+
     window.prefetch((vector + 16) * lanes)
     (falling, rising) = block.add(window[vector * lanes..vector * lanes + lanes + 2], 0)
-    falls.store_le16(2 * vector, falling)
-    rises.store_le16(2 * vector, rising)
+    mark(edit falls, vector, falling)
+    mark(edit rises, vector, rising)
   }
 
   // The last vector overlaps the one before it.
   if frames % lanes != 0 {
-    (falling, rising) = block.add(window[frames - lanes..], i32(lanes - frames % lanes))
-    falls.store_le16(2 * (frames / lanes), falling)
-    rises.store_le16(2 * (frames / lanes), rising)
+    skipped = lanes - frames % lanes
+    (falling, rising) = block.add(window[frames - lanes..], i32(skipped))
+    proof shift_drops_bits(falling, skipped)
+    proof shift_drops_bits(rising, skipped)
+    mark(edit falls, frames / lanes, falling >> skipped)
+    mark(edit rises, frames / lanes, rising >> skipped)
   }
+
+  prove marks(falls, window, frames, :falling) and marks(rises, window, frames, :rising)
 
   var peak_step: u32 = 0, travel: u32 = 0, squared_accelerations = 0
   for k in 0..lanes { peak_step = max(peak_step, block.peak_steps[k]) }
@@ -131,19 +166,7 @@ simd fn reduce_block(window: [Angle], edit last_move: Heading) -> Totals? {
   for k in 0..lanes / 2 { squared_accelerations +%= block.squares[k] }
   if peak_step > max_block_step or (window[1] - window[0]).abs() > max_block_step { return none }
 
-  var falling_frames: Size = 0, rising_frames: Size = 0, reversals: Size = 0
-  for word in 0..frames.ceil_div(64) {
-    (falling, rising) = (falls.load_le64(8 * word), rises.load_le64(8 * word))
-    falling_frames += falling.count_ones()
-    rising_frames += rising.count_ones()
-    reversals += reversal_bits(rising, falling, last_move).count_ones()
-
-    // The masks share no bit, so the greater one has the latest move.
-    if rising != falling {
-      last_move = if rising > falling { :rising } else { :falling }
-    }
-  }
-
+  (falling_frames, rising_frames, reversals) = count_moves(falls, rises, window, edit last_move)
   Totals {
     falling: block.falling.total(falling_frames),
     still: block.still.total(frames - falling_frames - rising_frames),
@@ -153,6 +176,75 @@ simd fn reduce_block(window: [Angle], edit last_move: Heading) -> Totals? {
     travel,
     reversals,
   }
+}
+
+// Stores the bits of one vector's frames.
+inline fn mark(edit bits: [u8], vector: Size, mask: u16) {
+  require 2 * vector + 2 <= bits.size
+  claim bits.size == (old bits).size
+  claim every at in 0..8 * bits.size {
+    bit_at(bits, at)
+      == if at / lanes == vector {
+        has_bit(mask, at - vector * lanes)
+      } else {
+        bit_at(old bits, at)
+      }
+  }
+
+  bits.store_le16(2 * vector, mask)
+}
+
+// Returns how many of a block's frames fall, rise and reverse.
+inline fn count_moves(
+  falls: [u8],
+  rises: [u8],
+  window: [Angle],
+  edit last_move: Heading,
+) -> (Size, Size, Size) {
+  require 2 <= window.size <= 2 + block_frames
+  proved require marks(falls, window, window.size - 2, :falling)
+  proved require marks(rises, window, window.size - 2, :rising)
+  spec start = start_of(window, old last_move)
+  claim are_moves(start, window[2..], result.0, result.1, result.2, last_move)
+
+  var falling_frames: Size = 0, rising_frames: Size = 0, reversals: Size = 0
+  for word in 0..(window.size - 2).ceil_div(64) {
+    invariant are_moves(
+      start,
+      window[2..][..min(64 * word, window.size - 2)],
+      falling_frames,
+      rising_frames,
+      reversals,
+      last_move,
+    )
+
+    (falling, rising) = (falls.load_le64(8 * word), rises.load_le64(8 * word))
+    proof word_has_marks(falls, window, word, :falling)
+    proof word_has_marks(rises, window, word, :rising)
+    turns = reversal_bits(rising, falling, last_move)
+    proof word_adds_moves(
+      start,
+      window,
+      64 * word,
+      rising,
+      falling,
+      turns,
+      falling_frames,
+      rising_frames,
+      reversals,
+      last_move,
+    )
+    falling_frames += falling.count_ones()
+    rising_frames += rising.count_ones()
+    reversals += turns.count_ones()
+
+    // The masks share no bit, so the greater one has the latest move.
+    if rising != falling {
+      last_move = if rising > falling { :rising } else { :falling }
+    }
+  }
+
+  (falling_frames, rising_frames, reversals)
 }
 
 // Marks the frames that move against the latest move before them. A bit is put just after each
@@ -170,12 +262,6 @@ inline fn reversal_bits(rising: u64, falling: u64, last_move: Heading) -> u64 {
   after_rising = ((rising <<% 1) | u64(last_move is :rising)) +% still
   after_falling = ((falling <<% 1) | u64(last_move is :falling)) +% still
   (after_rising & falling) | (after_falling & rising)
-}
-
-spec fn has_bit(mask: u64, k: Int) -> Bool {
-  require 0 <= k < 64
-
-  ((mask >> k) & 1) == 1
 }
 
 // The latest move before frame k is one of `these`. If there's none, the answer is `did_before`.

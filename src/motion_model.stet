@@ -162,3 +162,12 @@ pub proof fn frames_follow_angles(start: Tracker, angles: [Angle]) {
       and start.after(angles).step == frames[angles.size - 1].step
   }
 }
+
+pub proof fn angles_join(start: Tracker, earlier: [Angle], later: [Angle]) {
+  claim start.after(earlier + later) == start.after(earlier).after(later)
+  claim start.frames(earlier + later) == start.frames(earlier) + start.after(earlier).frames(later)
+}
+
+pub proof fn tallies_join(earlier: [Frame], later: [Frame]) {
+  claim tally_of(earlier + later) == tally_of(earlier).plus(tally_of(later))
+}
