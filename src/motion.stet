@@ -3,7 +3,7 @@
 // Everything here is a whole number of thousandths of a degree, or of frames, so totals are exact
 // however the samples are split up. A frame's *step* is its angle less the one before, and its
 // *acceleration* is its step less the one before.
-part motion_blocks, motion_mask_proofs, motion_model
+part motion_blocks, motion_lane_proofs, motion_mask_proofs, motion_model
 
 // With this limit an acceleration fits in a 32-bit lane.
 pub const max_angle = 500_000_000

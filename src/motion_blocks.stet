@@ -6,6 +6,7 @@ import masks
 
 const lanes = 16
 const block_frames = 2048
+const block_vectors = block_frames / lanes
 
 type Lane = Int where 0 <= it < lanes
 
@@ -71,12 +72,33 @@ inline fn HeadingLanes.add(edit self, k: Lane, has_heading: Bool, acceleration: 
   @most[k] = if has_heading { max(@most[k], acceleration) } else { @most[k] }
 }
 
-inline fn HeadingLanes.total(self, frames: Size) -> Accelerations {
+// The frames are left for the masks to count.
+inline fn HeadingLanes.total(self) -> Accelerations {
+  spec fits = every k in 0..lanes { @lane(k).is_within(block_vectors) }
+  claim if fits { result.group() == @up_to(lanes) }
+
   var sum: i32 = 0, least = i32.max_value(), most = i32.min_value()
-  for k in 0..lanes { sum +%= @sum[k] }
-  for k in 0..lanes { least = min(least, @least[k]) }
-  for k in 0..lanes { most = max(most, @most[k]) }
-  Accelerations { frames, sum, least, most }
+  for k in 0..lanes {
+    invariant if fits {
+      sum == @up_to(k).sum and @up_to(k).is_within(k * block_vectors)
+    }
+
+    sum +%= @sum[k]
+  }
+
+  for k in 0..lanes {
+    invariant least == @up_to(k).least
+
+    least = min(least, @least[k])
+  }
+
+  for k in 0..lanes {
+    invariant most == @up_to(k).most
+
+    most = max(most, @most[k])
+  }
+
+  Accelerations { sum, least, most }
 }
 
 // Each lane's share of a block's totals. The lanes only wrap if there's a step above
@@ -94,6 +116,7 @@ data BlockLanes {
 // rise, in which the skipped ones look still.
 inline fn BlockLanes.add(edit self, window: [Angle], skipped: i32) -> (u16, u16) {
   require window.size == lanes + 2
+  claim @gains(old self, window, skipped)
   claim every k in 0..lanes {
     has_bit(result.0, k) == (k >= skipped and heads(window, k, :falling))
       and has_bit(result.1, k) == (k >= skipped and heads(window, k, :rising))
@@ -103,7 +126,15 @@ inline fn BlockLanes.add(edit self, window: [Angle], skipped: i32) -> (u16, u16)
   for k in 0..lanes {
     invariant every done in 0..k {
       steps[done] == if done >= skipped { window[done + 2] - window[done + 1] } else { 0 }
+        and accelerations[done] == new_acceleration(window, done, skipped)
     }
+
+    invariant @squares == old @squares
+    invariant every done in 0..k {
+      lane_gains((old self).lane(done), @lane(done), window, done, skipped)
+    }
+
+    invariant every left in k..lanes { @lane(left) == (old self).lane(left) }
 
     is_new = i32(k) >= skipped
     step = if is_new { window[k + 2] - window[k + 1] } else { 0 }
@@ -116,7 +147,15 @@ inline fn BlockLanes.add(edit self, window: [Angle], skipped: i32) -> (u16, u16)
     (steps[k], accelerations[k]) = (step, acceleration)
   }
 
+  spec moved = self
   for k in 0..lanes / 2 {
+    invariant self == BlockLanes { ..moved, squares: @squares }
+    invariant every done in 0..k {
+      pair_gains(moved.squares[done], @squares[done], window, done, skipped)
+    }
+
+    invariant every left in k..lanes / 2 { @squares[left] == moved.squares[left] }
+
     (even, odd) = (Int(accelerations[2 * k]), Int(accelerations[2 * k + 1]))
     @squares[k] +%= even * even +% odd * odd
   }
@@ -124,11 +163,54 @@ inline fn BlockLanes.add(edit self, window: [Angle], skipped: i32) -> (u16, u16)
   (masks.bitmask_x16(k => steps[k] < 0), masks.bitmask_x16(k => steps[k] > 0))
 }
 
+// The frames and reversals are left for the masks to count.
+inline fn BlockLanes.total(self) -> Totals {
+  spec fits = @is_within(block_vectors)
+  claim every k in 0..lanes { @peak_steps[k] <= result.peak_step }
+  claim if fits {
+    result.tally() == Tally { ..@up_to(lanes), squared_accelerations: @squares_up_to(lanes / 2) }
+  }
+
+  var peak_step: u32 = 0, travel: u32 = 0, squared_accelerations = 0
+  for k in 0..lanes {
+    invariant peak_step == @up_to(k).peak_step
+    invariant every done in 0..k { @peak_steps[done] <= peak_step }
+
+    peak_step = max(peak_step, @peak_steps[k])
+  }
+
+  for k in 0..lanes {
+    invariant if fits {
+      travel == @up_to(k).travel and travel <= k * block_vectors * max_block_step
+    }
+
+    travel +%= @travels[k]
+  }
+
+  for k in 0..lanes / 2 {
+    invariant if fits {
+      squared_accelerations == @squares_up_to(k)
+        and 0 <= squared_accelerations <= k * block_vectors * max_pair
+    }
+
+    squared_accelerations +%= @squares[k]
+  }
+
+  Totals {
+    falling: @falling.total(),
+    still: @still.total(),
+    rising: @rising.total(),
+    squared_accelerations,
+    peak_step,
+    travel,
+  }
+}
+
 // Returns a block's totals. If a step is too large, it returns none and leaves `last_move` alone.
 simd fn reduce_block(window: [Angle], edit last_move: Heading) -> Totals? {
   require 2 + lanes <= window.size <= 2 + block_frames
   claim if result is some(totals) {
-    totals.reversals == block_tally(window, old last_move).reversals
+    totals.tally() == block_tally(window, old last_move)
       and last_move == start_of(window, old last_move).after(window[2..]).last_move
   } else {
     last_move == old last_move
@@ -138,12 +220,17 @@ simd fn reduce_block(window: [Angle], edit last_move: Heading) -> Totals? {
   var falls = [u8(0); block_frames / 8], rises = [u8(0); block_frames / 8]
   var block = BlockLanes {}
   frames = window.size - 2
+  spec start = start_of(window, last_move)
+  proof lanes_start_empty(start, window)
   for vector in 0..frames / lanes {
+    invariant block.has_frames(start, window, vector * lanes, vector)
     invariant marks(falls, window, vector * lanes, :falling)
     invariant marks(rises, window, vector * lanes, :rising)
 
     window.prefetch((vector + 16) * lanes)
+    spec before = block
     (falling, rising) = block.add(window[vector * lanes..vector * lanes + lanes + 2], 0)
+    proof vector_adds_frames(before, block, start, window, vector * lanes, 0, vector)
     mark(edit falls, vector, falling)
     mark(edit rises, vector, rising)
   }
@@ -151,7 +238,9 @@ simd fn reduce_block(window: [Angle], edit last_move: Heading) -> Totals? {
   // The last vector overlaps the one before it.
   if frames % lanes != 0 {
     skipped = lanes - frames % lanes
+    spec before = block
     (falling, rising) = block.add(window[frames - lanes..], i32(skipped))
+    proof vector_adds_frames(before, block, start, window, frames - lanes, skipped, frames / lanes)
     proof shift_drops_bits(falling, skipped)
     proof shift_drops_bits(rising, skipped)
     mark(edit falls, frames / lanes, falling >> skipped)
@@ -160,22 +249,19 @@ simd fn reduce_block(window: [Angle], edit last_move: Heading) -> Totals? {
 
   prove marks(falls, window, frames, :falling) and marks(rises, window, frames, :rising)
 
-  var peak_step: u32 = 0, travel: u32 = 0, squared_accelerations = 0
-  for k in 0..lanes { peak_step = max(peak_step, block.peak_steps[k]) }
-  for k in 0..lanes { travel +%= block.travels[k] }
-  for k in 0..lanes / 2 { squared_accelerations +%= block.squares[k] }
-  if peak_step > max_block_step or (window[1] - window[0]).abs() > max_block_step { return none }
-
-  (falling_frames, rising_frames, reversals) = count_moves(falls, rises, window, edit last_move)
-  Totals {
-    falling: block.falling.total(falling_frames),
-    still: block.still.total(frames - falling_frames - rising_frames),
-    rising: block.rising.total(rising_frames),
-    squared_accelerations,
-    peak_step,
-    travel,
-    reversals,
+  var totals = block.total()
+  if totals.peak_step > max_block_step or (window[1] - window[0]).abs() > max_block_step {
+    return none
   }
+
+  proof lanes_hold_the_block(block, start, window, frames.ceil_div(lanes))
+  proof tally_counts_each_frame(start.frames(window[2..]))
+  (falling_frames, rising_frames, reversals) = count_moves(falls, rises, window, edit last_move)
+  totals.falling.frames = falling_frames
+  totals.still.frames = frames - falling_frames - rising_frames
+  totals.rising.frames = rising_frames
+  totals.reversals = reversals
+  totals
 }
 
 // Stores the bits of one vector's frames.
