@@ -64,20 +64,45 @@ pub data Tracker { angle: Angle, step: Step = 0, last_move: Heading = :still }
 
 // Moves the joint through these angles, one to a frame, and returns their totals.
 pub fn Tracker.follow(edit self, angles: [Angle]) -> Totals {
+  // However the vector code goes about it, that's the same as following one frame at a time.
+  claim self == (old self).after(angles)
+  claim result.tally() == tally_of((old self).frames(angles))
+
   // A block reads the two angles before it, so the first two frames are followed singly.
   var totals = Totals {}, at: Size = min(2, angles.size)
-  for angle in angles[..at] { @follow_frame(angle, edit totals) }
+  @follow_singly(angles[..at], edit totals)
   while angles.size - at >= lanes {
+    invariant at <= angles.size and (at >= 2 or at == angles.size)
+    invariant self == (old self).after(angles[..at])
+    invariant totals.tally() == tally_of((old self).frames(angles[..at]))
+
     end = min(at + block_frames, angles.size)
+    proof follows_on(old self, angles, at, end)
+    proof frames_follow_angles(old self, angles[..at])
+    prove angles[at - 2..end][2..] == angles[at..end]
     if not @follow_block(angles[at - 2..end], edit totals) {
-      for angle in angles[at..end] { @follow_frame(angle, edit totals) }
+      @follow_singly(angles[at..end], edit totals)
     }
 
     at = end
   }
 
-  for angle in angles[at..] { @follow_frame(angle, edit totals) }
+  proof follows_on(old self, angles, at, angles.size)
+  @follow_singly(angles[at..], edit totals)
   totals
+}
+
+inline fn Tracker.follow_singly(edit self, angles: [Angle], edit totals: Totals) {
+  claim self == (old self).after(angles)
+  claim totals.tally() == (old totals).tally().plus(tally_of((old self).frames(angles)))
+
+  for at, angle in angles {
+    invariant self == (old self).after(angles[..at])
+    invariant totals.tally() == (old totals).tally().plus(tally_of((old self).frames(angles[..at])))
+
+    proof one_more_angle(old self, angles, at)
+    @follow_frame(angle, edit totals)
+  }
 }
 
 fn Tracker.follow_frame(edit self, angle: Angle, edit totals: Totals) {

@@ -31,8 +31,17 @@ spec fn block_tally(window: [Angle], last_move: Heading) -> Tally {
 // and returns false.
 fn Tracker.follow_block(edit self, window: [Angle], edit totals: Totals) -> Bool {
   require 2 + lanes <= window.size <= 2 + block_frames
+  proved require self == start_of(window, @last_move)
+  claim if result {
+    self == (old self).after(window[2..])
+      and totals.tally() == (old totals).tally().plus(tally_of((old self).frames(window[2..])))
+  } else {
+    self == old self and totals == old totals
+  }
 
+  proof frames_follow_angles(self, window[2..])
   if is_standing(window) {
+    proof standing_frames(self, window[2..])
     totals.still.add(Accelerations { frames: window.size - 2, least: 0, most: 0 })
   } else {
     totals.add(reduce_block(window, edit @last_move) else return false)
@@ -45,12 +54,19 @@ fn Tracker.follow_block(edit self, window: [Angle], edit totals: Totals) -> Bool
 
 simd fn is_standing(window: [Angle]) -> Bool {
   require window.size >= lanes
+  claim if result {
+    every angle in window { angle == window[0] }
+  }
 
   angle = window[window.size - 1]
   if window[0] != angle { return false }
 
   var changes = [i32(0); lanes], at: Size = 0
   while at + lanes < window.size {
+    invariant at <= window.size
+    invariant every done in 0..at { window[done] == angle or changes[done % lanes] != 0 }
+    invariant at % lanes == 0
+
     for k in 0..lanes { changes[k] |= window[at + k] ^ angle }
     at += lanes
   }

@@ -171,3 +171,26 @@ pub proof fn angles_join(start: Tracker, earlier: [Angle], later: [Angle]) {
 pub proof fn tallies_join(earlier: [Frame], later: [Frame]) {
   claim tally_of(earlier + later) == tally_of(earlier).plus(tally_of(later))
 }
+
+proof fn follows_on(start: Tracker, angles: [Angle], from: Int, to: Int) {
+  require 0 <= from <= to <= angles.size
+
+  spec middle = start.after(angles[..from])
+  claim start.after(angles[..to]) == middle.after(angles[from..to])
+  claim tally_of(start.frames(angles[..to]))
+    == tally_of(start.frames(angles[..from])).plus(tally_of(middle.frames(angles[from..to])))
+
+  prove angles[..to] == angles[..from] + angles[from..to]
+  angles_join(start, angles[..from], angles[from..to])
+  tallies_join(start.frames(angles[..from]), middle.frames(angles[from..to]))
+}
+
+proof fn standing_frames(start: Tracker, angles: [Angle]) {
+  require start.step == 0, every angle in angles { angle == start.angle }
+
+  spec still = Group { frames: angles.size, sum: 0, least: 0, most: 0 }
+  claim start.after(angles) == start
+  claim angles.size == 0 or tally_of(start.frames(angles)) == Tally { ..empty_tally(), still }
+
+  if angles.size > 0 { standing_frames(start, angles[..angles.size - 1]) }
+}
