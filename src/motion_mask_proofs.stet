@@ -182,13 +182,3 @@ proof fn word_adds_moves(
   ones_are_counted(turns)
   greater_mask_moved_last(rising, falling, before)
 }
-
-proof fn one_more_angle(start: Tracker, angles: [Angle], at: Int) {
-  require 0 <= at < angles.size
-
-  spec before = start.after(angles[..at])
-  claim before.angle == if at == 0 { start.angle } else { angles[at - 1] }
-  claim start.after(angles[..at + 1]) == before.moved_to(angles[at])
-  claim tally_of(start.frames(angles[..at + 1]))
-    == tally_of(start.frames(angles[..at])).plus(before.frame_to(angles[at]).tally())
-}

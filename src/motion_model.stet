@@ -163,6 +163,16 @@ pub proof fn frames_follow_angles(start: Tracker, angles: [Angle]) {
   }
 }
 
+pub proof fn one_more_angle(start: Tracker, angles: [Angle], at: Int) {
+  require 0 <= at < angles.size
+
+  spec before = start.after(angles[..at])
+  claim before.angle == if at == 0 { start.angle } else { angles[at - 1] }
+  claim start.after(angles[..at + 1]) == before.moved_to(angles[at])
+  claim tally_of(start.frames(angles[..at + 1]))
+    == tally_of(start.frames(angles[..at])).plus(before.frame_to(angles[at]).tally())
+}
+
 pub proof fn angles_join(start: Tracker, earlier: [Angle], later: [Angle]) {
   claim start.after(earlier + later) == start.after(earlier).after(later)
   claim start.frames(earlier + later) == start.frames(earlier) + start.after(earlier).frames(later)

@@ -1,6 +1,8 @@
 // Follows every joint through a show, and keeps its totals for each scene. The show is cut into
 // stretches, which can be measured at the same time and are then joined in order.
-import ./motion { Angle, Totals, Tracker }
+part show_model
+
+import ./motion { Angle, Heading, Tally, Totals, Tracker, empty_tally, tally_of }
 import ./motor { Motor, PeakRating }
 import ./overloads { Limits }
 import ./rows { Run }
@@ -17,6 +19,8 @@ fn Part.has_overload(self, rating: PeakRating) -> Bool {
 
 // Only the first overload of each rating is kept.
 fn Part.add_overload(edit self, overload: Overload) {
+  claim @totals == old @totals
+
   if @has_overload(overload.rating) { return }
   @overloads.insert(if overload.rating is :speed { 0 } else { @overloads.size }, overload)
 }
@@ -39,65 +43,157 @@ pub fn Wiring.new(motors: [Motor], take columns: List<Size>) -> Wiring {
 
 // The scenes of some successive frames, and where they leave each joint.
 type Passage { trackers: List<Tracker> = [], scenes: List<Scene> = [], frames: Size = 0 }
+  claim have_parts(@scenes, @trackers.size)
 
 // Starts a scene, unless the last one has this name.
 fn Passage.enter(edit self, name: Str) {
+  claim @has_grown(old self, 0) and @has_tracks_of(old self)
+
   if @scenes.last()?.name != name { @start_scene(name) }
 }
 
 fn Passage.start_scene(edit self, name: Str) {
+  claim @has_grown(old self, 0) and @has_tracks_of(old self)
+
   @scenes.push(Scene { name, start: @frames, parts: List.filled(@trackers.size, Part {}) })
 }
 
 fn Passage.advance(edit self, frames: Size) {
+  claim @has_grown(old self, frames) and @has_tracks_of(old self)
+
   @scenes[@scenes.size - 1].frames += frames
   @frames += frames
+  prove every joint in 0..@trackers.size {
+    tally_in(@scenes, joint) == tally_in(old @scenes, joint)
+  } by {
+    same_scenes_same_tally(@scenes, old @scenes, joint)
+  }
 }
 
 fn Passage.follow(edit self, joint: Size, limits: Limits, angles: [Angle]) {
+  claim @has_grown(old self, 0)
+  claim every other in 0..@trackers.size {
+    @track(other)
+      == if other == joint {
+        (old self).track(joint).followed(angles)
+      } else {
+        (old self).track(other)
+      }
+  }
+
   before = @trackers[joint]
   totals = @trackers[joint].follow(angles)
   edit part = @scenes[@scenes.size - 1].parts[joint]
   part.totals.add(totals)
 
+  spec added = part.totals
   for rating in PeakRating.all {
+    invariant part.totals == added
+
     if not limits.are_exceeded(rating, totals) or part.has_overload(rating) { continue }
     frame = @frames + limits.first_overload(rating, before, angles)
     part.add_overload(Overload { rating, frame })
   }
+
+  proof one_scene_gains(old @scenes, @scenes, joint, @scenes.size - 1, totals.tally())
+  prove every other in 0..@trackers.size {
+    if other != joint { tally_in(@scenes, other) == tally_in(old @scenes, other) }
+  } by {
+    same_scenes_same_tally(@scenes, old @scenes, other)
+  }
 }
 
 fn Passage.follow_pose(edit self, wiring: Wiring, pose: [Angle]) {
-  for joint, angle in pose { @follow(joint, wiring.limits[joint], [angle]) }
+  require pose.size == @trackers.size
+  claim @has_grown(old self, 1)
+  claim every joint, angle in pose { @track(joint) == (old self).track(joint).followed([angle]) }
+
+  for joint, angle in pose {
+    invariant @has_grown(old self, 0)
+    invariant every done in 0..joint {
+      @track(done) == (old self).track(done).followed([pose[done]])
+    }
+
+    invariant every left in joint..pose.size { @track(left) == (old self).track(left) }
+
+    @follow(joint, wiring.limits[joint], [angle])
+  }
+
   @advance(1)
 }
 
 // Adds a passage that began where this one ends, but didn't know which way each joint last moved.
 fn Passage.append(edit self, take later: Passage) {
-  for joint, edit tracker in @trackers {
-    (before, after) = (tracker.last_move, later.trackers[joint].last_move)
-    tracker = later.trackers[joint]
-    if after is :still { tracker.last_move = before }
+  require later.trackers.size == @trackers.size
+  proved require frames_in(later.scenes) == later.frames
+  claim @has_grown(old self, later.frames)
+  claim every joint in 0..@trackers.size {
+    @track(joint) == (old self).track(joint).joined(later.track(joint))
+  }
+
+  spec given = later
+  Passage { trackers, scenes, frames } = take later
+  var added = scenes
+  for joint in 0..@trackers.size {
+    invariant @has_grown(old self, 0) and @scenes == old @scenes
+    invariant have_parts(added, @trackers.size) and frames_in(added) == frames
+    invariant every done in 0..joint {
+      Track { tracker: @trackers[done], tally: tally_in(@scenes, done).plus(tally_in(added, done)) }
+        == (old self).track(done).joined(given.track(done))
+    }
+
+    invariant every left in joint..@trackers.size {
+      @trackers[left] == (old @trackers)[left]
+        and tally_in(added, left) == tally_in(given.scenes, left)
+    }
+
+    (before, after) = (@trackers[joint].last_move, trackers[joint].last_move)
+    @trackers[joint] = trackers[joint]
+    if after is :still { @trackers[joint].last_move = before }
     if before is :still or after is :still { continue }
 
     // Going from one heading to the other takes an odd number of reversals.
-    if (after != before) != (reversals_in(later.scenes, joint) % 2 == 1) {
-      reverse_first_move(edit later.scenes, joint)
+    if (after != before) != (reversals_in(added, joint) % 2 == 1) {
+      reverse_first_move(edit added, joint)
     }
   }
 
-  for edit scene in later.scenes { scene.delay(@frames) }
-  @frames += later.frames
-  for scene in take later.scenes {
+  @add_scenes(added, frames)
+}
+
+// The scenes' frames are counted from the end of this passage.
+fn Passage.add_scenes(edit self, take scenes: List<Scene>, frames: Size) {
+  proved require have_parts(scenes, @trackers.size) and frames_in(scenes) == frames
+  claim @has_grown(old self, frames) and @trackers == old @trackers
+  claim every joint in 0..@trackers.size {
+    tally_in(@scenes, joint) == tally_in(old @scenes, joint).plus(tally_in(scenes, joint))
+  }
+
+  for at, next in take scenes {
+    invariant @trackers == old @trackers and @frames == old @frames
+    invariant have_parts(@scenes, @trackers.size)
+    invariant frames_in(@scenes) == frames_in(old @scenes) + frames_in((old scenes)[..at])
+    invariant every joint in 0..@trackers.size {
+      tally_in(@scenes, joint)
+        == tally_in(old @scenes, joint).plus(tally_in((old scenes)[..at], joint))
+    }
+
+    var scene = next
+    scene.delay(@frames)
     if @scenes.last()?.name == scene.name {
       @scenes[@scenes.size - 1].extend(scene)
     } else {
       @scenes.push(scene)
     }
   }
+
+  @frames += frames
 }
 
 fn Scene.delay(edit self, frames: Size) {
+  claim @frames == old @frames and @parts.size == (old @parts).size
+  claim every joint, part in @parts { part.totals == (old @parts)[joint].totals }
+
   @start += frames
   for edit part in @parts {
     for edit overload in part.overloads { overload.frame += frames }
@@ -106,6 +202,11 @@ fn Scene.delay(edit self, frames: Size) {
 
 // Adds the rest of a scene that was cut in two.
 fn Scene.extend(edit self, rest: Scene) {
+  claim @frames == old @frames + rest.frames and @parts.size == (old @parts).size
+  claim every joint in 0..@parts.size {
+    @tally(joint) == (old self).tally(joint).plus(rest.tally(joint))
+  }
+
   @frames += rest.frames
   for joint, edit part in @parts {
     part.totals.add(rest.parts[joint].totals)
@@ -114,14 +215,35 @@ fn Scene.extend(edit self, rest: Scene) {
 }
 
 fn reversals_in(scenes: [Scene], joint: Size) -> Int {
+  claim if every scene in scenes { joint < scene.parts.size } {
+    result == tally_in(scenes, joint).reversals
+  }
+
+  proof reversals_add_up(scenes, joint)
   scenes.sum(scene => scene.parts[joint].totals.reversals)
 }
 
 // Counts a joint's first move in these scenes as a reversal.
 fn reverse_first_move(edit scenes: [Scene], joint: Size) {
-  edit first = scenes.first_where(scene => scene.parts[joint].totals.travel > 0)
+  claim tally_in(scenes, joint) == with_reversals(tally_in(old scenes, joint), 1)
+  claim every other: Size {
+    other == joint or tally_in(scenes, other) == tally_in(old scenes, other)
+  }
+
+  claim frames_in(scenes) == frames_in(old scenes)
+  claim every joints: Size {
+    have_parts(scenes, joints) or not have_parts(old scenes, joints)
+  }
+
+  first = scenes.find_where(scene => scene.parts[joint].totals.travel > 0)
     else panic("a joint that reverses has moved")
-  first.parts[joint].totals.reversals += 1
+  scenes[first].parts[joint].totals.reversals += 1
+  proof one_scene_gains(old scenes, scenes, joint, first, with_reversals(empty_tally(), 1))
+  prove every other: Size {
+    if other != joint { tally_in(scenes, other) == tally_in(old scenes, other) }
+  } by {
+    same_scenes_same_tally(scenes, old scenes, other)
+  }
 }
 
 data Frame { scene: Text, pose: List<Angle> }
@@ -129,6 +251,8 @@ data Frame { scene: Text, pose: List<Angle> }
 // Some successive frames of a show. The accelerations of the first two depend on what came before,
 // so they're kept as they are, and the rest are measured from them.
 pub type Stretch { opening: List<Frame> = [], rest: Passage = Passage {} }
+  claim frames_in(@rest.scenes) == @rest.frames
+  claim @opening.size >= 2 or @rest.scenes.is_empty()
 
 pub fn Stretch.new() -> Stretch { Stretch {} }
 
@@ -150,6 +274,8 @@ pub fn Stretch.add(edit self, wiring: Wiring, run: Run) {
 }
 
 fn Stretch.keep(edit self, take frame: Frame) {
+  require @opening.size < 2
+
   if @opening.first() is some(first) {
     for joint, angle in frame.pose {
       @rest.trackers.push(Tracker { angle, step: angle - first.pose[joint] })
@@ -169,6 +295,7 @@ pub type Show {
   has_moved: List<Bool>,
   reversals: List<Size>,
 }
+  claim @played.frames > 0 or @played.scenes.is_empty()
 
 pub fn Show.new(take wiring: Wiring) -> Show {
   joints = wiring.columns.size
