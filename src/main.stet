@@ -62,7 +62,7 @@ fn measure_piece(
   bytes: Size,
   read: fn(fn([u8]) fails BadLine | io.Error) fails BadLine | io.Error,
 ) -> Measured {
-  var reader = RowReader(copy names, bytes), stretch = Stretch()
+  var reader = RowReader(copy names, bytes), stretch = Stretch(wiring)
   read(lines => reader.read(lines, run => stretch.add(wiring, run))) catch BadLine(bad) {
     return Measured { stretch, lines: reader.lines, bad_line: bad }
   }

@@ -13,12 +13,20 @@ pub data BadLine { line: Size, message: Text }
 
 // Returns the position in `joints` of the joint in each column of angles.
 pub fn read_header(line: [u8], joints: [Joint]) -> List<Size> {
+  claim if succeeds { result.size == joints.size and is_one_each(result) }
+
   cells = read_cells(line, 1)
   ["scene", ..] = cells else fail BadLine { line: 1, message: "the first column must be scene" }
 
   positions = Map.of_pairs(List.filled_by(joints.size, at => (joints[at].name[..], at)))
   var columns = List<Size>(), has_column = List.filled(joints.size, false)
   for name in cells[1..] {
+    invariant has_column.size == joints.size
+    invariant columns.size == has_column.count(has => has)
+    invariant every at in columns { at < joints.size }
+    invariant every at in 0..joints.size { has_column[at] == columns.has(at) }
+    invariant are_distinct(columns)
+
     at = positions.get(name) else fail BadLine { line: 1, message: "the rig has no joint {name}" }
     if has_column[at] {
       fail BadLine { line: 1, message: "there are two columns for {name}" }
@@ -35,6 +43,21 @@ pub fn read_header(line: [u8], joints: [Joint]) -> List<Size> {
   columns
 }
 
+// Each joint has exactly one column, and each column has a joint.
+pub spec fn is_one_each(columns: [Size]) -> Bool {
+  are_distinct(columns)
+    and (every joint in columns { joint < columns.size })
+    and every joint in 0..columns.size {
+      any each in columns { each == joint }
+    }
+}
+
+pub spec fn are_distinct(columns: [Size]) -> Bool {
+  every later in 0..columns.size {
+    every earlier in 0..later { columns[earlier] != columns[later] }
+  }
+}
+
 // Successive frames of one scene, with the angles of each column side by side for the vector code.
 pub type Run {
   pub readonly scene: Text = "",
@@ -44,7 +67,14 @@ pub type Run {
 }
 
 pub fn Run.angles_in(self, column: Size) -> [Angle] {
+  claim result == @column(column) and result.size == @frames
+
   @angles[column * @column_size..column * @column_size + @frames]
+}
+
+pub spec fn Run.column(self, column: Int) -> [Angle] {
+  start = column * @column_size
+  if 0 <= start and start + @frames <= @angles.size { @angles[start..start + @frames] } else { [] }
 }
 
 // A run is passed on once it has about this many angles, so that it stays in a core's cache.

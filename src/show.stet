@@ -5,7 +5,7 @@ part show_model
 import ./motion { Angle, Heading, Tally, Totals, Tracker, empty_tally, tally_of }
 import ./motor { Motor, PeakRating }
 import ./overloads { Limits }
-import ./rows { Run }
+import ./rows { Run, is_one_each }
 
 // The first frame of a scene in which a joint exceeds a peak rating, counted from the show's start.
 pub data Overload { rating: PeakRating, frame: Size }
@@ -33,10 +33,14 @@ const reset_scene = "(reset)"
 
 // `columns` has the position in the rig of each column's joint. Every other list of joints in this
 // module is in the rig's order.
-pub type Wiring { limits: List<Limits>, columns: List<Size> }
+pub type Wiring { limits: List<Limits>, pub readonly columns: List<Size> }
+  claim is_one_each(@columns)
 
 pub fn Wiring.new(motors: [Motor], take columns: List<Size>) -> Wiring {
   require motors.size == columns.size
+  proved require is_one_each(columns)
+  claim result.columns == columns and result.limits.size == motors.size
+  claim every joint, motor in motors { result.limits[joint].motor == motor }
 
   Wiring { limits: motors.map(motor => Limits(motor)), columns }
 }
@@ -250,36 +254,136 @@ data Frame { scene: Text, pose: List<Angle> }
 
 // Some successive frames of a show. The accelerations of the first two depend on what came before,
 // so they're kept as they are, and the rest are measured from them.
-pub type Stretch { opening: List<Frame> = [], rest: Passage = Passage {} }
+pub type Stretch {
+  pub readonly joints: Size,
+  opening: List<Frame> = [],
+  rest: Passage = Passage {},
+  measured: ProofOnly<List<List<Angle>>>,
+}
+  claim @opening.size <= 2 and @measured.size == @joints
+  claim every frame in @opening { frame.pose.size == @joints }
+  claim every angles in @measured { angles.size == @rest.frames }
   claim frames_in(@rest.scenes) == @rest.frames
-  claim @opening.size >= 2 or @rest.scenes.is_empty()
+  claim @opening.size == 2 or @rest == Passage {}
+  claim @opening.size < 2 or are_measured(@opening[0].pose, @opening[1].pose, @rest, @measured)
 
-pub fn Stretch.new() -> Stretch { Stretch {} }
+// The angles that a joint has been given.
+pub spec fn Stretch.angles(self, joint: Int) -> [Angle] {
+  require 0 <= joint < @joints
+
+  @opening.map(frame => frame.angle(joint)) + @measured[joint]
+}
+
+pub fn Stretch.new(wiring: Wiring) -> Stretch {
+  claim result.joints == wiring.columns.size
+  claim every joint in 0..result.joints { result.angles(joint).is_empty() }
+
+  Stretch { joints: wiring.columns.size, measured: proof_only(no_angles(wiring.columns.size)) }
+}
 
 pub fn Stretch.add(edit self, wiring: Wiring, run: Run) {
+  require wiring.columns.size == @joints
+
+  // Every angle in the run goes to its own joint, once and in order.
+  claim @joints == old @joints
+  claim every column, joint in wiring.columns {
+    @angles(joint) == (old self).angles(joint) + run.column(column)
+  }
+
   kept = min(2 - @opening.size, run.frames)
   for frame in 0..kept {
-    var pose = List<Angle>.filled(wiring.columns.size, 0)
-    for column, joint in wiring.columns { pose[joint] = run.angles_in(column)[frame] }
-    @keep(Frame { scene: run.scene, pose })
+    invariant @joints == old @joints and @opening.size == (old @opening).size + frame
+    invariant every column, joint in wiring.columns {
+      frame <= run.column(column).size
+        and @angles(joint) == (old self).angles(joint) + run.column(column)[..frame]
+    }
+
+    @keep(Frame { scene: run.scene, pose: wiring.pose_in(run, frame) })
   }
 
   if kept == run.frames { return }
-  @rest.enter(run.scene)
-  for column, joint in wiring.columns {
-    @rest.follow(joint, wiring.limits[joint], run.angles_in(column)[kept..])
+  spec before = self
+  @rest.follow_run(wiring, run, kept)
+  @measured = proof_only(
+    range_list(0, @joints).map(joint => { @measured[joint] + wiring.angles_of(run, joint, kept) })
+  )
+
+  prove every column, joint in wiring.columns {
+    @measured[joint] == before.measured[joint] + run.column(column)[kept..]
   }
 
-  @rest.advance(run.frames - kept)
+  prove every joint in 0..@joints {
+    @measured[joint].size == @rest.frames
+      and @rest.track(joint)
+        == track_after(@opening[0].pose[joint], @opening[1].pose[joint], @measured[joint])
+  } by {
+    tracks_join(
+      track_from(second_frame(@opening[0].pose[joint], @opening[1].pose[joint])),
+      before.measured[joint],
+      wiring.angles_of(run, joint, kept),
+    )
+  }
+}
+
+fn Wiring.pose_in(self, run: Run, frame: Size) -> List<Angle> {
+  claim result.size == @columns.size
+  claim every column, joint in @columns {
+    frame < run.column(column).size == run.frames and result[joint] == run.column(column)[frame]
+  }
+
+  var pose = List<Angle>.filled(@columns.size, 0)
+  for column, joint in @columns {
+    invariant pose.size == @columns.size
+    invariant every done in 0..column {
+      frame < run.column(done).size == run.frames
+        and pose[@columns[done]] == run.column(done)[frame]
+    }
+
+    pose[joint] = run.angles_in(column)[frame]
+  }
+
+  pose
+}
+
+// Follows a run from its frame `first` on.
+fn Passage.follow_run(edit self, wiring: Wiring, run: Run, first: Size) {
+  require first <= run.frames, wiring.columns.size == @trackers.size
+  claim @has_grown(old self, run.frames - first)
+  claim every column, joint in wiring.columns {
+    run.column(column).size == run.frames
+      and @track(joint) == (old self).track(joint).followed(run.column(column)[first..])
+  }
+
+  @enter(run.scene)
+  for column, joint in wiring.columns {
+    invariant @has_grown(old self, 0)
+    invariant every done in 0..column {
+      run.column(done).size == run.frames
+        and @track(wiring.columns[done])
+          == (old self).track(wiring.columns[done]).followed(run.column(done)[first..])
+    }
+
+    invariant every left in column..wiring.columns.size {
+      @track(wiring.columns[left]) == (old self).track(wiring.columns[left])
+    }
+
+    @follow(joint, wiring.limits[joint], run.angles_in(column)[first..])
+  }
+
+  @advance(run.frames - first)
 }
 
 fn Stretch.keep(edit self, take frame: Frame) {
-  require @opening.size < 2
+  require @opening.size < 2, frame.pose.size == @joints
+  claim @joints == old @joints and @opening.size == (old @opening).size + 1
+  claim every joint in 0..@joints {
+    @angles(joint) == (old self).angles(joint) + [frame.pose[joint]]
+  }
 
   if @opening.first() is some(first) {
-    for joint, angle in frame.pose {
-      @rest.trackers.push(Tracker { angle, step: angle - first.pose[joint] })
-    }
+    @rest.trackers = List.filled_by(@joints, joint => {
+      Tracker { angle: frame.pose[joint], step: frame.pose[joint] - first.pose[joint] }
+    })
   }
 
   @opening.push(frame)

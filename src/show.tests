@@ -7,7 +7,7 @@ fn play_wired(wiring: Wiring, batches: [Str]) -> List<Scene> {
   var show = Show(wiring), scenes = List<Scene>()
   for lines in batches {
     var reader = rows.RowReader(wiring.columns.map(joint => "joint {joint}"), lines.size)
-    var stretch = Stretch()
+    var stretch = Stretch(wiring)
     reader.read(lines, run => stretch.add(wiring, run))
     reader.flush(run => stretch.add(wiring, run))
     show.add(stretch)

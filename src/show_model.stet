@@ -46,6 +46,43 @@ spec fn Passage.has_tracks_of(self, before: Passage) -> Bool {
   }
 }
 
+spec fn no_angles(joints: Int) -> [List<Angle>] {
+  claim result.size == max(joints, 0) and every angles in result { angles.is_empty() }
+
+  if joints <= 0 { [] } else { no_angles(joints - 1) + [[]] }
+}
+
+spec fn Frame.angle(self, joint: Int) -> Angle {
+  if 0 <= joint < @pose.size { @pose[joint] } else { 0 }
+}
+
+// A joint's angles in a run, from its frame `first` on.
+spec fn Wiring.angles_of(self, run: Run, joint: Int, first: Int) -> [Angle] {
+  column = @columns.find_where(each => each == joint) else return []
+  if 0 <= first <= run.column(column).size { run.column(column)[first..] } else { [] }
+}
+
+spec fn second_frame(first: Angle, second: Angle) -> Tracker {
+  Tracker { angle: second, step: second - first }
+}
+
+spec fn track_after(first: Angle, second: Angle, angles: [Angle]) -> Track {
+  track_from(second_frame(first, second)).followed(angles)
+}
+
+// The passage has followed each joint's angles, which come after these two poses.
+spec fn are_measured(
+  first: [Angle],
+  second: [Angle],
+  passage: Passage,
+  angles: [List<Angle>],
+) -> Bool {
+  first.size == second.size == passage.trackers.size == angles.size
+    and every joint in 0..angles.size {
+      passage.track(joint) == track_after(first[joint], second[joint], angles[joint])
+    }
+}
+
 // `later` was measured from where `before` is, but as if the joint hadn't moved yet.
 spec fn is_sequel(before: Tracker, later: Track, angles: [Angle]) -> Bool {
   later == track_from(Tracker { ..before, last_move: :still }).followed(angles)
