@@ -39,6 +39,18 @@ pub spec fn Tracker.frames(self, angles: [Angle]) -> [Frame] {
   @frames(earlier) + [@after(earlier).frame_to(last)]
 }
 
+// A show's angles, and then its reset.
+pub spec fn with_reset(angles: [Angle]) -> [Angle] {
+  first = angles.first() else return []
+  angles + [first, first]
+}
+
+// The frames of a performance that follows another.
+pub spec fn repeated_frames(angles: [Angle]) -> [Frame] {
+  first = angles.first() else return []
+  Tracker { angle: first }.after(with_reset(angles)).frames(with_reset(angles))
+}
+
 // These two are Accelerations and Totals, with no limit on their numbers.
 pub spec data Group { frames: Int, sum: Int, least: Int, most: Int }
 

@@ -2,7 +2,9 @@
 // stretches, which can be measured at the same time and are then joined in order.
 part show_model
 
-import ./motion { Angle, Heading, Tally, Totals, Tracker, empty_tally, tally_of }
+import ./motion {
+  Angle, Heading, Tally, Totals, Tracker, empty_tally, repeated_frames, tally_of, with_reset,
+}
 import ./motor { Motor, PeakRating }
 import ./overloads { Limits }
 import ./rows { Run, is_one_each }
@@ -390,7 +392,8 @@ fn Stretch.keep(edit self, take frame: Frame) {
 }
 
 // `first_moves` has the scenes that are over, and in which some joint first moves. `has_moved` and
-// `reversals` are about all the scenes that have left `played`.
+// `reversals` are about all the scenes that have left `played`. For the proofs, `angles` has all of
+// each joint's angles so far, and `released` the scenes that `take_finished` has returned.
 pub type Show {
   wiring: Wiring,
   opening_pose: List<Angle> = [],
@@ -398,61 +401,213 @@ pub type Show {
   first_moves: List<Scene> = [],
   has_moved: List<Bool>,
   reversals: List<Size>,
+  pub readonly angles: ProofOnly<List<List<Angle>>>,
+  pub readonly released: ProofOnly<List<Scene>> = proof_only([]),
 }
-  claim @played.frames > 0 or @played.scenes.is_empty()
+  claim @reversals.size == @angles.size == @wiring.columns.size
+  claim every angles in @angles { angles.size == @played.frames }
+  claim have_parts(@first_moves, @angles.size)
+  claim frames_in(@released) + frames_in(@first_moves) + frames_in(@played.scenes) == @played.frames
+  claim every joint, count in @reversals { count == @tally_over(joint).reversals }
+  claim @played.frames > 0
+    or (@played == Passage {} and @first_moves.is_empty() and @released.is_empty())
+  claim @played.frames == 0 or @opening_pose.size == @played.trackers.size == @angles.size
+
+  // Between them, the scenes have the totals of every frame so far.
+  claim @played.frames == 0 or every joint, angles in @angles {
+    is_played(angles, @opening_pose[joint], @tally_over(joint), @played.track(joint))
+  }
 
 pub fn Show.new(take wiring: Wiring) -> Show {
+  claim result.angles == no_angles(wiring.columns.size) and result.released.is_empty()
+
   joints = wiring.columns.size
-  Show { wiring, has_moved: List.filled(joints, false), reversals: List<Size>.filled(joints, 0) }
+  Show {
+    wiring,
+    has_moved: List.filled(joints, false),
+    reversals: List<Size>.filled(joints, 0),
+    angles: proof_only(no_angles(joints)),
+  }
 }
 
 // Adds the stretch that comes next.
 pub fn Show.add(edit self, take stretch: Stretch) {
-  for frame in stretch.opening {
-    if @played.frames == 0 {
-      @opening_pose = frame.pose
-      @played.trackers = frame.pose.map(angle => Tracker { angle })
+  require stretch.joints == @wiring.columns.size
+  claim @released == old @released and @angles.size == (old @angles).size
+  claim every joint, angles in @angles { angles == (old @angles)[joint] + stretch.angles(joint) }
+
+  spec given = stretch
+  for at, frame in stretch.opening {
+    invariant @released == old @released and @angles.size == (old @angles).size
+    invariant every joint, angles in @angles {
+      angles == (old @angles)[joint] + given.opening[..at].map(each => each.angle(joint))
     }
 
-    @played.enter(frame.scene)
-    @played.follow_pose(@wiring, frame.pose)
+    @add_frame(frame)
   }
 
-  if stretch.rest.frames > 0 { @played.append(take stretch.rest) }
+  if stretch.rest.frames == 0 { return }
+  spec before = self
+  @played.append(take stretch.rest)
+  @angles =
+    proof_only(range_list(0, @angles.size).map(joint => @angles[joint] + given.measured[joint]))
+  prove every joint, angles in @angles {
+    is_played(angles, @opening_pose[joint], @tally_over(joint), @played.track(joint))
+  } by {
+    prove before.angles[joint]
+      == (old @angles)[joint] + [given.opening[0].pose[joint], given.opening[1].pose[joint]]
+    motion.frames_follow_angles(Tracker { angle: @opening_pose[joint] }, before.angles[joint])
+    joining_is_following(before.played.track(joint), given.rest.track(joint), given.measured[joint])
+    playing_goes_on(
+      before.angles[joint],
+      @opening_pose[joint],
+      @tally_over(joint),
+      before.played.track(joint),
+      given.measured[joint],
+    )
+  }
+}
+
+fn Show.add_frame(edit self, frame: Frame) {
+  proved require frame.pose.size == @angles.size
+  claim @released == old @released and @angles.size == (old @angles).size
+  claim every joint, angles in @angles { angles == (old @angles)[joint] + [frame.pose[joint]] }
+
+  if @played.frames == 0 {
+    @opening_pose = frame.pose
+    @played.trackers = frame.pose.map(angle => Tracker { angle })
+  }
+
+  spec before = @played
+  @played.enter(frame.scene)
+  @played.follow_pose(@wiring, frame.pose)
+  @angles =
+    proof_only(range_list(0, @angles.size).map(joint => @angles[joint] + [frame.pose[joint]]))
+  prove every joint, angles in @angles {
+    is_played(angles, @opening_pose[joint], @tally_over(joint), @played.track(joint))
+  } by {
+    playing_goes_on(
+      (old @angles)[joint],
+      @opening_pose[joint],
+      @tally_over(joint),
+      before.track(joint),
+      [frame.pose[joint]],
+    )
+  }
 }
 
 // Removes and returns the scenes that are over. One in which a joint first moves is held back,
 // since it may yet get a reversal from the end of the show.
 pub fn Show.take_finished(edit self) -> List<Scene> {
+  claim @released == old @released + result and @angles == old @angles
+
   current = @played.scenes.pop() else return []
+  over = replace(edit @played.scenes, [current])
+  spec listed = over
   var finished = List<Scene>()
-  for scene in replace(edit @played.scenes, [current]) {
-    var has_first_move = false
-    for joint, part in scene.parts {
-      @reversals[joint] += part.totals.reversals
-      if @has_moved[joint] or part.totals.travel == 0 { continue }
-      (@has_moved[joint], has_first_move) = (true, true)
+  for at, scene in take over {
+    invariant @reversals.size == @angles.size and have_parts(@first_moves, @angles.size)
+    invariant frames_in(finished) + frames_in(@first_moves)
+      == frames_in(old @first_moves) + frames_in(listed[..at])
+    invariant every joint in 0..@angles.size {
+      tally_in(finished, joint).plus(tally_in(@first_moves, joint))
+          == tally_in(old @first_moves, joint).plus(tally_in(listed[..at], joint))
+        and @reversals[joint] == (old @reversals)[joint] + tally_in(listed[..at], joint).reversals
     }
 
-    if has_first_move { @first_moves.push(scene) } else { finished.push(scene) }
+    add_reversals(edit @reversals, scene)
+    if note_first_moves(edit @has_moved, scene) {
+      @first_moves.push(scene)
+    } else {
+      finished.push(scene)
+    }
+  }
+
+  @released = proof_only(@released + finished)
+  prove every joint in 0..@angles.size {
+    @tally_over(joint) == (old self).tally_over(joint).plus(tally_in(listed, joint))
+      and (old @played).track(joint).tally
+        == tally_in(listed, joint).plus(@played.track(joint).tally)
+  } by {
+    scenes_join(old @released, finished, joint)
+    scenes_join(listed, @played.scenes, joint)
   }
 
   finished
 }
 
+fn add_reversals(edit counts: [Size], scene: Scene) {
+  claim counts.size == (old counts).size
+  claim every joint, count in counts { count == (old counts)[joint] + scene.tally(joint).reversals }
+
+  for joint, edit count in counts { count += scene.parts[joint].totals.reversals }
+}
+
+// Returns true if some joint first moves in this scene.
+fn note_first_moves(edit has_moved: [Bool], scene: Scene) -> Bool {
+  var has_first_move = false
+  for joint, part in scene.parts {
+    if has_moved[joint] or part.totals.travel == 0 { continue }
+    (has_moved[joint], has_first_move) = (true, true)
+  }
+
+  has_first_move
+}
+
 // Returns the remaining scenes of a show that's played over and over, or none if it has no frames.
 pub fn Show.finish(take self) -> List<Scene>? {
+  claim every angles in @angles { angles.is_empty() == (result is none) }
+
+  // With those that were released, they have each frame of a repeated performance once.
+  claim if result is some(scenes) {
+    every joint, angles in @angles {
+      tally_in(@released, joint).plus(tally_in(scenes, joint)) == tally_of(repeated_frames(angles))
+        and frames_in(@released) + frames_in(scenes) == angles.size + 2
+    }
+  }
+
   if @played.frames == 0 { return none }
 
-  @played.start_scene(reset_scene)
-  for _ in 0..2 { @played.follow_pose(@wiring, @opening_pose) }
-  for joint, edit count in @reversals { count += reversals_in(@played.scenes, joint) }
+  spec show = self
+  Show { wiring, opening_pose, played, first_moves, reversals, .. } = take self
+  var ending = played
+  ending.start_scene(reset_scene)
+  ending.follow_pose(wiring, opening_pose)
+  ending.follow_pose(wiring, opening_pose)
+  prove every joint, angles in show.angles {
+    is_played(with_reset(angles), angles[0], show.tally_over(joint), ending.track(joint))
+  } by {
+    tracks_join(show.played.track(joint), [angles[0]], [angles[0]])
+    playing_goes_on(angles, angles[0], show.tally_over(joint), show.played.track(joint), [
+      angles[0],
+      angles[0],
+    ])
+  }
 
   // After an odd number of reversals, a joint's last move is against its first. So its first move
   // in the next performance is one more.
-  var scenes = @first_moves + @played.scenes
-  for joint, count in @reversals {
+  spec ended = ending
+  counts =
+    List.filled_by(reversals.size, joint => reversals[joint] + reversals_in(ending.scenes, joint))
+  var scenes = first_moves + ending.scenes
+  spec once = scenes
+  for joint, count in counts {
+    invariant frames_in(scenes) == frames_in(once)
+    invariant every done in 0..joint {
+      tally_in(scenes, done) == with_reversals(tally_in(once, done), counts[done] % 2)
+    }
+
+    invariant every left in joint..counts.size { tally_in(scenes, left) == tally_in(once, left) }
+
     if count % 2 == 1 { reverse_first_move(edit scenes, joint) }
+  }
+
+  prove every joint, angles in show.angles {
+    tally_in(show.released, joint).plus(tally_in(scenes, joint))
+      == tally_of(repeated_frames(angles))
+  } by {
+    scenes_join(show.first_moves, ended.scenes, joint)
+    repeating_evens_the_reversals(angles)
   }
 
   scenes

@@ -46,7 +46,7 @@ spec fn Passage.has_tracks_of(self, before: Passage) -> Bool {
   }
 }
 
-spec fn no_angles(joints: Int) -> [List<Angle>] {
+pub spec fn no_angles(joints: Int) -> [List<Angle>] {
   claim result.size == max(joints, 0) and every angles in result { angles.is_empty() }
 
   if joints <= 0 { [] } else { no_angles(joints - 1) + [[]] }
@@ -83,6 +83,18 @@ spec fn are_measured(
     }
 }
 
+// The totals of the scenes that have left `played`.
+spec fn Show.tally_over(self, joint: Int) -> Tally {
+  tally_in(@released, joint).plus(tally_in(@first_moves, joint))
+}
+
+// A joint has gone through these angles, from a standstill at the first of them.
+spec fn is_played(angles: [Angle], first: Angle, over: Tally, track: Track) -> Bool {
+  (angles.is_empty() or angles[0] == first)
+    and Track { ..track, tally: over.plus(track.tally) }
+      == track_from(Tracker { angle: first }).followed(angles)
+}
+
 // `later` was measured from where `before` is, but as if the joint hadn't moved yet.
 spec fn is_sequel(before: Tracker, later: Track, angles: [Angle]) -> Bool {
   later == track_from(Tracker { ..before, last_move: :still }).followed(angles)
@@ -107,7 +119,7 @@ spec fn Track.joined(self, later: Track) -> Track {
 }
 
 // The odd-or-even step finds the one reversal that's missed by starting afresh, if there is one.
-pub proof fn joining_is_following(track: Track, later: Track, angles: [Angle]) {
+proof fn joining_is_following(track: Track, later: Track, angles: [Angle]) {
   require is_sequel(track.tracker, later, angles)
   claim track.joined(later) == track.followed(angles)
 
@@ -135,7 +147,29 @@ proof fn fresh_start_misses_one_turn(start: Tracker, angles: [Angle]) {
   }
 }
 
-pub proof fn tracks_join(track: Track, earlier: [Angle], later: [Angle]) {
+proof fn playing_goes_on(angles: [Angle], first: Angle, over: Tally, track: Track, more: [Angle]) {
+  require is_played(angles, first, over, track)
+  require angles.size > 0 or more.is_empty() or more[0] == first
+  claim is_played(angles + more, first, over, track.followed(more))
+
+  tracks_join(track_from(Tracker { angle: first }), angles, more)
+}
+
+// A performance that follows another has the first one's totals, with its reversals made even. It
+// ends as it began, so every later one is the same.
+pub proof fn repeating_evens_the_reversals(angles: [Angle]) {
+  require angles.size > 0
+
+  spec first = track_from(Tracker { angle: angles[0] }).followed(with_reset(angles))
+  claim tally_of(repeated_frames(angles)) == with_reversals(first.tally, first.tally.reversals % 2)
+  claim first.tracker.after(with_reset(angles)) == first.tracker
+
+  motion.frames_follow_angles(Tracker { angle: angles[0] }, with_reset(angles))
+  prove Tracker { ..first.tracker, last_move: :still } == Tracker { angle: angles[0] }
+  fresh_start_misses_one_turn(first.tracker, with_reset(angles))
+}
+
+proof fn tracks_join(track: Track, earlier: [Angle], later: [Angle]) {
   claim track.followed(earlier).followed(later) == track.followed(earlier + later)
 
   motion.angles_join(track.tracker, earlier, later)
