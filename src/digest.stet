@@ -4,7 +4,7 @@ import ./listing { Listing }
 import ./motion { Totals }
 import ./motor { Rate }
 import ./rig { Joint }
-import ./show { Scene }
+import ./show { Scene, frames_in, tally_in }
 
 // List the `top` scenes that cause most wear, and with `every_scene` the figures for all of them.
 pub data Contents { top: Size, every_scene: Bool }
@@ -28,14 +28,41 @@ pub type Digest {
   pub readonly wears: List<SceneWear> = [],
   pub readonly listing: Listing,
 }
+  claim @totals.size == @joints.size
 
 pub fn Digest.new(take joints: List<Joint>, rate: Rate, contents: Contents) -> Digest {
+  claim result.joints == joints and result.frames == 0
+  claim every totals in result.totals { totals == Totals {} }
+
   listing = Listing(joints, rate, contents.every_scene)
   Digest { totals: List.filled(joints.size, Totals {}), joints, top: contents.top, listing }
 }
 
 // Scenes may come in any order.
-pub fn Digest.add(edit self, scene: Scene) {
+pub fn Digest.add_all(edit self, scenes: [Scene]) {
+  claim @has_gained(old self, scenes)
+
+  for at, scene in scenes {
+    invariant @has_gained(old self, scenes[..at])
+
+    @add(scene)
+  }
+}
+
+pub spec fn Digest.has_gained(self, before: Digest, scenes: [Scene]) -> Bool {
+  @joints == before.joints
+    and @frames == before.frames + frames_in(scenes)
+    and every joint, totals in @totals {
+      totals.tally() == before.totals[joint].tally().plus(tally_in(scenes, joint))
+    }
+}
+
+fn Digest.add(edit self, scene: Scene) {
+  claim @joints == old @joints and @frames == old @frames + scene.frames
+  claim every joint, totals in @totals {
+    totals.tally() == (old @totals)[joint].tally().plus(scene.tally(joint))
+  }
+
   @frames += scene.frames
   for joint, edit totals in @totals { totals.add(scene.parts[joint].totals) }
 
@@ -50,6 +77,8 @@ pub fn Digest.add(edit self, scene: Scene) {
 
 // Puts the lists in order, once every scene has been added.
 pub fn Digest.finish(edit self) {
+  claim @joints == old @joints and @frames == old @frames and @totals == old @totals
+
   @rank_wears()
   @listing.finish()
 }

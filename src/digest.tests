@@ -15,7 +15,7 @@ test "the most wearing scenes are kept, and ties stay in the show's order" (
   var rng = random.new(seed), shuffled = copy scenes
   rng.shuffle(edit shuffled)
   var digest = Digest([free_joint()], 10, Contents { top: top % 6, every_scene: false })
-  for scene in shuffled { digest.add(scene) }
+  digest.add_all(shuffled)
   digest.finish()
 
   moving = scenes.filter(scene => scene.parts[0].totals.travel > 0)

@@ -1,13 +1,13 @@
 // Decides whether a show may be run, how long to rest after it, and when a joint is due for
 // service.
 import big { Integer }
-import ./motion { Totals }
+import ./motion { Frame, Totals, tally_of }
 import ./motor { Motor, greater }
 import ./rig { Joint }
 
 // What one performance asks of one motor.
 pub type Duty { pub readonly motor: Motor, pub readonly totals: Totals, pub readonly heat: Integer }
-  claim @heat == @motor.heat(@totals)
+  claim @heat.value() == @motor.heat_of(@totals.tally())
 
 pub fn Duty.new(take motor: Motor, totals: Totals) -> Duty {
   Duty { heat: motor.heat(totals), motor, totals }
@@ -56,6 +56,10 @@ proof fn longer_rest_is_cooler(duty: Duty, rest: Int, longer: Int) {
 }
 
 pub fn Duty.exceeds_a_peak(self) -> Bool {
+  spec tally = @totals.tally()
+  claim result
+    == (@motor.is_overloaded_in(:speed, tally) or @motor.is_overloaded_in(:torque, tally))
+
   @motor.exceeds(:speed, @totals) or @motor.exceeds(:torque, @totals)
 }
 
@@ -101,6 +105,38 @@ pub fn recommended_rest(duties: [Duty]) -> Integer? {
   }
 
   longest
+}
+
+// What a pass promises of one joint, in terms of its frames alone: none of them is beyond a peak
+// rating, and over them and the rest its mean squared torque is within the continuous rating.
+pub proof fn a_pass_harms_no_motor(duties: [Duty], joint: Size, frames: [Frame]) {
+  require joint < duties.size, duties[joint].totals.tally() == tally_of(frames)
+
+  spec its = duties[joint].motor
+  spec (resting, rating) = (its.rest_load.value(), its.continuous_torque.value())
+  claim if recommended_rest(duties) is not none {
+    every frame in frames {
+      not its.is_overloaded_by(:speed, frame) and not its.is_overloaded_by(:torque, frame)
+    }
+  }
+
+  claim if recommended_rest(duties) is some(rest) {
+    1000 * frames.sum(frame => its.squared_torque(frame))
+        + resting * resting * (rest.value() * its.rate.units)
+      <= rating * rating * (1000 * frames.size + rest.value() * its.rate.units)
+  }
+
+  motion.tally_counts_each_frame(frames)
+  motor.heat_is_the_sum_of_squared_torques(its, frames)
+  motor.totals_show_every_overload(its, :speed, frames)
+  motor.totals_show_every_overload(its, :torque, frames)
+  if recommended_rest(duties) is some(rest) {
+    demand = duties[joint]
+    prove demand.stays_cool(rest.value())
+    prove demand.heat.value() == frames.sum(frame => its.squared_torque(frame))
+    prove demand.totals.falling.frames + demand.totals.still.frames + demand.totals.rising.frames
+      == frames.size
+  }
 }
 
 pub type Wear = travel | reversals

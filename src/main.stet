@@ -4,12 +4,13 @@ import cores
 import io
 import system
 import ./digest { Contents, Digest }
+import ./motion { repeated_frames, tally_of }
 import ./motor { Motor, Rate }
 import ./pieces
 import ./report { Report }
 import ./rig { Joint }
 import ./rows { BadLine, RowReader }
-import ./show { Show, Stretch, Wiring }
+import ./show { Show, Stretch, Wiring, frames_in, tally_in }
 
 // Totals the heating, travel and reversals that a show demands of each animatronic joint, and finds
 // how often it can safely repeat. Exits with 0 if the show passes, 1 if it fails, 2 for input that
@@ -72,19 +73,46 @@ fn measure_piece(
 }
 
 // The pieces that have been joined so far, after the header's line.
-data Progress { show: Show, digest: Digest, lines: Size = 1 }
+type Progress { show: Show, digest: Digest, lines: Size = 1 }
+  // The digest has each scene that the show has released, once.
+  claim @digest.totals.size == @show.angles.size and @digest.frames == frames_in(@show.released)
+  claim every joint, totals in @digest.totals { totals.tally() == tally_in(@show.released, joint) }
 
 fn Progress.add(edit self, take piece: Measured) {
+  claim succeeds == (piece.bad_line is none)
+  claim @digest.joints == old @digest.joints
+  claim if succeeds {
+    every joint, angles in @show.angles {
+      angles == (old @show.angles)[joint] + piece.stretch.angles(joint)
+    }
+  }
+
   if piece.bad_line is some(bad) { fail BadLine { ..bad, line: @lines + bad.line } }
   @lines += piece.lines
   @show.add(take piece.stretch)
-  for scene in @show.take_finished() { @digest.add(scene) }
+  finished = @show.take_finished()
+  @digest.add_all(finished)
+  prove every joint, totals in @digest.totals {
+    totals.tally() == tally_in(@show.released, joint)
+  } by {
+    show.scenes_join(old @show.released, finished, joint)
+  }
 }
 
 fn Progress.finish(take self) -> Digest? {
+  claim every angles in @show.angles { angles.is_empty() == (result is none) }
+
+  // Each joint's totals are those of a performance of all its angles, followed a frame at a time.
+  claim if result is some(whole) {
+    whole.joints == @digest.joints and every joint, angles in @show.angles {
+      whole.totals[joint].tally() == tally_of(repeated_frames(angles))
+        and whole.frames == angles.size + 2
+    }
+  }
+
   Progress { show, digest, .. } = take self
   var whole = digest
-  for scene in try show.finish() { whole.add(scene) }
+  whole.add_all(try show.finish())
   whole.finish()
   whole
 }

@@ -13,7 +13,17 @@ import ./motor { Motor, Rate }
 pub type Report { digest: Digest, rate: Rate, duties: List<Duty>, pub readonly rest: Integer? }
   claim @rest == recommended_rest(@duties)
 
+  // Every joint is judged, by its own figures and its own totals.
+  claim @duties.size == @digest.joints.size
+  claim every at, demand in @duties {
+    demand.motor.is_for(@digest.joints[at], @rate) and demand.totals == @digest.totals[at]
+  }
+
 pub fn Report.new(take digest: Digest, rate: Rate) -> Report {
+  claim result.rate == rate
+    and result.digest.joints == digest.joints
+    and result.digest.totals == digest.totals
+
   duties = List.filled_by(digest.joints.size, at => {
     Duty(Motor(digest.joints[at], rate), digest.totals[at])
   })

@@ -433,6 +433,7 @@ pub fn Show.new(take wiring: Wiring) -> Show {
 // Adds the stretch that comes next.
 pub fn Show.add(edit self, take stretch: Stretch) {
   require stretch.joints == @wiring.columns.size
+  claim stretch.joints == @angles.size
   claim @released == old @released and @angles.size == (old @angles).size
   claim every joint, angles in @angles { angles == (old @angles)[joint] + stretch.angles(joint) }
 
