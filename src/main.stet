@@ -137,7 +137,7 @@ fn measure(
       :in_order,
       start,
       range => measure_piece(names, wiring, range.end - range.start, add => {
-        range.read(open, sizes.chunk_bytes, add)
+        _ = range.read(open, sizes.chunk_bytes, add)
       }),
       Progress.add,
     )

@@ -21,7 +21,7 @@ test "ranges give each line once" (sizes: List<u8>, piece: u8, chunk: u8, is_cut
   file = io.open("show")
   var pieces = List<List<u8>>()
   for range in ranges(header.size, file.size(), 1 + piece % 100) {
-    range.read(file, 1 + chunk % 100, lines => pieces.push(copy lines))
+    _ = range.read(file, 1 + chunk % 100, lines => pieces.push(copy lines))
   }
 
   expect_whole_lines(pieces, body)
@@ -33,7 +33,7 @@ test "a line may be much longer than a range, a chunk or the overlap" {
   chunk_bytes = each(100, 100_000)
   var pieces = List<List<u8>>()
   for range in ranges(header.size, file.size(), 1000) {
-    range.read(file, chunk_bytes, lines => pieces.push(copy lines))
+    _ = range.read(file, chunk_bytes, lines => pieces.push(copy lines))
   }
 
   expect_whole_lines(pieces, body)
