@@ -1,6 +1,13 @@
 // These tests run the real main on a simulated machine.
+import random
 import system { FakeDisk }
 import server/scenarios { CommandResult, run_command, start_command, write_file }
+import ./motion { Angle }
+import ./motor { PeakRating }
+import ./plain
+import ./rig { Degrees }
+import ./samples { free_joint }
+import ./show { Overload, Part, Scene }
 
 const rig_file = """
   joint,inertia_kgm2,friction_nm,load_nm,rest_load_nm,continuous_nm,peak_nm,peak_deg_per_s,service_deg,service_reversals
@@ -144,18 +151,30 @@ test "a report that's lost doesn't count as a pass" with scenarios {
   })
 }
 
-// Reads the show as a stream, or else by ranges, as a file is.
-fn measure_in_pieces(show_text: Str, piece_bytes: Size, is_stream: Bool) -> Text? {
+const full_contents = Contents { top: 5, every_scene: true }
+
+fn report_on(take digest: Digest) -> Text {
+  outcome = Report(digest, 2.25)
+  outcome.sections().map(section => outcome.text_of(section).utf8_lossy()).join("")
+}
+
+// Reads the file "show" as a stream, or else by ranges.
+fn read_in_pieces(joints: [Joint], piece_bytes: Size, is_stream: Bool) -> Text? {
+  file = if is_stream { none } else { some(io.open("show")) }
+  half = 1 + piece_bytes / 2
+  sizes = Sizes { range_bytes: piece_bytes, chunk_bytes: half, stream_bytes: half }
+  report_on(try measure(io.reader("show"), file, joints, 2.25, full_contents, sizes))
+}
+
+fn disk_with(show_text: Str) -> FakeDisk {
   var disk = FakeDisk.new()
   disk.files["show"] = copy show_text.bytes
-  with Fs, Disk, FileInfo, FileControl = edit disk {
-    file = if is_stream { none } else { some(io.open("show")) }
-    half = 1 + piece_bytes / 2
-    sizes = Sizes { range_bytes: piece_bytes, chunk_bytes: half, stream_bytes: half }
-    contents = Contents { top: 5, every_scene: true }
-    measured = try measure(io.reader("show"), file, rig.read(rig_file), 2.25, contents, sizes)
-    outcome = Report(measured, 2.25)
-    outcome.sections().map(section => outcome.text_of(section).utf8_lossy()).join("")
+  disk
+}
+
+fn measure_in_pieces(show_text: Str, piece_bytes: Size, is_stream: Bool) -> Text? {
+  with Fs, Disk, FileInfo, FileControl = disk_with(show_text) {
+    read_in_pieces(rig.read(rig_file), piece_bytes, is_stream)
   }
 }
 
@@ -168,4 +187,98 @@ test "it makes no difference where the file is cut into pieces" {
     piece_bytes,
     is_stream,
   ) fails BadLine { line: 9, .. }
+}
+
+// Each joint has its own ratings, so that a mix-up between two of them shows.
+fn random_rig(edit rng: random.Rng) -> List<Joint> {
+  List.filled_by(1 + rng.below(4), at => Joint {
+    ..free_joint(),
+    name: "j{at}",
+    inertia: rig.KilogramSquareMeters(rng.below(150)),
+    friction: rig.NewtonMeters(rng.below(3)),
+    peak_speed: Degrees(1 + rng.below(12)),
+  })
+}
+
+// A joint keeps to one step for a while, and often pauses.
+fn random_angles(edit rng: random.Rng, frames: Size) -> List<Angle> {
+  var angle = rng.below(2000), step = 0
+  patience = 1 + rng.below(frames)
+  List.filled_by(frames, _ => {
+    if rng.below(patience) == 0 { step = (rng.below(3) - 1) * rng.below(4000) }
+    angle += step
+    Angle(angle)
+  })
+}
+
+// `names` has each row's scene, and `angles` each joint's angles.
+fn random_file(edit rng: random.Rng, names: [Text], angles: [List<Angle>]) -> Text {
+  var columns = List.filled_by(angles.size, at => at)
+  rng.shuffle(edit columns)
+  var text = "scene,{columns.map(joint => "j{joint}").join(",")}"
+  for row, name in names {
+    text.add(if rng.below(20) == 0 { "\r\n\n" } else { "\n" })
+    text.add("{name},{columns.map(joint => "{Degrees.units(angles[joint][row])}").join(",")}")
+  }
+
+  text + "\n".repeat(rng.below(2))
+}
+
+fn plain_part(motor: Motor, frames: [plain.Frame], start: Size) -> Part {
+  overloads = PeakRating.all.filter_map(rating => {
+    first = try frames.find_where(frame => motor.exceeds(rating, plain.totals_of([frame])))
+    Overload { rating, frame: start + first }
+  })
+
+  Part { totals: plain.totals_of(frames), overloads }
+}
+
+// Takes each scene's frames from the second of two performances.
+fn plain_report(joints: [Joint], names: [Text], angles: [List<Angle>]) -> Text {
+  frames = angles.map(each_joint => plain.repeated_frames_of(each_joint))
+  var digest = Digest(copy joints, 2.25, full_contents), start: Size = 0
+  for rows in ((copy names) + ["(reset)", "(reset)"]).chunks_by(name => name) {
+    parts = List.filled_by(joints.size, at => {
+      plain_part(Motor(joints[at], 2.25), frames[at][start..start + rows.size], start)
+    })
+
+    digest.add_all([Scene { name: rows[0], start, frames: rows.size, parts }])
+    start += rows.size
+  }
+
+  digest.finish()
+  report_on(digest)
+}
+
+test "any show, cut anywhere, gets the plain version's report" (seed: u64, is_stream: Bool) {
+  var rng = random.new(seed), names = List<Text>()
+  joints = random_rig(edit rng)
+  for _ in 0..=rng.below(5) {
+    names.grow_by(1 + rng.below(1 << rng.below(7)), "s{rng.below(3)}")
+  }
+
+  angles = joints.map(_ => random_angles(edit rng, names.size))
+  with Fs, Disk, FileInfo, FileControl = disk_with(random_file(edit rng, names, angles)) {
+    expect read_in_pieces(joints, 8 + rng.below(16 << rng.below(8)), is_stream)
+      == plain_report(joints, names, angles)
+  }
+}
+
+test "pieces are joined in the file's order, whichever core finishes first" {
+  is_stream = each(false, true)
+  expected = measure_in_pieces(show_file, 1000, false)
+  with Fs, Disk, FileInfo, FileControl = disk_with(show_file) {
+    joints = rig.read(rig_file)
+    expect simulate(only: [], () => read_in_pieces(joints, 10, is_stream)) == expected
+  }
+}
+
+test "a disk that fails gives no report, and never one on part of the show" {
+  is_stream = each(false, true)
+  expected = measure_in_pieces(show_file, 1000, false)
+  with Fs, Disk, FileInfo, FileControl = disk_with(show_file) {
+    joints = rig.read(rig_file)
+    actual = simulate(() => read_in_pieces(joints, 25, is_stream)) catch io.Error(_) { return }
+    expect actual == expected
+  }
 }
