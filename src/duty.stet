@@ -155,6 +155,11 @@ pub fn service_life(joint: Joint, totals: Totals) -> ServiceLife? {
 
   claim if result is some(life) { not is_within_service(joint, totals, life.plays + 1) }
 
+  // Travel is named if one more play would pass its limit.
+  claim if result is some(life) {
+    (life.limit is :travel) == ((life.plays + 1) * totals.travel > joint.service_travel * 1000)
+  }
+
   var life: ServiceLife? = none
   if totals.travel > 0 {
     life = ServiceLife { plays: i128(joint.service_travel) * 1000 / totals.travel, limit: :travel }

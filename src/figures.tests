@@ -1,4 +1,5 @@
 import ./motion { Angle }
+import ./motor { Hertz }
 import ./plain
 import ./rig { Joint }
 import ./samples { free_joint }
@@ -30,4 +31,20 @@ test "a time is the one that big numbers give" (frames: Size, rate: Rate) {
   (thousands, units) = (Integer.from_int(frames).mul_int(1000), Integer.from_int(rate.units))
   expect seconds(frames, rate) == decimal(thousands, units, 3, :half_up)
   expect seconds(1, 2000) == "0.001" and seconds(1, 2000.001) == "0.000"
+}
+
+test "that many shows and their rests fit in an hour, and no more" (
+  frames: u32,
+  rest: u16,
+  thousandths: u32,
+) {
+  rate = Rate(Hertz.units(1 + Int(thousandths)))
+  text = shows_per_hour(3 + Int(frames), Integer.from_int(rest), rate)
+  hundredths = text.replace(".", "").to_int() else panic("{text} isn't a number")
+
+  // These are in thousandths of a frame.
+  cycle = 1000 * (3 + i128(frames)) + i128(rest) * rate.units
+  hour = 3600 * i128(rate.units)
+  expect hundredths * cycle <= 100 * hour
+  expect (hundredths + 1) * cycle > 100 * hour
 }

@@ -1,6 +1,6 @@
 // These tests run the real main on a simulated machine.
 import random
-import system { FakeDisk }
+import system { FakeDisk, FakeStdout }
 import server/scenarios { CommandResult, run_command, start_command, write_file }
 import ./motion { Angle }
 import ./motor { PeakRating }
@@ -122,6 +122,56 @@ test "a joint that can't cool fails the show" with scenarios {
   })
 }
 
+test "the joint that's due first may be anywhere in the rig" with scenarios {
+  (reversals, due) = each(
+    (104, "neck, after 25 shows"),
+    (99, "jaw, after 24 shows"),
+    (7, "jaw, after 1 show"),
+    (3, "jaw, after 0 shows"),
+  )
+
+  with_tool(() => {
+    write_file("rig", rig_file.replace("100000,100", "100000,{reversals}"))
+    expect summary_of("rig show --rate 1").1.last() == "Service is first due on {due}."
+  })
+}
+
+test "a joint past a peak is given no rest, and one that stands still no service" with scenarios {
+  with_tool(() => {
+    outcome = run_command("rig - --rate 1", input: "scene,neck,jaw\na,0,0\na,21,0")
+    expect outcome.exit_code == 1
+    expect outcome.stdout.split_text("\n\n").get(1) == """
+      joint   peak deg/s       peak Nm         RMS Nm  travel deg  reversals  rest s  shows to service
+      neck   21.0 (105%)  20.000 (67%)  20.000 (200%)        42.0          2    FAIL                23
+      jaw       0.0 (0%)    0.000 (0%)     0.000 (0%)         0.0          0       0                 -
+      """
+  })
+}
+
+test "a name can't send control characters to the terminal" with scenarios {
+  with_tool(() => {
+    write_file("rig", rig_file.replace("neck,0,0,20,0", "\u{1b}[2J,0,0,20,10"))
+    outcome =
+      run_command("rig - --rate 1 --scenes", input: "scene,\u{1b}[2J,jaw\n\u{1b},0,0\n\u{1b},21,0")
+    expect outcome.exit_code == 1
+    expect not outcome.stdout.has('\u{1b}')
+  })
+}
+
+test "a long report is printed once and in order, whichever core finishes first" {
+  lines = List.filled_by(400, at => "scene {at},{at % 7},{at % 2 * 30}\n").join("")
+  with Fs, Disk, FileInfo, FileControl = disk_with("scene,jaw,neck\n{lines}") {
+    digest = measure(io.reader("show"), none, rig.read(rig_file), 2.25, full_contents)
+      else panic("there are frames")
+    expected = report_on(digest)
+    expect expected.size > 2 * least_write_bytes
+    with Stdout = FakeStdout.new() {
+      simulate(only: [], () => print_report(Report(digest, 2.25)))
+      expect Stdout.out == expected.bytes
+    }
+  }
+}
+
 test "input that can't be read is refused, with no report" with scenarios {
   with_tool(() => {
     expect run_command("none show --rate 1") == refusal("\"none\": no such file or folder")
@@ -133,6 +183,9 @@ test "input that can't be read is refused, with no report" with scenarios {
       == refusal("-: there are no frames")
     expect run_command("rig - --rate 1", input: "{show_file}\n\nbow,1")
       == refusal("-: expected 3 cells, but found 2, on line 9")
+    expect run_command("rig - --rate 1", input: "scene,jaw,neck\nbow,x,0") == refusal(
+      "-: jaw must be -500000 to 500000 degrees, with at most 3 decimal places, on line 2"
+    )
   })
 }
 

@@ -1,7 +1,7 @@
 const header = "joint,inertia_kgm2,friction_nm,load_nm,rest_load_nm,continuous_nm,peak_nm,"
   + "peak_deg_per_s,service_deg,service_reversals"
 
-fn refusal(text: Str) -> Text {
+fn refusal(text: [u8]) -> Text {
   _ = read(text) catch e { return e.message }
   "accepted"
 }
@@ -32,6 +32,8 @@ test "figures that make no sense are refused" {
   expect refusal("{header}\nneck,1,1,1,1,0,1,1,1,1") == "continuous_nm: must be above 0, on line 2"
   expect refusal("{header}\nneck,1,1,1,1,2,1,1,1,1") == "continuous_nm is above peak_nm, on line 2"
   expect refusal("{header}\nneck,1,1,1,1,1,1,0,1,1") == "peak_deg_per_s: must be above 0, on line 2"
+  expect refusal("{header}\nneck,1,1,1,1,1,1,1,0,1") == "service_deg: must be above 0, on line 2"
+  expect refusal(concat([header, "\nneck", [0xff], ",1,1,1,1,1,1,1,1,1"])) == "the file isn't UTF-8"
   expect refusal("{header}\nneck,1,1,1,1,1,1,1,1,0")
     == "service_reversals: must be above 0, on line 2"
   expect refusal("{header}\nneck,1,1,0.0000001,1,1,1,1,1,1")

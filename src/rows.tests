@@ -300,3 +300,14 @@ test "with any byte changed, a short number is still never misread" {
     if short_angle_of(cell) is some(angle) { expect read_angle(cell.utf8_lossy()) == angle }
   }
 }
+
+test "a scene that outgrows a run loses no row" {
+  joints: List<Text> = ["neck", "jaw", "tail"]
+  lines = List.filled_by(300, row => "w,{row}.000,-{row}.500,0.125\n").join("")
+
+  // With no room asked for, a run holds only one block.
+  var reader = RowReader(joints, 0), batch = Batch {}
+  reader.read(lines, run => batch.add(run, joints.size))
+  reader.flush(run => batch.add(run, joints.size))
+  expect "{reader.lines} {batch.scenes}" == plain_outcome(lines, joints)
+}

@@ -49,6 +49,10 @@ test "the turn between two performances counts, in the first scene that moves" {
   expect reversals("wait,5\nwait,5") == [0, 0]
 }
 
+test "a thousandth of a degree is a first move" {
+  expect reversals("wait,0\nup,0.001\nmore,1\ndown,0") == [0, 1, 0, 1, 0]
+}
+
 test "each joint's turn between performances goes to its own first scene" {
   wiring = Wiring(List.filled(2, Motor(free_joint(), 10)), [0, 1])
   scenes = play_wired(wiring, ["a,0,0\n", "b,1,0\n", "c,2,0\n", "d,2,1\n", "e,1,0\n", "f,0,0\n"])
