@@ -89,6 +89,7 @@ pub fn recommended_rest(duties: [Duty]) -> Integer? {
 
   var longest = Integer.from_int(0)
   for at, duty in duties {
+    // The longest rest so far suits every joint so far.
     invariant every done in duties[..at] {
       done.stays_cool(longest.value()) and not done.overheats_at_rest()
     }
@@ -97,6 +98,8 @@ pub fn recommended_rest(duties: [Duty]) -> Integer? {
     needed = try duty.rest_needed()
     spec longer = max(longest.value(), needed.value())
     proof longer_rest_is_cooler(duty, needed.value(), longer)
+
+    // Making it longer for this joint does the others no harm.
     prove every done in duties[..at] { done.stays_cool(longer) } by {
       longer_rest_is_cooler(done, longest.value(), longer)
     }
@@ -132,8 +135,6 @@ pub proof fn a_pass_harms_no_motor(duties: [Duty], joint: Size, frames: [Frame])
   motor.totals_show_every_overload(its, :torque, frames)
   if recommended_rest(duties) is some(rest) {
     demand = duties[joint]
-    prove demand.stays_cool(rest.value())
-    prove demand.heat.value() == frames.sum(frame => its.squared_torque(frame))
     prove demand.totals.falling.frames + demand.totals.still.frames + demand.totals.rising.frames
       == frames.size
   }

@@ -72,14 +72,12 @@ pub fn Tracker.follow(edit self, angles: [Angle]) -> Totals {
   var totals = Totals {}, at: Size = min(2, angles.size)
   @follow_singly(angles[..at], edit totals)
   while angles.size - at >= lanes {
-    invariant at <= angles.size and (at >= 2 or at == angles.size)
     invariant self == (old self).after(angles[..at])
     invariant totals.tally() == tally_of((old self).frames(angles[..at]))
 
     end = min(at + block_frames, angles.size)
     proof follows_on(old self, angles, at, end)
     proof frames_follow_angles(old self, angles[..at])
-    prove angles[at - 2..end][2..] == angles[at..end]
     if not @follow_block(angles[at - 2..end], edit totals) {
       @follow_singly(angles[at..end], edit totals)
     }

@@ -39,7 +39,6 @@ fn Tracker.follow_block(edit self, window: [Angle], edit totals: Totals) -> Bool
     self == old self and totals == old totals
   }
 
-  proof frames_follow_angles(self, window[2..])
   if is_standing(window) {
     proof standing_frames(self, window[2..])
     totals.still.add(Accelerations { frames: window.size - 2, least: 0, most: 0 })
@@ -63,7 +62,6 @@ simd fn is_standing(window: [Angle]) -> Bool {
 
   var changes = [i32(0); lanes], at: Size = 0
   while at + lanes < window.size {
-    invariant at <= window.size
     invariant every done in 0..at { window[done] == angle or changes[done % lanes] != 0 }
     invariant at % lanes == 0
 
@@ -141,12 +139,6 @@ inline fn BlockLanes.add(edit self, window: [Angle], skipped: i32) -> (u16, u16)
   var steps = [i32(0); lanes], accelerations = [i32(0); lanes]
   for k in 0..lanes {
     invariant every done in 0..k {
-      steps[done] == if done >= skipped { window[done + 2] - window[done + 1] } else { 0 }
-        and accelerations[done] == new_acceleration(window, done, skipped)
-    }
-
-    invariant @squares == old @squares
-    invariant every done in 0..k {
       lane_gains((old self).lane(done), @lane(done), window, done, skipped)
     }
 
@@ -163,15 +155,7 @@ inline fn BlockLanes.add(edit self, window: [Angle], skipped: i32) -> (u16, u16)
     (steps[k], accelerations[k]) = (step, acceleration)
   }
 
-  spec moved = self
   for k in 0..lanes / 2 {
-    invariant self == BlockLanes { ..moved, squares: @squares }
-    invariant every done in 0..k {
-      pair_gains(moved.squares[done], @squares[done], window, done, skipped)
-    }
-
-    invariant every left in k..lanes / 2 { @squares[left] == moved.squares[left] }
-
     (even, odd) = (Int(accelerations[2 * k]), Int(accelerations[2 * k + 1]))
     @squares[k] +%= even * even +% odd * odd
   }
@@ -190,7 +174,6 @@ inline fn BlockLanes.total(self) -> Totals {
   var peak_step: u32 = 0, travel: u32 = 0, squared_accelerations = 0
   for k in 0..lanes {
     invariant peak_step == @up_to(k).peak_step
-    invariant every done in 0..k { @peak_steps[done] <= peak_step }
 
     peak_step = max(peak_step, @peak_steps[k])
   }
@@ -237,8 +220,8 @@ simd fn reduce_block(window: [Angle], edit last_move: Heading) -> Totals? {
   var block = BlockLanes {}
   frames = window.size - 2
   spec start = start_of(window, last_move)
-  proof lanes_start_empty(start, window)
   for vector in 0..frames / lanes {
+    // The lanes have the totals of the frames so far, and the masks have their headings.
     invariant block.has_frames(start, window, vector * lanes, vector)
     invariant marks(falls, window, vector * lanes, :falling)
     invariant marks(rises, window, vector * lanes, :rising)
@@ -257,13 +240,9 @@ simd fn reduce_block(window: [Angle], edit last_move: Heading) -> Totals? {
     spec before = block
     (falling, rising) = block.add(window[frames - lanes..], i32(skipped))
     proof vector_adds_frames(before, block, start, window, frames - lanes, skipped, frames / lanes)
-    proof shift_drops_bits(falling, skipped)
-    proof shift_drops_bits(rising, skipped)
     mark(edit falls, frames / lanes, falling >> skipped)
     mark(edit rises, frames / lanes, rising >> skipped)
   }
-
-  prove marks(falls, window, frames, :falling) and marks(rises, window, frames, :rising)
 
   var totals = block.total()
   if totals.peak_step > max_block_step or (window[1] - window[0]).abs() > max_block_step {

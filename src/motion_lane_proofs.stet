@@ -155,14 +155,6 @@ spec fn BlockLanes.has_frames(
       or every at in 0..done { lane_frame(window, at).tally().peak_step <= max_block_step })
 }
 
-proof fn lanes_start_empty(start: Tracker, window: [Angle]) {
-  require window.size >= 2
-  claim BlockLanes {}.has_frames(start, window, 0, 0)
-
-  prove every k in 0..=lanes { BlockLanes {}.up_to(k) == empty_tally() }
-  prove every k in 0..=lanes / 2 { BlockLanes {}.squares_up_to(k) == 0 }
-}
-
 proof fn lanes_hold_the_block(block: BlockLanes, start: Tracker, window: [Angle], vectors: Int) {
   require window.size >= 2, vectors <= block_vectors
   require block.has_frames(start, window, window.size - 2, vectors)
@@ -173,14 +165,7 @@ proof fn lanes_hold_the_block(block: BlockLanes, start: Tracker, window: [Angle]
   claim block.is_within(block_vectors) and block.up_to(lanes) == tally.in_lanes()
   claim block.squares_up_to(lanes / 2) == tally.squared_accelerations
 
-  prove every at in 2..window.size {
-    -max_block_step <= window[at] - window[at - 1] <= max_block_step
-  } by {
-    prove lane_frame(window, at - 2).tally().peak_step <= max_block_step
-  }
-
   prove is_gentle(window)
-  prove window[2..][..window.size - 2] == window[2..]
 }
 
 proof fn frame_is_added(start: Tracker, window: [Angle], at: Int) {
@@ -243,10 +228,7 @@ proof fn later_frames_cover(start: Tracker, window: [Angle], from: Int, to: Int)
   require 0 <= from <= to <= window.size - 2
   claim tally_up_to(start, window, from).is_covered_by(tally_up_to(start, window, to))
 
-  if from < to {
-    later_frames_cover(start, window, from, to - 1)
-    one_more_angle(start, window[2..], to - 1)
-  }
+  if from < to { later_frames_cover(start, window, from, to - 1) }
 }
 
 proof fn pairs_add_frames(
@@ -305,23 +287,14 @@ proof fn vector_adds_frames(
   claim after.has_frames(start, window, first + lanes, vectors + 1)
 
   spec vector = window[first..first + lanes + 2]
-  prove every k in 0..lanes {
-    new_tally(vector, k, skipped) == new_tally(window, first + k, first + skipped)
-  }
 
-  prove every k in 0..lanes { before.peak_steps[k] <= after.peak_steps[k] } by {
-    prove lane_gains(before.lane(k), after.lane(k), vector, k, skipped)
-  }
+  prove every k in 0..lanes { before.peak_steps[k] <= after.peak_steps[k] }
 
   prove every at in first + skipped..first + lanes {
     lane_frame(window, at).tally().peak_step <= after.peak_steps[at - first]
-  } by {
-    prove lane_gains(before.lane(at - first), after.lane(at - first), vector, at - first, skipped)
   }
 
   if is_gentle(window) {
-    prove is_gentle(vector)
-    prove before.is_within(vectors)
     prove every k in 0..lanes {
       after.lane(k) == before.lane(k).plus(new_tally(vector, k, skipped))
         and after.lane(k).is_within(vectors + 1)
@@ -343,7 +316,6 @@ proof fn vector_adds_frames(
     spec earlier = tally_up_to(start, window, first + skipped).in_lanes()
     spec later = tally_up_to(start, window, first + lanes).in_lanes()
     later_frames_cover(start, window, first + skipped, first + lanes)
-    prove before.up_to(lanes) == earlier
     common_part_cancels(earlier, after.up_to(lanes), later)
   }
 }

@@ -41,13 +41,6 @@ spec fn are_moves(
     and last_move == start.after(angles).last_move
 }
 
-proof fn shift_drops_bits(mask: u16, dropped: Int) {
-  require 0 <= dropped < lanes
-  claim every k in 0..lanes {
-    has_bit(mask >> dropped, k) == (k + dropped < lanes and has_bit(mask, k + dropped))
-  }
-}
-
 proof fn word_has_marks(bits: [u8], window: [Angle], word: Int, heading: Heading) {
   require 0 <= word < block_frames / 64, marks(bits, window, window.size - 2, heading)
   claim is_word_of(bits.load_le64(8 * word), window, 64 * word, heading)
@@ -68,13 +61,7 @@ spec fn ones_below(mask: u64, k: Int) -> Int {
   if k <= 0 { 0 } else { ones_below(mask, k - 1) + Int(has_bit(mask, k - 1)) }
 }
 
-proof fn ones_are_counted(mask: u64) {
-  claim mask.count_ones() == ones_below(mask, 64)
-
-  prove every k in 0..=64 {
-    ones_below(mask, k) == range_list(0, k).count(at => has_bit(mask, at))
-  }
-}
+proof fn ones_are_counted(mask: u64) { claim mask.count_ones() == ones_below(mask, 64) }
 
 // The latest move before a word's frame k, found a frame at a time.
 spec fn move_before(rising: u64, falling: u64, k: Int, before: Heading) -> Heading {
@@ -121,8 +108,6 @@ proof fn greater_mask_moved_last(rising: u64, falling: u64, before: Heading) {
     }
 
   masks_know_the_move(rising, falling, 63, before)
-  moved_last_steps(rising, falling, 63, before is :rising)
-  moved_last_steps(falling, rising, 63, before is :falling)
 }
 
 proof fn masks_are_apart(rising: u64, falling: u64) {

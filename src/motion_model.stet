@@ -202,7 +202,6 @@ proof fn follows_on(start: Tracker, angles: [Angle], from: Int, to: Int) {
   claim tally_of(start.frames(angles[..to]))
     == tally_of(start.frames(angles[..from])).plus(tally_of(middle.frames(angles[from..to])))
 
-  prove angles[..to] == angles[..from] + angles[from..to]
   angles_join(start, angles[..from], angles[from..to])
   tallies_join(start.frames(angles[..from]), middle.frames(angles[from..to]))
 }

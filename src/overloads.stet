@@ -142,10 +142,6 @@ pub simd fn Limits.first_overload(
 
   var at: Size = 0
   while at + 18 <= angles.size {
-    invariant every done in 0..min(at + 2, angles.size) {
-      not @motor.is_overloaded_by(rating, frames[done])
-    }
-
     window = angles[at..at + 18]
     found = masks.bitmask_x16(k => {
       @is_overload(rating, window[k + 2] - window[k + 1], window[k + 1] - window[k])

@@ -22,7 +22,8 @@ pub fn ranges(start: Size, file_size: Size, piece_bytes: Size) -> List<Range> {
 const overlap_bytes = 4096
 
 // Passes the range's lines to `add`, about `chunk_bytes` at a time. The start of a line that a
-// chunk cuts off is read again with the next.
+// chunk cuts off is read again with the next. The result, which is only for proofs, lists what was
+// passed.
 pub fn Range.read<E>(
   self,
   file: io.File,
@@ -43,7 +44,6 @@ pub fn Range.read<E>(
   var buffer = List<u8>(), at = @start - 1, has_started = false, least_bytes: Size = 0
   var passed: ProofOnly<List<List<u8>>> = proof_only([])
   while at < @end {
-    invariant @start - 1 <= at <= @file_size
     invariant every text: List<u8> {
       if text.size == @file_size and io.holds(file.name, text) {
         @has_reached(text, at, has_started, passed)
@@ -55,21 +55,8 @@ pub fn Range.read<E>(
     if file.read_at(at, edit buffer[..size]) < size { fail file.error(:busy) }  // It has shrunk.
 
     chunk = buffer[..size]
-    spec had_started = has_started
-    spec earlier = passed
     (from, upto) = @cut(chunk, at, edit has_started)
     if from < upto { pass_on(chunk[from..upto], edit passed, add) }
-    prove every text: List<u8> {
-      if text.size == @file_size and io.holds(file.name, text) {
-        @has_reached(text, at + upto, has_started, passed)
-      }
-    } by {
-      prove chunk == text[at..at + size]
-      prove @has_reached(text, at, had_started, earlier)
-      prove @is_cut(text, at, had_started, at + from, at + upto, has_started)
-      cut_goes_on(self, text, at, had_started, earlier, at + from, at + upto, has_started)
-      prove chunk[from..upto] == text[at + from..at + upto]
-    }
 
     least_bytes = if upto == 0 { 2 * size } else { 0 }
     at += upto
@@ -96,7 +83,7 @@ fn Range.cut(self, chunk: [u8], at: Size, edit has_started: Bool) -> (Size, Size
   (from, max(from, whole_lines(chunk, @end - at, is_last)))
 }
 
-// This is the only call of `add`, so that a proof knows what it was given.
+// Range.read only calls `add` through this, so that its proof knows what `add` was given.
 inline fn pass_on<E>(lines: [u8], edit passed: ProofOnly<List<List<u8>>>, add: fn([u8]) fails E)
     fails E {
   claim passed == old passed + [lines]

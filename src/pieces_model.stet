@@ -93,24 +93,3 @@ spec fn Range.has_reached(
       passed.is_empty()
     }
 }
-
-proof fn cut_goes_on(
-  range: Range,
-  text: [u8],
-  at: Int,
-  had_started: Bool,
-  passed: [List<u8>],
-  from: Int,
-  to: Int,
-  has_started: Bool,
-) {
-  require text.size == range.file_size
-  require range.has_reached(text, at, had_started, passed)
-  require range.is_cut(text, at, had_started, from, to, has_started)
-  claim range.has_reached(
-    text,
-    to,
-    has_started,
-    if from < to { passed + [text[from..to]] } else { passed },
-  )
-}

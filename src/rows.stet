@@ -21,7 +21,6 @@ pub fn read_header(line: [u8], joints: [Joint]) -> List<Size> {
   positions = Map.of_pairs(List.filled_by(joints.size, at => (joints[at].name[..], at)))
   var columns = List<Size>(), has_column = List.filled(joints.size, false)
   for name in cells[1..] {
-    invariant has_column.size == joints.size
     invariant columns.size == has_column.count(has => has)
     invariant every at in columns { at < joints.size }
     invariant every at in 0..joints.size { has_column[at] == columns.has(at) }

@@ -69,11 +69,6 @@ fn Passage.advance(edit self, frames: Size) {
 
   @scenes[@scenes.size - 1].frames += frames
   @frames += frames
-  prove every joint in 0..@trackers.size {
-    tally_in(@scenes, joint) == tally_in(old @scenes, joint)
-  } by {
-    same_scenes_same_tally(@scenes, old @scenes, joint)
-  }
 }
 
 fn Passage.follow(edit self, joint: Size, limits: Limits, angles: [Angle]) {
@@ -92,10 +87,7 @@ fn Passage.follow(edit self, joint: Size, limits: Limits, angles: [Angle]) {
   edit part = @scenes[@scenes.size - 1].parts[joint]
   part.totals.add(totals)
 
-  spec added = part.totals
   for rating in PeakRating.all {
-    invariant part.totals == added
-
     if not limits.are_exceeded(rating, totals) or part.has_overload(rating) { continue }
     frame = @frames + limits.first_overload(rating, before, angles)
     part.add_overload(Overload { rating, frame })
@@ -334,15 +326,7 @@ fn Wiring.pose_in(self, run: Run, frame: Size) -> List<Angle> {
   }
 
   var pose = List<Angle>.filled(@columns.size, 0)
-  for column, joint in @columns {
-    invariant pose.size == @columns.size
-    invariant every done in 0..column {
-      frame < run.column(done).size == run.frames
-        and pose[@columns[done]] == run.column(done)[frame]
-    }
-
-    pose[joint] = run.angles_in(column)[frame]
-  }
+  for column, joint in @columns { pose[joint] = run.angles_in(column)[frame] }
 
   pose
 }
@@ -358,7 +342,6 @@ fn Passage.follow_run(edit self, wiring: Wiring, run: Run, first: Size) {
 
   @enter(run.scene)
   for column, joint in wiring.columns {
-    invariant @has_grown(old self, 0)
     invariant every done in 0..column {
       run.column(done).size == run.frames
         and @track(wiring.columns[done])

@@ -143,7 +143,6 @@ proof fn fresh_start_misses_one_turn(start: Tracker, angles: [Angle]) {
     fresh_start_misses_one_turn(start, angles[..angles.size - 1])
     motion.one_more_angle(start, angles, angles.size - 1)
     motion.one_more_angle(fresh, angles, angles.size - 1)
-    prove angles[..angles.size] == angles
   }
 }
 
@@ -165,7 +164,6 @@ pub proof fn repeating_evens_the_reversals(angles: [Angle]) {
   claim first.tracker.after(with_reset(angles)) == first.tracker
 
   motion.frames_follow_angles(Tracker { angle: angles[0] }, with_reset(angles))
-  prove Tracker { ..first.tracker, last_move: :still } == Tracker { angle: angles[0] }
   fresh_start_misses_one_turn(first.tracker, with_reset(angles))
 }
 
