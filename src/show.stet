@@ -247,7 +247,8 @@ fn reverse_first_move(edit scenes: [Scene], joint: Size) {
 data Frame { scene: Text, pose: List<Angle> }
 
 // Some successive frames of a show. The accelerations of the first two depend on what came before,
-// so they're kept as they are, and the rest are measured from them.
+// so they're kept as they are, and the rest are measured from them. For the proofs, `measured` has
+// each joint's angles in the rest.
 pub type Stretch {
   pub readonly joints: Size,
   opening: List<Frame> = [],
