@@ -1,5 +1,6 @@
 // These tests run the real main on a simulated machine.
 import random
+import sim
 import system { FakeDisk, FakeStdout }
 import server/scenarios { CommandResult, run_command, start_command, write_file }
 import ./motion { Angle }
@@ -186,6 +187,25 @@ test "input that can't be read is refused, with no report" with scenarios {
     expect run_command("rig - --rate 1", input: "scene,jaw,neck\nbow,x,0") == refusal(
       "-: jaw must be -500000 to 500000 degrees, with at most 3 decimal places, on line 2"
     )
+  })
+}
+
+// Runs the tool, and saves a file just before its nth file operation. Returns none if it has fewer.
+fn run_with_save_at(operation: Int, path: Str, text: Str) -> CommandResult? {
+  (outcome, saved) = sim.pause_at_file_operation(
+    operation,
+    1m,
+    () => run_command("rig show --rate 1"),
+    _ => write_file(path, text),
+  )
+
+  if saved is none { none } else { outcome }
+}
+
+test "a show that gains a scene while it's being read is refused" with scenarios {
+  with_tool(() => {
+    expect run_with_save_at(8, "show", "{show_file}\nlunge,0,500")
+      == refusal("\"show\": it has changed since it was read")
   })
 }
 
