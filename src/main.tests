@@ -209,6 +209,41 @@ test "a show that gains a scene while it's being read is refused" with scenarios
   })
 }
 
+// A file as it might be saved again: with a digit changed, added or removed, or a line.
+fn edited(text: Str, edit rng: random.Rng) -> Text {
+  digits = List.filled_by(text.size, at => at).filter(at => text[at].is_digit())
+  at = digits[rng.below(digits.size)]
+  match rng.below(5) {
+    0 => "{text[..at]}{rng.below(10)}{text[at + 1..]}"
+    1 => "{text[..at]}{rng.below(10)}{text[at..]}"
+    2 => "{text[..at]}{text[at + 1..]}"
+    3 => "{text}\n{text.cut_last('\n').1 else ""}"
+    else => text.cut_last('\n').0
+  }
+}
+
+test "a file that's saved at any point in a run never gets a report on part of it" (seed: u64)
+    with scenarios {
+  var rng = random.new(seed)
+  (path, original) = if rng.below(2) == 0 { ("rig", rig_file) } else { ("show", show_file) }
+  saved = edited(original, edit rng)
+  with_tool(() => {
+    write_file(path, saved)
+    expected = run_command("rig show --rate 1")
+    for operation in 1..100 {
+      write_file(path, original)
+      outcome = run_with_save_at(operation, path, saved) else return
+
+      // The rig is read first, so a save may come too late for it.
+      is_too_late = path == "rig" and outcome == CommandResult { stdout: passing_report }
+      is_refused = outcome.exit_code == 2 and outcome.stdout.is_empty()
+      expect outcome == expected or is_too_late or is_refused
+    }
+
+    panic("a run has fewer file operations than that")
+  })
+}
+
 test "the rate is required, and has to be above 0" with scenarios {
   with_tool(() => {
     expect run_command("rig show").exit_code == 2
