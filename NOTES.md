@@ -36,5 +36,4 @@
   ignored, and so are blank lines and spaces around cells. A cell of the show can't span lines.
 - Torques in the rig may have 6 decimal places, inertia 9, and speeds and the rate 3. Service limits
   are whole numbers. A number that needs more places is refused, and never rounded.
-- A show's file is read up to the size that it had when it was opened. If it shrinks while it's being
-  read, it's refused.
+- A rig or a show whose file changes in size or modification time while it's being read is refused.

@@ -30,8 +30,22 @@ Options is cli.Cli {
 // Holds the message for the user.
 data BadInput { message: Text }
 
+// Refuses a file that changes while `read` runs, as that may have got only part of it, or a mix of
+// two versions. A named pipe's time changes with every write, so it isn't checked.
+fn read_unchanged<T, E>(file: io.File, read: fn() -> T fails E) -> T fails E | io.Error {
+  before = file.stat()
+  contents = read()
+  if before.kind is :file and file.stat() != before { fail file.error(:changed) }
+  contents
+}
+
+fn read_whole(path: Path) -> List<u8> {
+  file = io.open(path)
+  read_unchanged(file, () => file.read_all())
+}
+
 fn read_rig(file: cli.File) -> List<Joint> {
-  rig.read(io.reader(file.path()).read_all()) catch e {
+  rig.read(read_whole(file.path())) catch e {
     fail match e {
       rig.BadRig(bad) => BadInput { message: "{file}: {bad.message}" }
       io.Error(reason) => BadInput { message: "{reason}" }
@@ -157,9 +171,12 @@ fn measure(
 
 fn measure_show(options: Options, joints: [Joint]) -> Digest? {
   file = if options.show.path() is some(path) { io.open(path) } else { io.open_stdin() }
-  input = if file is some(open) { open.reader() } else { io.stdin() }
   contents = Contents { top: options.top, every_scene: options.scenes }
-  measure(input, file, joints, options.rate, contents)
+  if file is some(open) {
+    read_unchanged(open, () => measure(open.reader(), file, joints, options.rate, contents))
+  } else {
+    measure(io.stdin(), none, joints, options.rate, contents)
+  }
 }
 
 fn check_show(options: Options) -> Report {

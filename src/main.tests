@@ -204,7 +204,10 @@ fn run_with_save_at(operation: Int, path: Str, text: Str) -> CommandResult? {
 
 test "a show that gains a scene while it's being read is refused" with scenarios {
   with_tool(() => {
-    expect run_with_save_at(8, "show", "{show_file}\nlunge,0,500")
+    var last = 1
+    while run_with_save_at(last + 1, "show", show_file) is not none { last += 1 }
+
+    expect run_with_save_at(last, "show", "{show_file}\nlunge,0,500")
       == refusal("\"show\": it has changed since it was read")
   })
 }

@@ -52,7 +52,7 @@ pub fn Range.read<E>(
 
     size = min(max(min(chunk_bytes, @end - at + overlap_bytes), least_bytes), @file_size - at)
     buffer.grow_to(size, 0)
-    if file.read_at(at, edit buffer[..size]) < size { fail file.error(:busy) }  // It has shrunk.
+    if file.read_at(at, edit buffer[..size]) < size { fail file.error(:changed) }
 
     chunk = buffer[..size]
     (from, upto) = @cut(chunk, at, edit has_started)

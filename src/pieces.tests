@@ -51,5 +51,5 @@ test "a file that has shrunk is refused" {
   _ = save_lines([1, 2, 3], "")
   file = io.open("show")
   range = Range { start: header.size, end: file.size() + 1, file_size: file.size() + 1 }
-  expect range.read(file, 100, _ => {}) fails io.Error { reason: :busy, .. }
+  expect range.read(file, 100, _ => {}) fails io.Error { reason: :changed, .. }
 }

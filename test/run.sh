@@ -30,6 +30,13 @@ expect_text out 'PASS: rest 15 s'
 expect_exit 1 "$PROGRAM" rig.csv - --rate 3 < show.csv
 expect_text out 'neck exceeds its peak speed'
 
+# A named pipe is written while it's read, and mustn't be taken for a file that has changed.
+mkfifo rig.pipe show.pipe
+(sleep 0.1; cat rig.csv) > rig.pipe &
+(sleep 0.3; cat show.csv) > show.pipe &
+expect_exit 0 "$PROGRAM" rig.pipe show.pipe --rate 1
+expect_text out 'PASS: rest 15 s'
+
 expect_exit 2 "$PROGRAM" rig.csv missing --rate 1
 expect_text err 'no such file or folder'
 
