@@ -81,6 +81,15 @@ test "--top shortens the list of wear, and --scenes lists every scene" with scen
   })
 }
 
+test "a scene with more wear comes first, even if it allows as many whole plays" with scenarios {
+  with_tool(() => {
+    // The neck may travel 1,000 degrees between services.
+    lines = "scene,neck,jaw\nnod,0,0\nnod,255,0\nnod,0,0\nlunge,495,0\nlunge,0,0"
+    expect run_command("rig - --rate 0.01 --top 1", input: lines).stdout.lines().last()
+      == "lunge      neck    300.000  990.0 deg                 1"
+  })
+}
+
 // The exit code, and the report's lines before its first table.
 fn summary_of(arguments: Str, input: Str = "") -> (Int, List<Text>) {
   outcome = run_command(arguments, input: input)
