@@ -1,5 +1,5 @@
 // Keeps just what the report needs of each scene, so that a long show takes little memory.
-import ./duty { ServiceLife, is_within_service, service_life }
+import ./duty { ServiceLife, Wear, is_within_service, service_life }
 import ./listing { Listing }
 import ./motion { Totals }
 import ./motor { Rate }
@@ -91,6 +91,16 @@ fn Digest.rank_wears(edit self) {
 // The first joint that would need service, if each played these totals over and over.
 pub fn first_due(joints: [Joint], totals_of: fn(Size) -> Totals) -> (Size, ServiceLife)? {
   claim is_first_due(joints, joints.size, totals_of, result)
+
+  // No joint uses a greater share of either of its limits than the one that's named.
+  claim if result is some((due, life)) {
+    every at, joint in joints {
+      every other: Wear {
+        other.used_by(totals_of(at)) * life.limit.allowed_for(joints[due])
+          <= life.limit.used_by(totals_of(due)) * other.allowed_for(joint)
+      }
+    }
+  }
 
   var first: (Size, ServiceLife)? = none
   for at, joint in joints {

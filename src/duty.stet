@@ -142,6 +142,14 @@ pub proof fn a_pass_harms_no_motor(duties: [Duty], joint: Size, frames: [Frame])
 
 pub type Wear = travel | reversals
 
+pub spec fn Wear.used_by(self, totals: Totals) -> Int {
+  if self is :travel { totals.travel } else { totals.reversals }
+}
+
+pub spec fn Wear.allowed_for(self, joint: Joint) -> Int {
+  if self is :travel { joint.service_travel * 1000 } else { joint.service_reversals }
+}
+
 // How many whole times some motion can be played from one service to the next, and which limit it
 // comes up against.
 pub data ServiceLife { plays: i128, limit: Wear }
