@@ -27,9 +27,9 @@
   reversal between two performances belongs to the first scene in which that joint moves.
 - Any change of direction is a reversal, even by a thousandth of a degree. There's no dead band.
 - A scene is a run of rows with one name. If the name comes back later, that's another scene.
-- Scenes with equal wear are listed in the show's order, and a tie between joints goes to the first
-  in the rig. A scene in which nothing moves isn't listed.
-- A scene's wear is put down to travel if that allows no more whole plays than its reversals do.
+- Wear is compared exactly, before it's rounded to whole plays or shows. Scenes with equal wear are
+  listed in the show's order. A tie between joints goes to the first in the rig, and one between a
+  joint's limits to travel. A scene in which nothing moves isn't listed.
 - An overload is reported once for each scene, joint and rating, with the time that it first
   happens and the scene's peak. A joint's speed is listed before its torque.
 - The show's columns have to match the rig's joints, in any order. Other columns in the rig are

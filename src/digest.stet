@@ -1,5 +1,5 @@
 // Keeps just what the report needs of each scene, so that a long show takes little memory.
-import ./duty { ServiceLife, Wear, is_within_service, service_life }
+import ./duty { ServiceLife, is_within_service, lasts, outlasts, service_life }
 import ./listing { Listing }
 import ./motion { Totals }
 import ./motor { Rate }
@@ -9,14 +9,12 @@ import ./show { Scene, frames_in, tally_in }
 // List the `top` scenes that cause most wear, and with `every_scene` the figures for all of them.
 pub data Contents { top: Size, every_scene: Bool }
 
-// A scene's wear is judged by how many plays of it alone would bring some joint to its service.
-pub data SceneWear {
-  name: Text,
-  start: Size,
-  joint: Size,
-  life: ServiceLife,
-  travel: i128,
-  reversals: Size,
+// A scene's wear is judged by how soon playing it alone would bring some joint to its service.
+pub data SceneWear { name: Text, start: Size, joint: Size, life: ServiceLife }
+
+fn SceneWear.ranks_above(self, other: SceneWear) -> Bool {
+  @life.is_shorter_than(other.life)
+    or (not other.life.is_shorter_than(@life) and @start < other.start)
 }
 
 // `totals` has each joint's whole show, in the order of `joints`.
@@ -67,8 +65,7 @@ fn Digest.add(edit self, scene: Scene) {
   for joint, edit totals in @totals { totals.add(scene.parts[joint].totals) }
 
   if first_due(@joints, joint => scene.parts[joint].totals) is some((joint, life)) {
-    Totals { travel, reversals, .. } = scene.parts[joint].totals
-    @wears.push(SceneWear { name: scene.name, start: scene.start, joint, life, travel, reversals })
+    @wears.push(SceneWear { name: scene.name, start: scene.start, joint, life })
     if @wears.size / 2 > @top { @rank_wears() }
   }
 
@@ -84,7 +81,7 @@ pub fn Digest.finish(edit self) {
 }
 
 fn Digest.rank_wears(edit self) {
-  @wears.sort_by(wear => (wear.life.plays, wear.start))
+  @wears.sort_with((a, b) => a.ranks_above(b))
   @wears.truncate(@top)
 }
 
@@ -92,14 +89,10 @@ fn Digest.rank_wears(edit self) {
 pub fn first_due(joints: [Joint], totals_of: fn(Size) -> Totals) -> (Size, ServiceLife)? {
   claim is_first_due(joints, joints.size, totals_of, result)
 
-  // No joint uses a greater share of either of its limits than the one that's named.
+  // No joint passes a service limit in this many plays, and this one would in one more.
   claim if result is some((due, life)) {
-    every at, joint in joints {
-      every other: Wear {
-        other.used_by(totals_of(at)) * life.limit.allowed_for(joints[due])
-          <= life.limit.used_by(totals_of(due)) * other.allowed_for(joint)
-      }
-    }
+    not is_within_service(joints[due], totals_of(due), life.plays() + 1)
+      and every at, joint in joints { is_within_service(joint, totals_of(at), life.plays()) }
   }
 
   var first: (Size, ServiceLife)? = none
@@ -108,15 +101,31 @@ pub fn first_due(joints: [Joint], totals_of: fn(Size) -> Totals) -> (Size, Servi
     invariant every done in 0..at { totals_of(done).travel >= 0 }
 
     life = service_life(joint, totals_of(at)) else continue
-    if first is some((_, soonest)) and soonest.plays <= life.plays { continue }
+    if first is some((_, soonest)) {
+      if not life.is_shorter_than(soonest) {
+        proof duty.lasts_a_shorter_life(joint, totals_of(at), life, soonest)
+        continue
+      }
+
+      prove every done in 0..at { outlasts(joints[done], totals_of(done), life) } by {
+        duty.lasts_a_shorter_life(joints[done], totals_of(done), soonest, life)
+      }
+    }
+
     first = (at, life)
+  }
+
+  prove every at, joint in joints {
+    if first is some((_, life)) { is_within_service(joint, totals_of(at), life.plays()) }
+  } by {
+    if first is some((_, life)) { duty.lasts_its_plays(joint, totals_of(at), life) }
   }
 
   first
 }
 
-// None of the first `count` joints passes a service limit in this many plays, and this one is the
-// first that would in one more. There's no such joint only if none of them wears.
+// None of the first `count` joints uses a greater share of a limit than this one, and none before
+// it uses as great a share. There's no such joint only if none of them wears.
 spec fn is_first_due(
   joints: [Joint],
   count: Int,
@@ -128,9 +137,8 @@ spec fn is_first_due(
   match first {
     none => every at in 0..count { totals_of(at).travel == 0 and totals_of(at).reversals == 0 }
     some((due, life)) => due < count
-      and life.plays >= 0
-      and not is_within_service(joints[due], totals_of(due), life.plays + 1)
-      and (every at in 0..count { is_within_service(joints[at], totals_of(at), life.plays) })
-      and (every at in 0..due { is_within_service(joints[at], totals_of(at), life.plays + 1) })
+      and life.is_of(joints[due], totals_of(due))
+      and (every at in 0..count { lasts(joints[at], totals_of(at), life) })
+      and (every at in 0..due { outlasts(joints[at], totals_of(at), life) })
   }
 }

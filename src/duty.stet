@@ -150,34 +150,75 @@ pub spec fn Wear.allowed_for(self, joint: Joint) -> Int {
   if self is :travel { joint.service_travel * 1000 } else { joint.service_reversals }
 }
 
-// How many whole times some motion can be played from one service to the next, and which limit it
-// comes up against.
-pub data ServiceLife { plays: i128, limit: Wear }
+// One play of some motion uses this much of what a limit allows between services.
+pub data ServiceLife { limit: Wear, used: i128, allowed: i128 } where used > 0 and allowed > 0
 
-// Returns none if the motion causes no wear.
+// How many whole times the motion can be played from one service to the next.
+pub fn ServiceLife.plays(self) -> i128 {
+  claim result >= 0 and result * @used <= @allowed < (result + 1) * @used
+
+  @allowed / @used
+}
+
+// Compares exactly, since lives with the same whole plays can be far apart.
+pub fn ServiceLife.is_shorter_than(self, other: ServiceLife) -> Bool {
+  claim result == (@allowed * other.used < other.allowed * @used)
+
+  if @allowed.checked_mul(other.used) is some(own)
+      and other.allowed.checked_mul(@used) is some(others) {
+    return own < others
+  }
+
+  product(@allowed, other.used).compare(product(other.allowed, @used)) < 0
+}
+
+fn product(a: i128, b: i128) -> Integer { Integer.from_i128(a).mul(Integer.from_i128(b)) }
+
+pub spec fn ServiceLife.is_of(self, joint: Joint, totals: Totals) -> Bool {
+  @used == @limit.used_by(totals) and @allowed == @limit.allowed_for(joint)
+}
+
+// The joint would reach neither of its limits before this life ends.
+pub spec fn lasts(joint: Joint, totals: Totals, life: ServiceLife) -> Bool {
+  totals.travel * life.allowed <= life.used * (joint.service_travel * 1000)
+    and totals.reversals * life.allowed <= life.used * joint.service_reversals
+}
+
+// It would only reach them afterward.
+pub spec fn outlasts(joint: Joint, totals: Totals, life: ServiceLife) -> Bool {
+  totals.travel * life.allowed < life.used * (joint.service_travel * 1000)
+    and totals.reversals * life.allowed < life.used * joint.service_reversals
+}
+
+// The limit that the motion reaches first, or none if it causes no wear. A tie goes to travel.
 pub fn service_life(joint: Joint, totals: Totals) -> ServiceLife? {
   require totals.travel >= 0
   claim (result is none) == (totals.travel == 0 and totals.reversals == 0)
-  claim if result is some(life) {
-    life.plays >= 0 and is_within_service(joint, totals, life.plays)
-  }
+  claim if result is some(life) { life.is_of(joint, totals) and lasts(joint, totals, life) }
+  claim if result is some(life) { is_within_service(joint, totals, life.plays()) }
+  claim if result is some(life) { not is_within_service(joint, totals, life.plays() + 1) }
 
-  claim if result is some(life) { not is_within_service(joint, totals, life.plays + 1) }
-
-  // Travel is named if one more play would pass its limit.
+  // Travel is named unless it has some life left.
   claim if result is some(life) {
-    (life.limit is :travel) == ((life.plays + 1) * totals.travel > joint.service_travel * 1000)
+    (life.limit is :travel)
+      == (totals.travel * life.allowed == life.used * joint.service_travel * 1000)
   }
 
   var life: ServiceLife? = none
   if totals.travel > 0 {
-    life = ServiceLife { plays: i128(joint.service_travel) * 1000 / totals.travel, limit: :travel }
+    allowed = i128(joint.service_travel) * 1000
+    life = ServiceLife { limit: :travel, used: totals.travel, allowed }
   }
 
   if totals.reversals > 0 {
-    plays = joint.service_reversals / totals.reversals
-    if life is some(by_travel) and by_travel.plays <= plays { return life }
-    life = ServiceLife { plays, limit: :reversals }
+    by_reversals = ServiceLife {
+      limit: :reversals,
+      used: totals.reversals,
+      allowed: joint.service_reversals,
+    }
+
+    if life is some(by_travel) and not by_reversals.is_shorter_than(by_travel) { return life }
+    life = by_reversals
   }
 
   life
@@ -186,4 +227,30 @@ pub fn service_life(joint: Joint, totals: Totals) -> ServiceLife? {
 pub spec fn is_within_service(joint: Joint, totals: Totals, plays: Int) -> Bool {
   plays * totals.travel <= joint.service_travel * 1000
     and plays * totals.reversals <= joint.service_reversals
+}
+
+pub proof fn lasts_a_shorter_life(
+  joint: Joint,
+  totals: Totals,
+  life: ServiceLife,
+  shorter: ServiceLife,
+) {
+  require lasts(joint, totals, life), not life.is_shorter_than(shorter)
+  claim lasts(joint, totals, shorter)
+  claim if shorter.is_shorter_than(life) { outlasts(joint, totals, shorter) }
+
+  shares_are_ordered(totals.travel, joint.service_travel * 1000, life, shorter)
+  shares_are_ordered(totals.reversals, joint.service_reversals, life, shorter)
+}
+
+proof fn shares_are_ordered(used: Int, allowed: Int, life: ServiceLife, shorter: ServiceLife) {
+  require allowed > 0, used * life.allowed <= life.used * allowed
+  require not life.is_shorter_than(shorter)
+  claim used * shorter.allowed <= shorter.used * allowed
+  claim if shorter.is_shorter_than(life) { used * shorter.allowed < shorter.used * allowed }
+}
+
+pub proof fn lasts_its_plays(joint: Joint, totals: Totals, life: ServiceLife) {
+  require totals.travel >= 0, lasts(joint, totals, life)
+  claim is_within_service(joint, totals, life.plays())
 }

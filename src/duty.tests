@@ -41,12 +41,22 @@ test "a move past a peak rating fails, though rest would cool the motor" {
   expect rest_for([Duty(Motor(free_joint(), 10), totals_of([10_001]))]) is none
 }
 
+fn plays_and_limit(joint: Joint, totals: Totals) -> (i128, Wear)? {
+  service_life(joint, totals).map(life => (life.plays(), life.limit))
+}
+
 test "service is due at whichever limit comes first" {
   totals = totals_of([1000, 0, 1000, 500])  // 3.5 degrees, and 3 reversals.
-  expect service_life(Joint { ..free_joint(), service_travel: 35 }, totals)
-    == ServiceLife { plays: 10, limit: :travel }
-  expect service_life(Joint { ..free_joint(), service_reversals: 29 }, totals)
-    == ServiceLife { plays: 9, limit: :reversals }
-  expect service_life(Joint { ..free_joint(), service_travel: 3 }, totals)?.plays == 0
+  expect plays_and_limit(Joint { ..free_joint(), service_travel: 35 }, totals) == (10, :travel)
+  expect plays_and_limit(Joint { ..free_joint(), service_reversals: 29 }, totals) == (9, :reversals)
+  expect service_life(Joint { ..free_joint(), service_travel: 3 }, totals)?.plays() == 0
   expect service_life(free_joint(), totals_of([0, 0])) is none
+}
+
+test "lives are compared exactly, however large their numbers" {
+  size = each(i128(10), i128(1) << 100)
+  shorter = ServiceLife { limit: :travel, used: size + 1, allowed: size + 2 }
+  longer = ServiceLife { limit: :travel, used: size, allowed: size + 1 }
+  expect shorter.is_shorter_than(longer)
+  expect not longer.is_shorter_than(shorter) and not longer.is_shorter_than(longer)
 }

@@ -76,7 +76,7 @@ fn Report.summary(self) -> Text {
 
   lines.push("The show lasts {figures.seconds(@digest.frames, @rate)} s.")
   lines.push(match first_due(@digest.joints, at => @duties[at].totals) {
-    some((at, life)) => "Service is first due on {@name_of(at)}, after {shows(life.plays)}."
+    some((at, life)) => "Service is first due on {@name_of(at)}, after {shows(life.plays())}."
     none => "No joint moves, so none wears."
   })
 
@@ -102,7 +102,7 @@ fn Report.joint_table(self) -> Text {
     )
     row.push(
       if service_life(@digest.joints[at], demand.totals) is some(life) {
-        "{life.plays}"
+        "{life.plays()}"
       } else {
         "-"
       }
@@ -117,12 +117,12 @@ fn Report.wear_table(self) -> Text {
   var rows: List<List<Text>> = [["most wear", "joint", "starts s", "by", "plays to service"]]
   for wear in @digest.wears {
     cause = match wear.life.limit {
-      :travel => "{figures.travel(Totals { travel: wear.travel })} deg"
-      :reversals => wear.reversals.with_noun("reversal", "reversals")
+      :travel => "{figures.travel(Totals { travel: wear.life.used })} deg"
+      :reversals => Int(wear.life.used).with_noun("reversal", "reversals")
     }
 
     start = figures.seconds(wear.start, @rate)
-    rows.push([wear.name, @name_of(wear.joint), start, cause, "{wear.life.plays}"])
+    rows.push([wear.name, @name_of(wear.joint), start, cause, "{wear.life.plays()}"])
   }
 
   format_table(rows, name_columns: 2)
