@@ -59,6 +59,20 @@ test "a show that passes" with scenarios {
   })
 }
 
+test "blank lines, and spaces around quotes, are ignored in both files" with scenarios {
+  (path, text) = each<(Text, Text)>(
+    ("show", "\n{show_file}"),
+    ("show", show_file.replace("scene,jaw", "scene, \"jaw\"")),
+    ("rig", "{rig_file}\n  \n"),
+    ("rig", rig_file.replace("jaw,", "\"jaw\" ,")),
+  )
+
+  with_tool(() => {
+    write_file(path, text)
+    expect run_command("rig show --rate 1") == CommandResult { stdout: passing_report }
+  })
+}
+
 test "--top shortens the list of wear, and --scenes lists every scene" with scenarios {
   with_tool(() => {
     expect run_command("rig show --rate 1 --top 1").stdout
