@@ -1,4 +1,5 @@
 // These tests run the real main on a simulated machine.
+import csv
 import random
 import sim
 import system { FakeDisk, FakeStdout }
@@ -70,6 +71,42 @@ test "blank lines, and spaces around quotes, are ignored in both files" with sce
   with_tool(() => {
     write_file(path, text)
     expect run_command("rig show --rate 1") == CommandResult { stdout: passing_report }
+  })
+}
+
+fn random_spaces(edit rng: random.Rng) -> Text { ["", "", " ", "\t  "][rng.below(4)] }
+
+// The same cells, with blank lines, spaces, quotes and either line ending wherever they may go.
+fn laid_out(text: Str, edit rng: random.Rng) -> Text {
+  var lines = List<Text>()
+  for row in csv.rows(text, ',') {
+    cells = row.map(cell => {
+      quote = if cell.has(',') or rng.below(3) == 0 { "\"" } else { "" }
+      "{random_spaces(edit rng)}{quote}{cell}{quote}{random_spaces(edit rng)}"
+    })
+
+    lines.push(cells.join(","))
+  }
+
+  for _ in 0..rng.below(5) {
+    lines.insert(rng.below(lines.size + 1), random_spaces(edit rng))
+  }
+
+  lines.map(line => line + ["\n", "\r\n"][rng.below(2)]).join("")
+}
+
+test "a file's layout changes no report, and a bad line keeps its number" (seed: u64)
+    with scenarios {
+  var rng = random.new(seed)
+  (rig_text, show_text) = (laid_out(rig_file, edit rng), laid_out(show_file, edit rng))
+  (good, bad) = [("scene", "act"), ("90", "9x")][rng.below(2)]
+  bad_line = 1 + show_text.cut_text(good).0.count("\n")
+  with_tool(() => {
+    write_file("rig", rig_text)
+    write_file("show", show_text)
+    expect run_command("rig show --rate 1") == CommandResult { stdout: passing_report }
+    expect run_command("rig - --rate 1", input: show_text.replace(good, bad)).stderr
+      .ends_with(", on line {bad_line}\n")
   })
 }
 
