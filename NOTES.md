@@ -33,7 +33,8 @@
 - An overload is reported once for each scene, joint and rating, with the time that it first
   happens and the scene's peak. A joint's speed is listed before its torque.
 - The show's columns have to match the rig's joints, in any order. Other columns in the rig are
-  ignored, and so are blank lines and spaces around cells. A cell of the show can't span lines.
+  ignored, but no two may have the same name. Blank lines and spaces around cells are ignored in
+  both files. A cell of the show can't span lines.
 - Torques in the rig may have 6 decimal places, inertia 9, and speeds and the rate 3. Service limits
   are whole numbers. A number that needs more places is refused, and never rounded.
 - A rig or a show whose file changes in size or modification time while it's being read is refused.

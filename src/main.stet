@@ -86,8 +86,8 @@ fn measure_piece(
   Measured { stretch, lines: reader.lines, bad_line: none }
 }
 
-// The pieces that have been joined so far, after the header's line.
-type Progress { show: Show, digest: Digest, lines: Size = 1 }
+// The pieces that have been joined so far. `lines` counts theirs, and those up to the header.
+type Progress { show: Show, digest: Digest, lines: Size }
   // The digest has each scene that the show has released, once.
   claim @digest.totals.size == @show.angles.size and @digest.frames == frames_in(@show.released)
   claim every joint, totals in @digest.totals { totals.tally() == tally_in(@show.released, joint) }
@@ -141,10 +141,20 @@ fn measure(
   contents: Contents,
   sizes: Sizes = Sizes {},
 ) -> Digest? {
-  columns = rows.read_header(try input.read_line(), joints)
+  var header = try input.read_line(), header_lines: Size = 1
+  while rows.is_blank(header) {
+    (header, header_lines) = (try input.read_line(), header_lines + 1)
+  }
+
+  columns = rows.read_header(header, header_lines, joints)
   names = columns.map(at => joints[at].name)
   wiring = Wiring(joints.map(joint => Motor(joint, rate)), columns)
-  start = Progress { show: Show(wiring), digest: Digest(copy joints, rate, contents) }
+  start = Progress {
+    show: Show(wiring),
+    digest: Digest(copy joints, rate, contents),
+    lines: header_lines,
+  }
+
   progress = if file is some(open) and input.size() is some(size) and input.position() < size {
     cores.fold(
       pieces.ranges(input.position(), size, sizes.range_for(size)),

@@ -41,9 +41,17 @@ Joint is csv.Csv {
 
 pub data BadRig { message: Text }
 
+// Drops the spaces that strict CSV would refuse: those around quotes, and those on a blank line.
+// Line numbers stay the same.
+fn without_padding(text: Str) -> Text {
+  lines = text.split('\n').map(line => if line.is_blank() { "" } else { line })
+  csv.repair(lines.join("\n"), ',', csv.Leniency { trim_around_quotes: true })
+}
+
 pub fn read(bytes: [u8]) -> List<Joint> {
   text = bytes.utf8() else fail BadRig { message: "the file isn't UTF-8" }
-  joints = csv.decode<Joint>(text, ',', csv.RecordOptions { trim_cells: true }) catch e {
+  options = csv.RecordOptions { trim_cells: true }
+  joints = csv.decode<Joint>(without_padding(text), ',', options) catch e {
     fail BadRig { message: "{e}" }
   }
 

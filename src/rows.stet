@@ -11,12 +11,15 @@ import ./rig { Degrees, Joint }
 // `line` counts from 1, at the start of the bytes that were being read.
 pub data BadLine { line: Size, message: Text }
 
+pub fn is_blank(line: [u8]) -> Bool { line.utf8() is some(text) and text.is_blank() }
+
 // Returns the position in `joints` of the joint in each column of angles.
-pub fn read_header(line: [u8], joints: [Joint]) -> List<Size> {
+pub fn read_header(line: [u8], number: Size, joints: [Joint]) -> List<Size> {
   claim if succeeds { result.size == joints.size and is_one_each(result) }
 
-  cells = read_cells(line, 1)
-  ["scene", ..] = cells else fail BadLine { line: 1, message: "the first column must be scene" }
+  cells = read_cells(line, number)
+  ["scene", ..] = cells
+    else fail BadLine { line: number, message: "the first column must be scene" }
 
   positions = Map.of_pairs(List.filled_by(joints.size, at => (joints[at].name[..], at)))
   var columns = List<Size>(), has_column = List.filled(joints.size, false)
@@ -26,9 +29,10 @@ pub fn read_header(line: [u8], joints: [Joint]) -> List<Size> {
     invariant every at in 0..joints.size { has_column[at] == columns.has(at) }
     invariant are_distinct(columns)
 
-    at = positions.get(name) else fail BadLine { line: 1, message: "the rig has no joint {name}" }
+    at = positions.get(name)
+      else fail BadLine { line: number, message: "the rig has no joint {name}" }
     if has_column[at] {
-      fail BadLine { line: 1, message: "there are two columns for {name}" }
+      fail BadLine { line: number, message: "there are two columns for {name}" }
     }
 
     has_column[at] = true
@@ -36,7 +40,7 @@ pub fn read_header(line: [u8], joints: [Joint]) -> List<Size> {
   }
 
   if has_column.find(false) is some(at) {
-    fail BadLine { line: 1, message: "there's no column for {joints[at].name}" }
+    fail BadLine { line: number, message: "there's no column for {joints[at].name}" }
   }
 
   columns
@@ -221,7 +225,7 @@ fn scene_prefix(line: [u8], columns: Size) -> [u8] {
 fn read_cells(line: [u8], number: Size) -> List<Text> {
   text = line.utf8() else fail BadLine { line: number, message: "the line isn't UTF-8" }
   if text.is_blank() { return [] }
-  rows = csv.rows(text, ',') catch e {
+  rows = csv.rows(csv.repair(text, ',', csv.Leniency { trim_around_quotes: true }), ',') catch e {
     fail BadLine { line: number, message: "{e.kind.message()}" }
   }
 

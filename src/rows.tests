@@ -4,7 +4,7 @@ import ./samples { free_joint }
 const names: List<Text> = ["neck", "jaw"]
 
 fn header_of(line: Str) -> List<Size> {
-  read_header(line, names.map(name => Joint { ..free_joint(), name }))
+  read_header(line, 1, names.map(name => Joint { ..free_joint(), name }))
 }
 
 // How many lines were read, and each scene with its angles by column.
@@ -99,6 +99,7 @@ table Cell | text: Str {
   long     | "12345.678000"
   spaced   | " 1 "
   quoted   | "\"2\""
+  padded   | " \"3\" "
   wide     | "0000000000000000000000000000000000000000000000000000000000000000007"
 }
 
@@ -106,6 +107,7 @@ table SceneName | text: Str {
   short         | "a"
   longer        | "a1"
   quoted        | "\"a\""
+  padded        | " \"a,1\" "
   with_commas   | "\"a,1,2\""
 }
 
