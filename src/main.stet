@@ -53,8 +53,10 @@ fn read_rig(file: cli.File) -> List<Joint> {
   }
 }
 
+// Four pieces for each core may be waiting to be joined. A piece of one-frame scenes takes up to
+// about a hundred times its bytes, so pieces are no larger than speed needs.
 data Sizes {
-  range_bytes: Size = 8 << 20,     // the most of a file that a core takes at a time
+  range_bytes: Size = 1 << 20,     // the most of a file that a core takes at a time
   chunk_bytes: Size = 128 << 10,   // how much of that it holds in memory
   stream_bytes: Size = 256 << 10,  // how much of a pipe it takes
 }
@@ -64,8 +66,8 @@ fn Sizes.range_for(self, file_size: Size) -> Size {
   min(@range_bytes, max(file_size / 64, 2 * @chunk_bytes))
 }
 
-expect [100, 64 << 20, 5 << 30].map(size => Sizes {}.range_for(size))
-  == [256 << 10, 1 << 20, 8 << 20]
+expect [100, 32 << 20, 5 << 30].map(size => Sizes {}.range_for(size))
+  == [256 << 10, 512 << 10, 1 << 20]
 
 // A bad line is held here, as its number isn't known until the pieces before it have been counted.
 data Measured { stretch: Stretch, lines: Size, bad_line: BadLine? }
