@@ -65,6 +65,8 @@ pub fn Duty.exceeds_a_peak(self) -> Bool {
 
 // The seconds to rest between shows, or none if the show fails.
 pub fn recommended_rest(duties: [Duty]) -> Integer? {
+  claim if result is some(rest) { rest.value() >= 0 }
+
   // No motor is worked past its continuous rating.
   claim if result is some(rest) {
     every duty in duties { duty.stays_cool(rest.value()) }
