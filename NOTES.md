@@ -3,11 +3,23 @@
 ## Open questions about the spec
 - **How long may a motor average its heat over?** The spec gives a continuous rating and no thermal
   time constant. So heat is averaged over one show and the rest after it, as motor catalogues do. A
-  show that is long beside a motor's time constant can overheat it partway through and still pass.
+  show that is long beside a motor's time constant can overheat it partway through and still pass:
+  ten minutes at 290% of the rating, and then ninety idle, passes with no rest. The alternative is a
+  time constant for each joint in the rig.
+- **How can a whole show be told from part of one?** The file has no length or end mark, so one that
+  was cut short, as by an export that died, is judged as it stands. If it stops near its opening pose
+  it may pass: the demo's first two scenes pass at `--rate 65`, where the whole show fails. Only the
+  report's "The show lasts" gives it away. The alternative is to require the show's length.
+- **Should a show pass if one performance takes a joint past its service limit?** It does, with
+  "after 0 shows" and exit code 0, as the spec only fails a show for its ratings.
+- **Should the angles be smoothed?** They're taken as exact, so their rounding to a thousandth of a
+  degree counts as work. The demo needs 33 s of rest when it's sampled at 50 Hz, 43 s at 250 Hz, and
+  fails at 500 Hz. Jitter counts as reversals too. Smoothing could hide a real peak.
 - **What are the "simple load figures"?** Taken to be inertia, friction and a steady load, all at
   the joint, after any gearing. A load that changes with the pose isn't modelled.
 - **What happens between the last pose and the first?** The spec doesn't say. The joint is taken to
-  go straight back in one frame, so a show that ends far from its opening pose fails.
+  go straight back in one frame, so a show that ends far from its opening pose fails. The
+  alternative is a slow return during the rest.
 
 ## Rules that must always hold
 1. With the recommended rest, no joint works harder than its continuous rating. If no rest can do
