@@ -7,9 +7,9 @@
   ten minutes at 290% of the rating, and then ninety idle, passes with no rest. The alternative is a
   time constant for each joint in the rig.
 - **How can a whole show be told from part of one?** The file has no length or end mark, so one that
-  was cut short, as by an export that died, is judged as it stands. If it stops near its opening pose
-  it may pass: the demo's first two scenes pass at `--rate 65`, where the whole show fails. Only the
-  report's "The show lasts" gives it away. The alternative is to require the show's length.
+  was cut short, as by an export that died, is judged as it stands. If it stops near its opening
+  pose it may pass: the demo's first two scenes pass at `--rate 65`, where the whole show fails. The
+  report says how long the show lasts, so check that. The alternative is to require its length.
 - **Should a show pass if one performance takes a joint past its service limit?** It does, with
   "after 0 shows" and exit code 0, as the spec only fails a show for its ratings.
 - **Should the angles be smoothed?** They're taken as exact, so their rounding to a thousandth of a

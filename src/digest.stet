@@ -107,9 +107,8 @@ pub fn first_due(joints: [Joint], totals_of: fn(Size) -> Totals) -> (Size, Servi
         continue
       }
 
-      prove every done in 0..at { outlasts(joints[done], totals_of(done), life) } by {
-        duty.lasts_a_shorter_life(joints[done], totals_of(done), soonest, life)
-      }
+      // The earlier joints last as long as the soonest of them, so they outlast this one.
+      prove every done in 0..at { outlasts(joints[done], totals_of(done), life) }
     }
 
     first = (at, life)

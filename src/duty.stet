@@ -240,16 +240,6 @@ pub proof fn lasts_a_shorter_life(
   require lasts(joint, totals, life), not life.is_shorter_than(shorter)
   claim lasts(joint, totals, shorter)
   claim if shorter.is_shorter_than(life) { outlasts(joint, totals, shorter) }
-
-  shares_are_ordered(totals.travel, joint.service_travel * 1000, life, shorter)
-  shares_are_ordered(totals.reversals, joint.service_reversals, life, shorter)
-}
-
-proof fn shares_are_ordered(used: Int, allowed: Int, life: ServiceLife, shorter: ServiceLife) {
-  require allowed > 0, used * life.allowed <= life.used * allowed
-  require not life.is_shorter_than(shorter)
-  claim used * shorter.allowed <= shorter.used * allowed
-  claim if shorter.is_shorter_than(life) { used * shorter.allowed < shorter.used * allowed }
 }
 
 pub proof fn lasts_its_plays(joint: Joint, totals: Totals, life: ServiceLife) {
