@@ -4,6 +4,8 @@ import csv
 pub type NewtonMeters = Decimal(6)
 pub type Degrees = Decimal(3)
 pub type KilogramSquareMeters = Decimal(9)
+pub type Seconds = Decimal(3)
+pub type TimeConstant = Seconds where 0 < it <= 100_000, "must be above 0, and at most 100000"
 
 type Name = Text where not it.is_blank(), "can't be blank"
 type Inertia = KilogramSquareMeters where it >= 0, "can't be negative"
@@ -13,7 +15,8 @@ type SpeedRating = Degrees where it > 0, "must be above 0"
 type ServiceLimit = Int where it > 0, "must be above 0"
 
 // `load` is the torque that holds the joint still during the show, and is positive if the motor has
-// to push toward greater angles. `rest_load` is the same between shows.
+// to push toward greater angles. `rest_load` is the same between shows. A joint with no
+// `time_constant` has its heat averaged.
 pub data Joint {
   name: Name,
   inertia: Inertia,
@@ -25,6 +28,7 @@ pub data Joint {
   peak_speed: SpeedRating,
   service_travel: ServiceLimit,
   service_reversals: ServiceLimit,
+  time_constant: TimeConstant? = none,
 } where continuous_torque <= peak_torque, "continuous_nm is above peak_nm"
 
 Joint is csv.Csv {
@@ -37,6 +41,7 @@ Joint is csv.Csv {
   peak_torque as "peak_nm"
   peak_speed as "peak_deg_per_s"
   service_travel as "service_deg"
+  time_constant as "thermal_s"
 }
 
 pub data BadRig { message: Text }
@@ -50,7 +55,7 @@ fn without_padding(text: Str) -> Text {
 
 pub fn read(bytes: [u8]) -> List<Joint> {
   text = bytes.utf8() else fail BadRig { message: "the file isn't UTF-8" }
-  options = csv.RecordOptions { trim_cells: true }
+  options = csv.RecordOptions { allow_missing: ["thermal_s"], trim_cells: true }
   joints = csv.decode<Joint>(without_padding(text), ',', options) catch e {
     fail BadRig { message: "{e}" }
   }

@@ -48,3 +48,19 @@ test "a rig needs every column, and joints with different names" {
   expect refusal(header) == "there are no joints"
   expect refusal("") == "joint: there's no column with this name, on line 1"
 }
+
+fn with_time_constant(cell: Str) -> Text { "{header},thermal_s\nneck,1,1,1,1,1,1,1,1,1,{cell}" }
+
+test "a time constant is read exactly, and may be left out" {
+  expect read(with_time_constant("0.001"))[0].time_constant?.units == 1
+  expect read(with_time_constant(" 100000 "))[0].time_constant?.units == 100_000_000
+  expect read(with_time_constant(each("", " ", "\"\"")))[0].time_constant is none
+  expect read("{header},thermal\nneck,1,1,1,1,1,1,1,1,1,5")[0].time_constant is none
+}
+
+test "any other time constant is refused" {
+  expect refusal(with_time_constant(each("0", "-1", "100000.001")))
+    == "thermal_s: must be above 0, and at most 100000, on line 2"
+  expect refusal(with_time_constant(each("0.0005", "2 min", "-", "nan", "inf")))
+    == "thermal_s: must be a number with at most 3 decimal places, on line 2"
+}
