@@ -1,4 +1,5 @@
 // The command: reads the rig and the show, and prints the report.
+import big { Nat }
 import cli
 import cores
 import io
@@ -19,12 +20,13 @@ data Options {
   rig: cli.File,         // a CSV file of each joint's load figures and ratings
   show: cli.FileOrDash,  // a CSV file of each frame's scene and angles, or -
   rate: Rate,            // the show's frames per second
+  rest: Nat?,            // check a planned rest between shows, in whole seconds
   top: Size = 5,         // list the N scenes that cause most wear
   scenes: Bool,          // list every joint's figures in every scene
 }
 
 Options is cli.Cli {
-  rig as "RIG", show as "SHOW", rate as "--rate HZ", top as "--top N"
+  rig as "RIG", show as "SHOW", rate as "--rate HZ", rest as "--rest S", top as "--top N"
 }
 
 // Holds the message for the user.
@@ -201,7 +203,7 @@ fn check_show(options: Options) -> Report {
   }
 
   digest = measured else fail BadInput { message: "{options.show}: there are no frames" }
-  Report(digest, options.rate)
+  Report(digest, options.rate, options.rest.map(seconds => seconds.to_integer()))
 }
 
 // Less than this is gathered up, so that a short report is written all at once.
@@ -231,5 +233,5 @@ fn main() -> u8 {
 
   print_report(outcome) catch e { return io.report(3, "dutycheck: the report was lost: {e}") }
 
-  if outcome.rest is none { 1 } else { 0 }
+  if outcome.passes() { 0 } else { 1 }
 }

@@ -9,8 +9,15 @@ import ./listing { Page }
 import ./motion { Totals }
 import ./motor { Motor, Rate }
 
-// `duties` is in the order of the joints. `rest` is in seconds, and is none if the show fails.
-pub type Report { digest: Digest, rate: Rate, duties: List<Duty>, pub readonly rest: Integer? }
+// `duties` is in the order of the joints. `rest` is in seconds, and is none if no rest makes the
+// show safe. `planned` is a rest that the user asked to have checked.
+pub type Report {
+  digest: Digest,
+  rate: Rate,
+  duties: List<Duty>,
+  rest: Integer?,
+  planned: Integer?,
+}
   claim @rest == recommended_rest(@duties)
 
   // Every joint is judged, by its own figures and its own totals.
@@ -19,8 +26,9 @@ pub type Report { digest: Digest, rate: Rate, duties: List<Duty>, pub readonly r
     demand.motor.is_for(@digest.joints[at], @rate) and demand.totals == @digest.totals[at]
   }
 
-pub fn Report.new(take digest: Digest, rate: Rate) -> Report {
+pub fn Report.new(take digest: Digest, rate: Rate, take planned: Integer? = none) -> Report {
   claim result.rate == rate
+    and result.planned == planned
     and result.digest.joints == digest.joints
     and result.digest.totals == digest.totals
 
@@ -28,7 +36,13 @@ pub fn Report.new(take digest: Digest, rate: Rate) -> Report {
     Duty(Motor(digest.joints[at], rate), digest.totals[at])
   })
 
-  Report { rest: recommended_rest(duties), digest, rate, duties }
+  Report { rest: recommended_rest(duties), digest, rate, duties, planned }
+}
+
+pub fn Report.passes(self) -> Bool {
+  least = @rest else return false
+  planned = @planned else return true
+  planned.compare(least) >= 0
 }
 
 // The long parts of a report are only turned into text a page at a time.
@@ -60,9 +74,30 @@ pub fn Report.text_of(self, section: Section) -> List<u8> {
 fn Report.name_of(self, joint: Size) -> Str { @digest.joints[joint].name }
 
 fn Report.verdict(self) -> Text {
-  rest = @rest else return "FAIL: no rest makes this show safe.\n"
+  least = @rest else return "FAIL: no rest makes this show safe.\n"
+  rest = @planned else least
+  if not @passes() {
+    return "FAIL: rest {rest} s is too short. The least is {least} s.\n"
+  }
+
   per_hour = figures.shows_per_hour(@digest.frames, rest, @rate)
-  "PASS: rest {rest} s between shows, for up to {per_hour} shows an hour.\n"
+  if @planned is none {
+    "PASS: rest {rest} s between shows, for up to {per_hour} shows an hour.\n"
+  } else {
+    "PASS: rest {rest} s is enough, for up to {per_hour} shows an hour. The least is {least} s.\n"
+  }
+}
+
+// A line for each joint that needs more than this rest.
+fn Report.shortfalls(self, rest: Integer) -> List<Text> {
+  var lines = List<Text>()
+  for at, demand in @duties {
+    if demand.rest_needed() is some(needed) and rest.compare(needed) < 0 {
+      lines.push("  {@name_of(at)} averages more than its continuous rating.")
+    }
+  }
+
+  lines
 }
 
 // The lines that follow the verdict and any overloads.
@@ -73,6 +108,8 @@ fn Report.summary(self) -> Text {
       lines.push("  {@name_of(at)} can't cool: its resting load uses all of its continuous rating.")
     }
   }
+
+  if @rest is not none and @planned is some(rest) { lines.append(@shortfalls(rest)) }
 
   lines.push("The show lasts {figures.seconds(@digest.frames, @rate)} s.")
   lines.push(match first_due(@digest.joints, at => @duties[at].totals) {
