@@ -5,8 +5,13 @@ import masks
 import ./motion { Accelerations, Angle, Frame, Heading, Totals, Tracker, max_angle }
 import ./motor { Motor, PeakRating }
 
-// The accelerations that a motor can give in one heading. There are none if `least` > `most`.
-data Span { least: i32, most: i32 }
+// The accelerations that a motor can give in one heading, within some torque. There are none if
+// `least` > `most`.
+pub type Span { least: i32, most: i32 }
+
+pub inline fn Span.has(self, acceleration: i32) -> Bool {
+  (@least <= acceleration) & (acceleration <= @most)
+}
 
 pub type Limits {
   pub readonly motor: ProofOnly<Motor>,
@@ -16,9 +21,9 @@ pub type Limits {
   rising: Span,
 }
   claim is_max_step_of(@max_step, @motor)
-  claim @falling.is_for(@motor, :falling)
-  claim @still.is_for(@motor, :still)
-  claim @rising.is_for(@motor, :rising)
+  claim @falling.is_for(@motor, :falling, @motor.peak_torque)
+  claim @still.is_for(@motor, :still, @motor.peak_torque)
+  claim @rising.is_for(@motor, :rising, @motor.peak_torque)
 
 spec fn is_max_step_of(max_step: i32, motor: Motor) -> Bool {
   every step in 0..=2 * max_angle {
@@ -26,10 +31,9 @@ spec fn is_max_step_of(max_step: i32, motor: Motor) -> Bool {
   }
 }
 
-spec fn Span.is_for(self, motor: Motor, heading: Heading) -> Bool {
+pub spec fn Span.is_for(self, motor: Motor, heading: Heading, peak: Integer) -> Bool {
   every acceleration in -4 * max_angle..=4 * max_angle {
-    (@least <= acceleration <= @most)
-      == (motor.frame_torque(heading, acceleration) <= motor.peak_torque.value())
+    (@least <= acceleration <= @most) == (motor.frame_torque(heading, acceleration) <= peak.value())
   }
 }
 
@@ -43,17 +47,17 @@ pub fn Limits.new(motor: Motor) -> Limits {
       top_speed.div_rounded(Integer.from_int(motor.rate.units), :floor)
         else panic("a rate is above 0")
     ),
-    falling: span_of(motor, :falling),
-    still: span_of(motor, :still),
-    rising: span_of(motor, :rising),
+    falling: span_of(motor, :falling, motor.peak_torque),
+    still: span_of(motor, :still, motor.peak_torque),
+    rising: span_of(motor, :rising, motor.peak_torque),
   }
 }
 
 // Solves -peak <= inertia * acceleration + steady <= peak.
-fn span_of(motor: Motor, heading: Heading) -> Span {
-  claim result.is_for(motor, heading)
+pub fn span_of(motor: Motor, heading: Heading, peak: Integer) -> Span {
+  claim result.is_for(motor, heading, peak)
 
-  (steady, peak) = (motor.steady_torque(heading), motor.peak_torque)
+  steady = motor.steady_torque(heading)
   least = peak.neg().sub(steady).div_rounded(motor.inertia, :ceiling)
   most = peak.sub(steady).div_rounded(motor.inertia, :floor)
   if least is some(low) and most is some(high) {

@@ -54,3 +54,27 @@ pub fn repeated_frames_of(angles: [Angle]) -> List<Frame> {
   once = (copy angles) + [angles[0], angles[0]]
   copy frames_of(angles[0], once + once)[once.size..]
 }
+
+// A joint's heat as a share of its rating, after some seconds at one torque.
+fn heat_after(joint: Joint, heat: F64, torque: F64, seconds: F64) -> F64 {
+  time_constant = joint.time_constant else panic("the joint has a time constant")
+  settled = (torque / F64(joint.continuous_torque)).powi(2)
+  settled + (heat - settled) * (-seconds / F64(time_constant)).exp()
+}
+
+// The heat at the end of each frame of each show. They're played until they've settled.
+pub fn day_of(joint: Joint, rate: F64, angles: [Angle], rest: Int) -> List<List<F64>> {
+  torques = repeated_frames_of(angles).map(frame => torque_of(joint, rate, frame))
+  var heat = (F64(joint.rest_load) / F64(joint.continuous_torque)).powi(2)
+  var shows = List<List<F64>>()
+  loop {
+    start = heat
+    shows.push(torques.map(torque => {
+      heat = heat_after(joint, heat, torque, 1.0 / rate)
+      heat
+    }))
+
+    heat = heat_after(joint, heat, F64(joint.rest_load), F64(rest))
+    if (heat - start).abs() < 1e-12 { return shows }
+  }
+}

@@ -31,7 +31,7 @@ fn Part.add_overload(edit self, overload: Overload) {
 pub data Scene { name: Text, start: Size, frames: Size = 0, parts: List<Part> }
 
 // The scene that's added to each show: a frame to go back to the opening pose, and one to stop.
-const reset_scene = "(reset)"
+pub const reset_scene = "(reset)"
 
 // `columns` has the position in the rig of each column's joint. Every other list of joints in this
 // module is in the rig's order.

@@ -1,0 +1,193 @@
+// Follows the heat of a motor that has a time constant, through a show that's played over and over.
+//
+// Heat is 1 when it's settled at the continuous rating. Only the first show is followed. A later
+// one differs just in its *excess*, which is how much hotter it starts. The share of that which is
+// left at the end of a frame is the frame's *fade*, so a frame's heat in any show is its heat in
+// the first plus fade * excess.
+import big { Integer }
+import ./motion { Angle, Heading, Step }
+import ./motor { Motor }
+import ./overloads { Span, span_of }
+import ./rig { TimeConstant }
+import ./show { reset_scene }
+
+// Heat is overstated by this factor, so that rounding can't understate it. It's a sum of positive
+// terms, each of which loses at most 4e-16 of itself for each later frame in its block, and for
+// each later block. That leaves room for a show of 10^12 frames.
+const margin = 1.0 + 1e-8
+const block_frames = 1 << 16
+
+// This is added to whatever decays, since arithmetic on subnormal floats is very slow.
+const floor = 1e-100
+
+// The share of some heat that's left after this many time constants.
+fn decay(time: F64) -> F64 { (-time).exp() + floor }
+
+// What one heading asks of the motor. `rated` has the accelerations that are within its continuous
+// rating, exactly.
+data Drive { steady: F64, rated: Span }
+
+// The frames since the last multiple of `block_frames`. `own` is the heat that they've added, and
+// `fade` is counted from their start. Earlier frames had added `earlier_own` by then.
+data Block { own: F64 = 0.0, fade: F64 = 1.0, earlier_own: F64 = 0.0, earlier_fade: F64 = 1.0 }
+
+// `frame` is counted from the show's start.
+pub data Overheat { scene: Text, frame: Size }
+
+// Torques are shares of the continuous rating, and `inertia` is that for one unit of acceleration.
+// `drives` is in the order of the headings. `frame_time` is in time constants, and each frame
+// multiplies the heat by `keep` and adds its squared torque times `gain`. `headroom` is the most
+// excess with which no frame so far overheats.
+pub type Thermometer {
+  inertia: F64,
+  drives: List<Drive>,
+  resting_heat: F64,
+  overheats_at_rest: Bool,
+  time_constant: F64,
+  frame_time: F64,
+  keep: F64,
+  gain: F64,
+  frames: Size = 0,
+  opening: Angle = 0,
+  angle: Angle = 0,
+  step: Step = 0,
+  block: Block = Block {},
+  headroom: F64 = F64.infinity(),
+  overheat: Overheat? = none,
+}
+
+pub fn Thermometer.new(motor: Motor, time_constant: TimeConstant) -> Thermometer {
+  frame_time = 1.0 / (F64(motor.rate) * F64(time_constant))
+  Thermometer {
+    inertia: share_of_rating(motor, motor.inertia),
+    drives: Heading.all.map(heading => Drive {
+      steady: share_of_rating(motor, motor.steady_torque(heading)),
+      rated: span_of(motor, heading, motor.continuous_torque),
+    }),
+    resting_heat: share_of_rating(motor, motor.rest_load).powi(2),
+    overheats_at_rest: motor.rest_load.abs().compare(motor.continuous_torque) > 0,
+    time_constant: F64(time_constant),
+    frame_time,
+    keep: decay(frame_time),
+    gain: -(-frame_time).expm1() * margin,
+  }
+}
+
+fn share_of_rating(motor: Motor, torque: Integer) -> F64 {
+  torque.divide_to_float(motor.continuous_torque)
+    else panic("a rig's figures are far below the largest float")
+}
+
+// Moves the joint through its next angles, one to a frame. It makes no difference how they're cut.
+pub fn Thermometer.follow(edit self, scene: Str, angles: [Angle]) {
+  if @frames == 0 and angles.first() is some(first) { (@opening, @angle) = (first, first) }
+
+  var at: Size = 0
+  while at < angles.size {
+    end = min(at + block_frames - @frames % block_frames, angles.size)
+    @follow_in_block(scene, angles[at..end])
+    if @frames % block_frames == 0 { @start_block() }
+    at = end
+  }
+}
+
+// The fades are worked out afresh, so that the last block's rounding doesn't build up.
+fn Thermometer.start_block(edit self) {
+  @block = Block {
+    earlier_own: @block.own + @block.earlier_own * decay(F64(block_frames) * @frame_time),
+    earlier_fade: decay(F64(@frames) * @frame_time),
+  }
+}
+
+// Each frame depends on the last, so this is only `simd` to make mul_add one instruction.
+simd fn Thermometer.follow_in_block(edit self, scene: Str, angles: [Angle]) {
+  Block { earlier_own, earlier_fade, .. } = @block
+  start = earlier_own + @resting_heat * margin * earlier_fade
+  var angle = @angle, step = @step, own = @block.own, block_fade = @block.fade
+  for at, next in angles {
+    acceleration = next - angle - step
+    (angle, step) = (next, next - angle)
+    drive = @drives[step.sign() + 1]
+    torque = @inertia.mul_add(F64(acceleration), drive.steady)
+    own = own.mul_add(@keep, @gain.mul_add(torque * torque, floor))
+    block_fade = block_fade.mul_add(@keep, floor)
+    if @overheat is not none { continue }
+
+    // A frame that's within the rating can't take the heat past 1, whatever the margin adds to it.
+    (heat, fade) = (start.mul_add(block_fade, own), earlier_fade * block_fade)
+    can_overheat = @overheats_at_rest | (not drive.rated.has(acceleration))
+    if can_overheat & (@headroom.mul_add(fade, heat) > 1.0) {
+      @headroom = (1.0 - heat) / fade
+      if heat > 1.0 { @overheat = Overheat { scene, frame: @frames + at } }
+    }
+  }
+
+  (@angle, @step, @block.own, @block.fade) = (angle, step, own, block_fade)
+  @frames += angles.size
+}
+
+// How a motor's heat goes over any number of shows. `show_time` is in time constants, and `rise` is
+// how much hotter the first show ends than it starts. `overheat` is the first frame in which the
+// first show overheats, if it does.
+pub type Heating {
+  time_constant: F64,
+  show_time: F64,
+  rise: F64,
+  headroom: F64,
+  pub readonly overheat: Overheat?,
+}
+
+// Follows the reset, once the joint has been given all of the show's angles.
+pub fn Thermometer.finish(take self) -> Heating {
+  var ending = self
+  ending.follow(reset_scene, [ending.opening, ending.opening])
+  Thermometer { time_constant, block, headroom, overheat, .. } = ending
+  show_time = F64(ending.frames) * ending.frame_time
+  rise = block.own + block.earlier_own * block.fade + ending.resting_heat * (-show_time).expm1()
+  Heating { time_constant, show_time, rise, headroom, overheat }
+}
+
+// In time constants.
+fn Heating.rest_time(self, rest: Integer) -> F64 {
+  (rest.to_float() else F64.infinity()) / @time_constant
+}
+
+// The most excess that the shows approach, with this many seconds between them. If the first ends
+// cooler than it starts, none starts as hot again.
+fn Heating.settled_excess(self, rest: Integer) -> F64 {
+  if @rise <= 0.0 { return 0.0 }
+  rest_time = @rest_time(rest)
+  @rise * (-rest_time).exp() / -(-@show_time - rest_time).expm1()
+}
+
+// Whether some show overheats, with this many seconds between them.
+pub fn Heating.overheats(self, rest: Integer) -> Bool {
+  @overheat is not none or @settled_excess(rest) > @headroom
+}
+
+// The first that does, counted from 1.
+pub fn Heating.first_overheating_show(self, rest: Integer) -> Integer? {
+  if not @overheats(rest) { return none }
+  if @overheat is not none { return Integer.from_int(1) }
+
+  // The excess starts at 0, and its gap to the settled one decays with each show and rest.
+  time = -(-@headroom / @settled_excess(rest)).log1p()
+  cycles = Integer.from_float(time / (@show_time + @rest_time(rest)))
+    else panic("the headroom is less than the settled excess")
+  cycles.add_int(2)
+}
+
+// The fewest whole seconds of rest with which no show overheats, or none if the first one does.
+pub fn Heating.rest_needed(self) -> Integer? {
+  if @overheat is not none { return none }
+
+  // After 750 time constants no excess is left at all.
+  var too_short = -1, enough = 0
+  while @overheats(Integer.from_int(enough)) { (too_short, enough) = (enough, 2 * enough + 1) }
+  while enough - too_short > 1 {
+    middle = too_short + (enough - too_short) / 2
+    if @overheats(Integer.from_int(middle)) { too_short = middle } else { enough = middle }
+  }
+
+  Integer.from_int(enough)
+}
