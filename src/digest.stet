@@ -1,10 +1,12 @@
 // Keeps just what the report needs of each scene, so that a long show takes little memory.
 import ./duty { ServiceLife, is_within_service, lasts, outlasts, service_life }
+import ./excerpt { Excerpt }
 import ./listing { Listing }
 import ./motion { Totals }
-import ./motor { Rate }
+import ./motor { Motor, Rate }
 import ./rig { Joint }
 import ./show { Scene, frames_in, tally_in }
+import ./thermal { Thermometer }
 
 // List the `top` scenes that cause most wear, and with `every_scene` the figures for all of them.
 pub data Contents { top: Size, every_scene: Bool }
@@ -17,12 +19,14 @@ fn SceneWear.ranks_above(self, other: SceneWear) -> Bool {
     or (not other.life.is_shorter_than(@life) and @start < other.start)
 }
 
-// `totals` has each joint's whole show, in the order of `joints`.
+// `totals` has each joint's whole show, and `thermometers` its heat if it has a time constant. Both
+// are in the order of `joints`.
 pub type Digest {
   pub readonly joints: List<Joint>,
   top: Size,
   pub readonly frames: Size = 0,
   pub readonly totals: List<Totals>,
+  pub readonly thermometers: List<Thermometer?>,
   pub readonly wears: List<SceneWear> = [],
   pub readonly listing: Listing,
 }
@@ -33,7 +37,22 @@ pub fn Digest.new(take joints: List<Joint>, rate: Rate, contents: Contents) -> D
   claim every totals in result.totals { totals == Totals {} }
 
   listing = Listing(joints, rate, contents.every_scene)
-  Digest { totals: List.filled(joints.size, Totals {}), joints, top: contents.top, listing }
+  thermometers = joints.map(joint => {
+    joint.time_constant.map(seconds => Thermometer(Motor(joint, rate), seconds))
+  })
+
+  totals = List.filled(joints.size, Totals {})
+  Digest { totals, thermometers, joints, top: contents.top, listing }
+}
+
+// Excerpts have to come in the show's order.
+pub fn Digest.follow_heat(edit self, excerpt: Excerpt) {
+  claim @joints == old @joints and @frames == old @frames and @totals == old @totals
+
+  excerpt.replay((scene, joint, angles) => {
+    edit thermometer = @thermometers[joint] else panic("the joint has a time constant")
+    thermometer.follow(scene, angles)
+  })
 }
 
 // Scenes may come in any order.

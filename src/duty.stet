@@ -4,13 +4,19 @@ import big { Integer }
 import ./motion { Frame, Totals, tally_of }
 import ./motor { Motor, greater }
 import ./rig { Joint }
+import ./thermal { Heating }
 
-// What one performance asks of one motor.
-pub type Duty { pub readonly motor: Motor, pub readonly totals: Totals, pub readonly heat: Integer }
+// What one performance asks of one motor. It has a `heating` if it has a time constant.
+pub type Duty {
+  pub readonly motor: Motor,
+  pub readonly totals: Totals,
+  pub readonly heat: Integer,
+  pub readonly heating: Heating?,
+}
   claim @heat.value() == @motor.heat_of(@totals.tally())
 
-pub fn Duty.new(take motor: Motor, totals: Totals) -> Duty {
-  Duty { heat: motor.heat(totals), motor, totals }
+pub fn Duty.new(take motor: Motor, totals: Totals, take heating: Heating? = none) -> Duty {
+  Duty { heat: motor.heat(totals), motor, totals, heating }
 }
 
 // The mean squared torque, over a show and this many seconds of rest, is within the continuous
@@ -28,9 +34,9 @@ spec fn Duty.overheats_at_rest(self) -> Bool {
   resting * resting > rating * rating
 }
 
-// The fewest whole seconds of rest that keep the motor within its continuous rating, or none if
-// resting can't.
-pub fn Duty.rest_needed(self) -> Integer? {
+// The fewest whole seconds of rest that keep the motor's average within its continuous rating, or
+// none if resting can't.
+pub fn Duty.rest_for_average(self) -> Integer? {
   claim if result is some(rest) { rest.value() >= 0 and @stays_cool(rest.value()) }
   claim if result is some(rest) { rest.value() == 0 or not @stays_cool(rest.value() - 1) }
   claim if result is not none { not @overheats_at_rest() }
@@ -47,6 +53,14 @@ pub fn Duty.rest_needed(self) -> Integer? {
 
   // This is none if the resting load is exactly the rating, so that the motor never cools.
   excess.div_rounded(cooling, :ceiling)
+}
+
+// The same for its heat too, if that's followed. Heat that never passes the rating can't average
+// more than it, so then the average only matters for a resting load that's above the rating.
+pub fn Duty.rest_needed(self) -> Integer? {
+  for_average = try @rest_for_average()
+  heating = @heating else return for_average
+  greater(for_average, try heating.rest_needed())
 }
 
 // A longer rest, such as another joint needs, never does harm.

@@ -5,12 +5,13 @@ import cores
 import io
 import system
 import ./digest { Contents, Digest }
+import ./excerpt { Excerpt }
 import ./motion { repeated_frames, tally_of }
 import ./motor { Motor, Rate }
 import ./pieces
 import ./report { Report }
 import ./rig { Joint }
-import ./rows { BadLine, RowReader }
+import ./rows { BadLine, RowReader, Run }
 import ./show { Show, Stretch, Wiring, frames_in, tally_in }
 
 // Totals the heating, travel and reversals that a show demands of each animatronic joint, and finds
@@ -72,22 +73,29 @@ expect [100, 32 << 20, 5 << 30].map(size => Sizes {}.range_for(size))
   == [256 << 10, 512 << 10, 1 << 20]
 
 // A bad line is held here, as its number isn't known until the pieces before it have been counted.
-data Measured { stretch: Stretch, lines: Size, bad_line: BadLine? }
+data Measured { stretch: Stretch, excerpt: Excerpt, lines: Size = 0, bad_line: BadLine? = none }
+
+fn Measured.add(edit self, wiring: Wiring, run: Run) {
+  @stretch.add(wiring, run)
+  @excerpt.add(run)
+}
 
 // `read` passes whole lines to the function that it's given, about `bytes` of them in all.
 fn measure_piece(
   names: [Text],
   wiring: Wiring,
+  empty_excerpt: Excerpt,
   bytes: Size,
   read: fn(fn([u8]) fails BadLine | io.Error) fails BadLine | io.Error,
 ) -> Measured {
-  var reader = RowReader(copy names, bytes), stretch = Stretch(wiring)
-  read(lines => reader.read(lines, run => stretch.add(wiring, run))) catch BadLine(bad) {
-    return Measured { stretch, lines: reader.lines, bad_line: bad }
+  var reader = RowReader(copy names, bytes)
+  var piece = Measured { stretch: Stretch(wiring), excerpt: empty_excerpt }
+  read(lines => reader.read(lines, run => piece.add(wiring, run))) catch BadLine(bad) {
+    return Measured { ..piece, lines: reader.lines, bad_line: bad }
   }
 
-  reader.flush(run => stretch.add(wiring, run))
-  Measured { stretch, lines: reader.lines, bad_line: none }
+  reader.flush(run => piece.add(wiring, run))
+  Measured { ..piece, lines: reader.lines }
 }
 
 // The pieces that have been joined so far. `lines` counts theirs, and those up to the header.
@@ -107,6 +115,7 @@ fn Progress.add(edit self, take piece: Measured) {
 
   if piece.bad_line is some(bad) { fail BadLine { ..bad, line: @lines + bad.line } }
   @lines += piece.lines
+  @digest.follow_heat(piece.excerpt)
   @show.add(take piece.stretch)
   finished = @show.take_finished()
   @digest.add_all(finished)
@@ -153,6 +162,7 @@ fn measure(
   columns = rows.read_header(header, header_lines, joints)
   names = columns.map(at => joints[at].name)
   wiring = Wiring(joints.map(joint => Motor(joint, rate)), columns)
+  excerpt = Excerpt(joints, columns)
   start = Progress {
     show: Show(wiring),
     digest: Digest(copy joints, rate, contents),
@@ -164,7 +174,7 @@ fn measure(
       pieces.ranges(input.position(), size, sizes.range_for(size)),
       :in_order,
       start,
-      range => measure_piece(names, wiring, range.end - range.start, add => {
+      range => measure_piece(names, wiring, excerpt, range.end - range.start, add => {
         _ = range.read(open, sizes.chunk_bytes, add)
       }),
       Progress.add,
@@ -175,7 +185,7 @@ fn measure(
       (edit stream) => pieces.next_lines(edit stream, sizes.stream_bytes),
       :in_order,
       start,
-      lines => measure_piece(names, wiring, lines.size, add => add(lines)),
+      lines => measure_piece(names, wiring, excerpt, lines.size, add => add(lines)),
       Progress.add,
     ).0
   }

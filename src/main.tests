@@ -219,6 +219,86 @@ test "a planned rest has to be whole seconds from 0" with scenarios {
   })
 }
 
+const heat_header = "{rig_file.cut('\n').0},thermal_s"
+
+const heat_rig = """
+  {heat_header}
+  neck,40,8,6,3,10,60,90,1000000,50000,30
+  jaw,0,3,0,0,1.6,8,120,1000000,50000,
+  """
+
+const heat_show = """
+  scene,neck,jaw
+  wakes,0,0
+  wakes,0,0
+  wakes,2,0
+  wakes,4,0
+  roar,14,10
+  roar,30,20
+  roar,40,10
+  roar,30,20
+  roar,14,10
+  roar,4,0
+  sleeps,2,0
+  sleeps,0,0
+  sleeps,0,0
+  sleeps,0,0
+  """
+
+fn with_files(rig_text: Str, show_text: Str, scene: fn()) {
+  scenarios.run(main, autostart: false, files: [("rig", rig_text), ("show", show_text)], scene)
+}
+
+// The exit code, and the verdict with its fault lines.
+fn verdict_of(arguments: Str) -> (Int, List<Text>) {
+  (exit_code, lines) = summary_of(arguments)
+  (exit_code, copy lines[..lines.size - 2])
+}
+
+test "a time constant asks for more rest than the average does" with scenarios {
+  with_files(heat_rig, heat_show, () => {
+    expect verdict_of("rig show --rate 1")
+      == (0, ["PASS: rest 7 s between shows, for up to 156.52 shows an hour."])
+    expect verdict_of("rig show --rate 1 --rest 6")
+      == (1, ["FAIL: rest 6 s is too short. The least is 7 s.", "  neck overheats in show 7."])
+
+    write_file("rig", heat_rig.replace(",thermal_s", "").replace(",30\n", "\n").trim_suffix(","))
+    expect verdict_of("rig show --rate 1 --rest 6")
+      == (0, ["PASS: rest 6 s is enough, for up to 163.63 shows an hour. The least is 6 s."])
+
+    write_file("rig", heat_rig.replace(",30\n", ",0\n"))
+    expect run_command("rig show --rate 1")
+      == refusal("rig: thermal_s: must be above 0, and at most 100000, on line 2")
+  })
+}
+
+test "joints that overheat when rested come last, in the rig's order" with scenarios {
+  rig_text = """
+    {heat_header}
+    neck,40,8,6,3,10,60,90,1000000,50000,7.5
+    jaw,0,3,0,2,1.6,8,9,1000000,50000,100
+    """
+
+  with_files(rig_text, heat_show, () => {
+    expect verdict_of("rig show --rate 1").1 == [
+      "FAIL: no rest makes this show safe.",
+      "  jaw exceeds its peak speed at 4.000 s, in roar. Peak deg/s 10.0 (112%).",
+      "  jaw can't cool: its resting load uses all of its continuous rating.",
+      "  neck overheats at 4.000 s, in roar, even when rested.",
+      "  jaw overheats at 0.000 s, in wakes, even when rested.",
+    ]
+  })
+}
+
+test "a joint that's too hot at rest fails, though every frame ends cool" with scenarios {
+  with_files("{heat_header}\nneck,0,0,0,11,10,60,90,1,1,0.001", "scene,neck\nwait,0", () => {
+    expect verdict_of("rig show --rate 1").1 == [
+      "FAIL: no rest makes this show safe.",
+      "  neck can't cool: its resting load uses all of its continuous rating.",
+    ]
+  })
+}
+
 test "the joint that's due first may be anywhere in the rig" with scenarios {
   (reversals, due) = each(
     (104, "neck, after 25 shows"),
@@ -404,6 +484,11 @@ fn random_rig(edit rng: random.Rng) -> List<Joint> {
     inertia: rig.KilogramSquareMeters(rng.below(150)),
     friction: rig.NewtonMeters(rng.below(3)),
     peak_speed: Degrees(1 + rng.below(12)),
+    time_constant: if rng.below(2) == 0 {
+      none
+    } else {
+      rig.TimeConstant(rig.Seconds(1 + rng.below(40)))
+    },
   })
 }
 
@@ -440,6 +525,19 @@ fn plain_part(motor: Motor, frames: [plain.Frame], start: Size) -> Part {
   Part { totals: plain.totals_of(frames), overloads }
 }
 
+// The whole show in one piece, with its columns in the rig's order.
+fn plain_excerpt(joints: [Joint], names: [Text], angles: [List<Angle>]) -> Excerpt {
+  var excerpt = Excerpt(joints, List.filled_by(joints.size, at => at))
+  var reader = RowReader(joints.map(joint => joint.name), 0)
+  for row, name in names {
+    cells = angles.map(column => "{Degrees.units(column[row])}")
+    reader.read("{name},{cells.join(",")}", run => excerpt.add(run))
+    reader.flush(run => excerpt.add(run))
+  }
+
+  excerpt
+}
+
 // Takes each scene's frames from the second of two performances.
 fn plain_report(joints: [Joint], names: [Text], angles: [List<Angle>]) -> Text {
   frames = angles.map(each_joint => plain.repeated_frames_of(each_joint))
@@ -453,6 +551,7 @@ fn plain_report(joints: [Joint], names: [Text], angles: [List<Angle>]) -> Text {
     start += rows.size
   }
 
+  digest.follow_heat(plain_excerpt(joints, names, angles))
   digest.finish()
   report_on(digest)
 }

@@ -33,7 +33,8 @@ pub fn Report.new(take digest: Digest, rate: Rate, take planned: Integer? = none
     and result.digest.totals == digest.totals
 
   duties = List.filled_by(digest.joints.size, at => {
-    Duty(Motor(digest.joints[at], rate), digest.totals[at])
+    heating = digest.thermometers[at].map(thermometer => (copy thermometer).finish())
+    Duty(Motor(digest.joints[at], rate), digest.totals[at], heating)
   })
 
   Report { rest: recommended_rest(duties), digest, rate, duties, planned }
@@ -92,7 +93,9 @@ fn Report.verdict(self) -> Text {
 fn Report.shortfalls(self, rest: Integer) -> List<Text> {
   var lines = List<Text>()
   for at, demand in @duties {
-    if demand.rest_needed() is some(needed) and rest.compare(needed) < 0 {
+    if demand.heating is some(heating) and heating.first_overheating_show(rest) is some(show) {
+      lines.push("  {@name_of(at)} overheats in show {show}.")
+    } else if demand.rest_for_average() is some(needed) and rest.compare(needed) < 0 {
       lines.push("  {@name_of(at)} averages more than its continuous rating.")
     }
   }
@@ -104,9 +107,15 @@ fn Report.shortfalls(self, rest: Integer) -> List<Text> {
 fn Report.summary(self) -> Text {
   var lines = List<Text>()
   for at, demand in @duties {
-    if demand.rest_needed() is none {
+    if demand.rest_for_average() is none {
       lines.push("  {@name_of(at)} can't cool: its resting load uses all of its continuous rating.")
     }
+  }
+
+  for at, demand in @duties {
+    overheat = (demand.heating else continue).overheat else continue
+    when = "{figures.seconds(overheat.frame, @rate)} s, in {overheat.scene}"
+    lines.push("  {@name_of(at)} overheats at {when}, even when rested.")
   }
 
   if @rest is not none and @planned is some(rest) { lines.append(@shortfalls(rest)) }
