@@ -8,7 +8,11 @@ import ./rows { Run }
 data Source { column: Size, joint: Size }
 
 // Each run's scene and frames are in `runs`, and its angles in `angles`, one source after another.
-pub type Excerpt { sources: List<Source>, runs: List<(Text, Size)> = [], angles: List<Angle> = [] }
+pub type Excerpt {
+  sources: List<Source>,
+  runs: List<(Frozen<Text>, Size)> = [],
+  angles: List<Angle> = [],
+}
 
 // `columns` has the position in `joints` of each column's joint.
 pub fn Excerpt.new(joints: [Joint], columns: [Size]) -> Excerpt {
@@ -18,12 +22,12 @@ pub fn Excerpt.new(joints: [Joint], columns: [Size]) -> Excerpt {
 
 pub fn Excerpt.add(edit self, run: Run) {
   if @sources.is_empty() { return }
-  @runs.push((run.scene, run.frames))
+  @runs.push((Frozen.of(run.scene), run.frames))
   for source in @sources { @angles.extend(run.angles_in(source.column)) }
 }
 
 // Passes on each run's scene, with each joint and its angles, in the order that they were added.
-pub fn Excerpt.replay(self, follow: fn(Str, Size, [Angle])) {
+pub fn Excerpt.replay(self, follow: fn(Frozen<Text>, Size, [Angle])) {
   var at: Size = 0
   for (scene, frames) in @runs {
     for source in @sources {

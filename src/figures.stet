@@ -2,7 +2,7 @@
 // than it is, and its percentage is above 100 exactly when it's above its rating.
 import big { Integer }
 import ./motion { Totals }
-import ./motor { Motor, Rate, in_torque_units }
+import ./motor { Motor, Rate, greater, in_torque_units }
 
 // The figures that are listed for a joint, in the order of their columns.
 pub table Demand | heading: Str | places: Size | is_rated: Bool {
@@ -45,6 +45,17 @@ pub fn rms_torque(motor: Motor, totals: Totals) -> Text {
 
 fn torque_against(torque: Integer, rating: Integer) -> Text {
   "{decimal(torque, in_torque_units(1), 3, :ceiling)} ({percent(torque, rating)})"
+}
+
+// A heat that may be slightly overstated. It can't be more than the greatest torque would settle
+// at, and that's known exactly, so a steady 25% isn't rounded up to 26%.
+pub fn heat(overstated: F64, motor: Motor, totals: Totals) -> Text {
+  torque = greater(motor.top_torque(totals), motor.rest_load.abs())
+  rating = motor.continuous_torque
+  most = divide(torque.mul(torque).mul_int(100), rating.mul(rating), :ceiling)
+  rounded = Integer.from_float((100.0 * overstated).ceil())
+    else panic("a rig's figures are far below the largest float")
+  if rounded.compare(most) < 0 { "{rounded}%" } else { "{most}%" }
 }
 
 // The travel in degrees.

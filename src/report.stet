@@ -56,6 +56,7 @@ pub fn Report.sections(self) -> List<Section> {
   var sections: List<Section> = [:text(@verdict())]
   for page in @digest.listing.pages(:overloads, page_bytes) { sections.push(:page(page)) }
   sections.push(:text("{@summary()}\n{@joint_table()}"))
+  if @heat_table() is some(heats) { sections.push(:text("\n{heats}")) }
   if not @digest.wears.is_empty() { sections.push(:text("\n{@wear_table()}")) }
   if @digest.listing.has_rows {
     sections.push(:text("\n{@digest.listing.headings()}"))
@@ -157,6 +158,24 @@ fn Report.joint_table(self) -> Text {
   }
 
   format_table(rows, name_columns: 1)
+}
+
+// Returns none if no joint has a time constant.
+fn Report.heat_table(self) -> Text? {
+  var rows: List<List<Text>> = [["heat", "hottest in", "first show", "all day"]]
+  for at, demand in @duties {
+    heating = demand.heating else continue
+    first_show = figures.heat(heating.first_show(), demand.motor, demand.totals)
+    if @rest is some(least) {
+      hottest = heating.all_day(@planned else least)
+      all_day = figures.heat(hottest.heat, demand.motor, demand.totals)
+      rows.push([@name_of(at), hottest.scene, first_show, all_day])
+    } else {
+      rows.push([@name_of(at), "-", first_show, "-"])
+    }
+  }
+
+  if rows.size == 1 { none } else { format_table(rows, name_columns: 2) }
 }
 
 fn Report.wear_table(self) -> Text {

@@ -8,6 +8,7 @@ import big { Integer }
 import ./motion { Angle, Heading, Step }
 import ./motor { Motor }
 import ./overloads { Span, span_of }
+import ./peaks { Hottest, Peaks }
 import ./rig { TimeConstant }
 import ./show { reset_scene }
 
@@ -37,7 +38,7 @@ pub data Overheat { scene: Text, frame: Size }
 // Torques are shares of the continuous rating, and `inertia` is that for one unit of acceleration.
 // `drives` is in the order of the headings. `frame_time` is in time constants, and each frame
 // multiplies the heat by `keep` and adds its squared torque times `gain`. `headroom` is the most
-// excess with which no frame so far overheats.
+// excess with which no frame so far overheats, and `top` is the highest heat so far.
 pub type Thermometer {
   inertia: F64,
   drives: List<Drive>,
@@ -54,6 +55,8 @@ pub type Thermometer {
   block: Block = Block {},
   headroom: F64 = F64.infinity(),
   overheat: Overheat? = none,
+  top: F64 = 0.0,
+  peaks: Peaks = Peaks(),
 }
 
 pub fn Thermometer.new(motor: Motor, time_constant: TimeConstant) -> Thermometer {
@@ -79,7 +82,7 @@ fn share_of_rating(motor: Motor, torque: Integer) -> F64 {
 }
 
 // Moves the joint through its next angles, one to a frame. It makes no difference how they're cut.
-pub fn Thermometer.follow(edit self, scene: Str, angles: [Angle]) {
+pub fn Thermometer.follow(edit self, scene: Frozen<Text>, angles: [Angle]) {
   if @frames == 0 and angles.first() is some(first) { (@opening, @angle) = (first, first) }
 
   var at: Size = 0
@@ -100,7 +103,7 @@ fn Thermometer.start_block(edit self) {
 }
 
 // Each frame depends on the last, so this is only `simd` to make mul_add one instruction.
-simd fn Thermometer.follow_in_block(edit self, scene: Str, angles: [Angle]) {
+simd fn Thermometer.follow_in_block(edit self, scene: Frozen<Text>, angles: [Angle]) {
   Block { earlier_own, earlier_fade, .. } = @block
   start = earlier_own + @resting_heat * margin * earlier_fade
   var angle = @angle, step = @step, own = @block.own, block_fade = @block.fade
@@ -111,15 +114,20 @@ simd fn Thermometer.follow_in_block(edit self, scene: Str, angles: [Angle]) {
     torque = @inertia.mul_add(F64(acceleration), drive.steady)
     own = own.mul_add(@keep, @gain.mul_add(torque * torque, floor))
     block_fade = block_fade.mul_add(@keep, floor)
+    (heat, fade) = (start.mul_add(block_fade, own), earlier_fade * block_fade)
+    @top = max(@top, heat)
     if @overheat is not none { continue }
 
     // A frame that's within the rating can't take the heat past 1, whatever the margin adds to it.
-    (heat, fade) = (start.mul_add(block_fade, own), earlier_fade * block_fade)
     can_overheat = @overheats_at_rest | (not drive.rated.has(acceleration))
     if can_overheat & (@headroom.mul_add(fade, heat) > 1.0) {
       @headroom = (1.0 - heat) / fade
-      if heat > 1.0 { @overheat = Overheat { scene, frame: @frames + at } }
+      if heat > 1.0 {
+        @overheat = Overheat { scene: scene.value, frame: @frames + at }
+      }
     }
+
+    if heat > @peaks.bar() and @overheat is none { @peaks.add(heat, fade, scene) }
   }
 
   (@angle, @step, @block.own, @block.fade) = (angle, step, own, block_fade)
@@ -135,16 +143,32 @@ pub type Heating {
   rise: F64,
   headroom: F64,
   pub readonly overheat: Overheat?,
+  top: F64,
+  peaks: Peaks,
 }
 
 // Follows the reset, once the joint has been given all of the show's angles.
 pub fn Thermometer.finish(take self) -> Heating {
   var ending = self
-  ending.follow(reset_scene, [ending.opening, ending.opening])
-  Thermometer { time_constant, block, headroom, overheat, .. } = ending
+  ending.follow(Frozen.of(Text(reset_scene)), [ending.opening, ending.opening])
   show_time = F64(ending.frames) * ending.frame_time
+  block = ending.block
   rise = block.own + block.earlier_own * block.fade + ending.resting_heat * (-show_time).expm1()
-  Heating { time_constant, show_time, rise, headroom, overheat }
+  Thermometer { time_constant, headroom, overheat, top, peaks, .. } = take ending
+  Heating { time_constant, show_time, rise, headroom, overheat, top, peaks }
+}
+
+// The highest heat in the first show. If that doesn't overheat, anything above 1 is only margin.
+pub fn Heating.first_show(self) -> F64 {
+  if @overheat is none { min(@top, 1.0) } else { @top }
+}
+
+// The same over all shows, with this many seconds between them.
+pub fn Heating.all_day(self, rest: Integer) -> Hottest {
+  require @overheat is none
+
+  hottest = @peaks.hottest(@settled_excess(rest))
+  if @overheats(rest) { hottest } else { Hottest { ..hottest, heat: min(hottest.heat, 1.0) } }
 }
 
 // In time constants.

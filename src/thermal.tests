@@ -7,7 +7,7 @@ import ./samples { free_joint }
 // Frames are in a scene that's named after their number, so that a wrong one shows.
 fn heating_of(joint: Joint, rate: Rate, angles: [Angle]) -> Heating {
   var thermometer = thermometer_for(joint, rate)
-  for frame, angle in angles { thermometer.follow("{frame}", [angle]) }
+  for frame, angle in angles { thermometer.follow(Frozen.of("{frame}"), [angle]) }
   thermometer.finish()
 }
 
@@ -22,7 +22,7 @@ fn holder(load: NewtonMeters, rest_load: NewtonMeters, time_constant: TimeConsta
 
 fn holding(joint: Joint, rate: Rate, frames: Size) -> Heating {
   var thermometer = thermometer_for(joint, rate)
-  thermometer.follow("hold", List<Angle>.filled(frames - 2, 0))
+  thermometer.follow(Frozen.of("hold"), List<Angle>.filled(frames - 2, 0))
   thermometer.finish()
 }
 
@@ -138,4 +138,37 @@ test "the rest, or a longer one, keeps the plain version cool, and a shorter doe
   if rest > 0 {
     expect first_above(plain.day_of(joint, 2.0, angles, rest - 1), nearly_full) is not none
   }
+}
+
+fn highest(heats: [F64]) -> F64 { heats.max() else panic("a show has frames") }
+
+// The plain version has its own rounding, and stops a little short of settling.
+fn is_slightly_over(heat: F64, plain_heat: F64) -> Bool {
+  plain_heat - 1e-12 <= heat <= plain_heat + 1e-6 * max(plain_heat, 1.0)
+}
+
+test "the highest heats are the plain version's, or within a millionth above" (seed: u64) {
+  var rng = random.new(seed)
+  (joint, angles, rest) = (warm_joint(edit rng), warm_angles(edit rng), rng.below(8))
+  heating = heating_of(joint, 2, angles)
+  day = plain.day_of(joint, 2.0, angles, rest)
+  expect is_slightly_over(heating.first_show(), highest(day[0]))
+  if heating.overheat is not none { return }
+
+  hottest = heating.all_day(Integer.from_int(rest))
+  top = highest(day.map(show => highest(show)))
+  expect is_slightly_over(hottest.heat, top)
+  expect (hottest.heat > 1.0) == (heating.bad_show(rest) is not none)
+
+  from = hottest.scene.to_int() else angles.size
+  to = if from < angles.size { from + 1 } else { from + 2 }
+  expect is_slightly_over(top, highest(day.map(show => highest(show[from..to]))))
+}
+
+test "scenes that get equally hot are tied, and the first is named" {
+  // The show is three equal swings, with the reset as the last one's pause.
+  angles: List<Angle> = [0, 1, 0, 0, 0, 0, 1, 0, 0, 0, 0, 1, 0]
+  joint = Joint { ..holder(0, 0, each(0.001, 2, 50, 100_000)), friction: 9 }
+  scene = heating_of(joint, 1, angles).all_day(Integer.from_int(0)).scene
+  expect scene == if joint.time_constant?.units == 1 { "1" } else { "2" }
 }
