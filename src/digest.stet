@@ -46,12 +46,15 @@ pub fn Digest.new(take joints: List<Joint>, rate: Rate, contents: Contents) -> D
 }
 
 // Excerpts have to come in the show's order.
-pub fn Digest.follow_heat(edit self, excerpt: Excerpt) {
+pub fn Digest.follow_heat(edit self, excerpts: [Excerpt]) {
   claim @joints == old @joints and @frames == old @frames and @totals == old @totals
 
-  excerpt.replay((scene, joint, angles) => {
-    edit thermometer = @thermometers[joint] else panic("the joint has a time constant")
-    thermometer.follow(scene, angles)
+  if excerpts.is_empty() { return }
+  @thermometers.parallel_each((joint, edit slot) => {
+    edit thermometer = slot else return
+    for excerpt in excerpts {
+      excerpt.replay(joint, (scene, angles) => thermometer.follow(scene, angles))
+    }
   })
 }
 

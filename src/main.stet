@@ -62,6 +62,7 @@ data Sizes {
   range_bytes: Size = 1 << 20,     // the most of a file that a core takes at a time
   chunk_bytes: Size = 128 << 10,   // how much of that it holds in memory
   stream_bytes: Size = 256 << 10,  // how much of a pipe it takes
+  round_pieces: Size = 16,         // how many pieces' angles may wait for their heat to be followed
 }
 
 // A small file gets smaller ranges, so that there are enough to keep every core busy.
@@ -99,7 +100,8 @@ fn measure_piece(
 }
 
 // The pieces that have been joined so far. `lines` counts theirs, and those up to the header.
-type Progress { show: Show, digest: Digest, lines: Size }
+// `excerpts` has those whose heat is still to be followed.
+type Progress { show: Show, digest: Digest, lines: Size, excerpts: List<Excerpt> = [] }
   // The digest has each scene that the show has released, once.
   claim @digest.totals.size == @show.angles.size and @digest.frames == frames_in(@show.released)
   claim every joint, totals in @digest.totals { totals.tally() == tally_in(@show.released, joint) }
@@ -115,7 +117,7 @@ fn Progress.add(edit self, take piece: Measured) {
 
   if piece.bad_line is some(bad) { fail BadLine { ..bad, line: @lines + bad.line } }
   @lines += piece.lines
-  @digest.follow_heat(piece.excerpt)
+  if piece.excerpt.has_joints() { @excerpts.push(take piece.excerpt) }
   @show.add(take piece.stretch)
   finished = @show.take_finished()
   @digest.add_all(finished)
@@ -126,7 +128,15 @@ fn Progress.add(edit self, take piece: Measured) {
   }
 }
 
+fn Progress.follow_heat(edit self) {
+  claim @excerpts.is_empty()
+
+  @digest.follow_heat(@excerpts)
+  @excerpts.clear()
+}
+
 fn Progress.finish(take self) -> Digest? {
+  require @excerpts.is_empty()
   claim every angles in @show.angles { angles.is_empty() == (result is none) }
 
   // Each joint's totals are those of a performance of all its angles, followed a frame at a time.
@@ -142,6 +152,17 @@ fn Progress.finish(take self) -> Digest? {
   whole.add_all(try show.finish())
   whole.finish()
   whole
+}
+
+// Input that's read from start to end, such as a pipe. `pieces_left` is for the current round.
+type Stream { input: io.Reader, pieces_left: Size = 0, has_ended: Bool = false }
+
+fn Stream.next_piece(edit self, bytes: Size) -> List<u8>? {
+  if @pieces_left == 0 { return none }
+  @pieces_left -= 1
+  lines = pieces.next_lines(edit @input, bytes)
+  @has_ended = lines is none
+  lines
 }
 
 // Measures pieces of the show on every core, and joins them in order. `file` is what `input` reads,
@@ -163,31 +184,45 @@ fn measure(
   names = columns.map(at => joints[at].name)
   wiring = Wiring(joints.map(joint => Motor(joint, rate)), columns)
   excerpt = Excerpt(joints, columns)
-  start = Progress {
+  var progress = Progress {
     show: Show(wiring),
     digest: Digest(copy joints, rate, contents),
     lines: header_lines,
   }
 
-  progress = if file is some(open) and input.size() is some(size) and input.position() < size {
-    cores.fold(
-      pieces.ranges(input.position(), size, sizes.range_for(size)),
-      :in_order,
-      start,
-      range => measure_piece(names, wiring, excerpt, range.end - range.start, add => {
-        _ = range.read(open, sizes.chunk_bytes, add)
-      }),
-      Progress.add,
-    )
+  // Each joint's heat has to be followed in order, but the joints can share the cores. So reading
+  // stops for that after each round of pieces. With no time constants there's only one round.
+  round_pieces = if excerpt.has_joints() { sizes.round_pieces } else { Size.largest() }
+  if file is some(open) and input.size() is some(size) and input.position() < size {
+    ranges = pieces.ranges(input.position(), size, sizes.range_for(size))
+    for round in ranges.chunks(round_pieces) {
+      progress = cores.fold(
+        round,
+        :in_order,
+        progress,
+        range => measure_piece(names, wiring, excerpt, range.end - range.start, add => {
+          _ = range.read(open, sizes.chunk_bytes, add)
+        }),
+        Progress.add,
+      )
+
+      progress.follow_heat()
+    }
   } else {
-    cores.fold_stream(
-      input,
-      (edit stream) => pieces.next_lines(edit stream, sizes.stream_bytes),
-      :in_order,
-      start,
-      lines => measure_piece(names, wiring, excerpt, lines.size, add => add(lines)),
-      Progress.add,
-    ).0
+    var stream = Stream { input }
+    while not stream.has_ended {
+      stream.pieces_left = round_pieces
+      (progress, stream) = cores.fold_stream(
+        stream,
+        (edit source) => source.next_piece(sizes.stream_bytes),
+        :in_order,
+        progress,
+        lines => measure_piece(names, wiring, excerpt, lines.size, add => add(lines)),
+        Progress.add,
+      )
+
+      progress.follow_heat()
+    }
   }
 
   progress.finish()

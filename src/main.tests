@@ -579,7 +579,7 @@ fn report_on(take digest: Digest) -> Text {
 fn read_in_pieces(joints: [Joint], piece_bytes: Size, is_stream: Bool) -> Text? {
   file = if is_stream { none } else { some(io.open("show")) }
   half = 1 + piece_bytes / 2
-  sizes = Sizes { range_bytes: piece_bytes, chunk_bytes: half, stream_bytes: half }
+  sizes = Sizes { range_bytes: piece_bytes, chunk_bytes: half, stream_bytes: half, round_pieces: 3 }
   report_on(try measure(io.reader("show"), file, joints, 2.25, full_contents, sizes))
 }
 
@@ -681,7 +681,7 @@ fn plain_report(joints: [Joint], names: [Text], angles: [List<Angle>]) -> Text {
     start += rows.size
   }
 
-  digest.follow_heat(plain_excerpt(joints, names, angles))
+  digest.follow_heat([plain_excerpt(joints, names, angles)])
   digest.finish()
   report_on(digest)
 }
@@ -705,6 +705,16 @@ test "pieces are joined in the file's order, whichever core finishes first" {
   expected = measure_in_pieces(show_file, 1000, false)
   with Fs, Disk, FileInfo, FileControl = disk_with(show_file) {
     joints = rig.read(rig_file)
+    expect simulate(only: [], () => read_in_pieces(joints, 10, is_stream)) == expected
+  }
+}
+
+test "heat is followed in the file's order, whichever core finishes first" {
+  is_stream = each(false, true)
+  with Fs, Disk, FileInfo, FileControl = disk_with(heat_show) {
+    joints = rig.read(heat_rig.replace("40,8,6,3,10,60", "9,8,6,3,10,60"))
+    expected = read_in_pieces(joints, 1000, false)
+    expect expected?.starts_with("PASS") == true
     expect simulate(only: [], () => read_in_pieces(joints, 10, is_stream)) == expected
   }
 }

@@ -5,7 +5,7 @@
 // left at the end of a frame is the frame's *fade*, so a frame's heat in any show is its heat in
 // the first plus fade * excess.
 import big { Integer }
-import ./motion { Angle, Heading, Step }
+import ./motion { Angle, Heading }
 import ./motor { Motor }
 import ./overloads { Span, span_of }
 import ./peaks { Hottest, Peaks }
@@ -28,6 +28,48 @@ fn decay(time: F64) -> F64 { (-time).exp() + floor }
 // rating, exactly.
 data Drive { steady: F64, rated: Span }
 
+fn Drive.new(motor: Motor, heading: Heading) -> Drive {
+  Drive {
+    steady: share_of_rating(motor, motor.steady_torque(heading)),
+    rated: span_of(motor, heading, motor.continuous_torque),
+  }
+}
+
+// Torques are shares of the continuous rating, and `inertia` is that for one unit of acceleration.
+// `rated_limit` is the heat above which a frame that's within the rating overheats.
+data Load { inertia: F64, falling: Drive, still: Drive, rising: Drive, rated_limit: F64 }
+
+fn Load.new(motor: Motor) -> Load {
+  // A frame that's within the rating can't take the heat past 1, whatever the margin adds to it. So
+  // it can only be the first to overheat if the motor is too hot to begin with.
+  overheats_at_rest = motor.rest_load.abs().compare(motor.continuous_torque) > 0
+  Load {
+    inertia: share_of_rating(motor, motor.inertia),
+    falling: Drive(motor, :falling),
+    still: Drive(motor, :still),
+    rising: Drive(motor, :rising),
+    rated_limit: if overheats_at_rest { 1.0 } else { F64.infinity() },
+  }
+}
+
+fn share_of_rating(motor: Motor, torque: Integer) -> F64 {
+  torque.divide_to_float(motor.continuous_torque)
+    else panic("a rig's figures are far below the largest float")
+}
+
+const batch_frames = 64
+
+type BatchSize = Int where 0 <= it <= batch_frames
+
+// Some successive frames of the first show. Each overheats if its heat is above its limit.
+data Batch {
+  frames: BatchSize = 0,
+  torques: [F64; batch_frames] = [0.0; batch_frames],
+  limits: [F64; batch_frames] = [0.0; batch_frames],
+  heats: [F64; batch_frames] = [0.0; batch_frames],
+  fades: [F64; batch_frames] = [0.0; batch_frames],
+}
+
 // The frames since the last multiple of `block_frames`. `own` is the heat that they've added, and
 // `fade` is counted from their start. Earlier frames had added `earlier_own` by then.
 data Block { own: F64 = 0.0, fade: F64 = 1.0, earlier_own: F64 = 0.0, earlier_fade: F64 = 1.0 }
@@ -35,23 +77,20 @@ data Block { own: F64 = 0.0, fade: F64 = 1.0, earlier_own: F64 = 0.0, earlier_fa
 // `frame` is counted from the show's start.
 pub data Overheat { scene: Text, frame: Size }
 
-// Torques are shares of the continuous rating, and `inertia` is that for one unit of acceleration.
-// `drives` is in the order of the headings. `frame_time` is in time constants, and each frame
+// `frame_time` is in time constants, and each frame
 // multiplies the heat by `keep` and adds its squared torque times `gain`. `headroom` is the most
 // excess with which no frame so far overheats, and `top` is the highest heat so far.
 pub type Thermometer {
-  inertia: F64,
-  drives: List<Drive>,
+  load: Load,
   resting_heat: F64,
-  overheats_at_rest: Bool,
   time_constant: F64,
   frame_time: F64,
   keep: F64,
   gain: F64,
+  scene: Frozen<Text>,
   frames: Size = 0,
   opening: Angle = 0,
-  angle: Angle = 0,
-  step: Step = 0,
+  last_angles: [Angle; 2] = [0, 0],
   block: Block = Block {},
   headroom: F64 = F64.infinity(),
   overheat: Overheat? = none,
@@ -62,33 +101,27 @@ pub type Thermometer {
 pub fn Thermometer.new(motor: Motor, time_constant: TimeConstant) -> Thermometer {
   frame_time = 1.0 / (F64(motor.rate) * F64(time_constant))
   Thermometer {
-    inertia: share_of_rating(motor, motor.inertia),
-    drives: Heading.all.map(heading => Drive {
-      steady: share_of_rating(motor, motor.steady_torque(heading)),
-      rated: span_of(motor, heading, motor.continuous_torque),
-    }),
+    load: Load(motor),
     resting_heat: share_of_rating(motor, motor.rest_load).powi(2),
-    overheats_at_rest: motor.rest_load.abs().compare(motor.continuous_torque) > 0,
     time_constant: F64(time_constant),
     frame_time,
+    scene: Frozen.of(""),
     keep: decay(frame_time),
     gain: -(-frame_time).expm1() * margin,
   }
 }
 
-fn share_of_rating(motor: Motor, torque: Integer) -> F64 {
-  torque.divide_to_float(motor.continuous_torque)
-    else panic("a rig's figures are far below the largest float")
-}
-
 // Moves the joint through its next angles, one to a frame. It makes no difference how they're cut.
-pub fn Thermometer.follow(edit self, scene: Frozen<Text>, angles: [Angle]) {
-  if @frames == 0 and angles.first() is some(first) { (@opening, @angle) = (first, first) }
+pub fn Thermometer.follow(edit self, scene: Str, angles: [Angle]) {
+  if scene != @scene.value { @scene = Frozen.of(Text(scene)) }
+  if @frames == 0 and angles.first() is some(first) {
+    (@opening, @last_angles) = (first, [first, first])
+  }
 
   var at: Size = 0
   while at < angles.size {
     end = min(at + block_frames - @frames % block_frames, angles.size)
-    @follow_in_block(scene, angles[at..end])
+    @follow_in_block(angles[at..end])
     if @frames % block_frames == 0 { @start_block() }
     at = end
   }
@@ -102,36 +135,80 @@ fn Thermometer.start_block(edit self) {
   }
 }
 
-// Each frame depends on the last, so this is only `simd` to make mul_add one instruction.
-simd fn Thermometer.follow_in_block(edit self, scene: Frozen<Text>, angles: [Angle]) {
+// Frames are taken a batch at a time, so that all but their running sum is done with vectors.
+simd fn Thermometer.follow_in_block(edit self, angles: [Angle]) {
+  var window: [Angle; batch_frames + 2] = [0; batch_frames + 2], batch = Batch {}
+  for part in angles.chunks(batch_frames) {
+    window[..2].copy_from(@last_angles)
+    window[2..part.size + 2].copy_from(part)
+    @last_angles = [window[part.size], window[part.size + 1]]
+    batch.frames = BatchSize(part.size)
+    @load.fill(window, edit batch)
+    @warm(edit batch)
+    if @has_news(batch) { @note(batch) }
+    @frames += part.size
+  }
+}
+
+// `window` has the batch's angles, with the two that came before them in front.
+inline fn Load.fill(self, window: [Angle; batch_frames + 2], edit batch: Batch) {
+  Load { inertia, falling, still, rising, rated_limit } = self
+  for at in 0..batch.frames {
+    step = window[at + 2] - window[at + 1]
+    acceleration = step - (window[at + 1] - window[at])
+    drive = if step < 0 { falling } else if step == 0 { still } else { rising }
+    batch.torques[at] = inertia.mul_add(F64(acceleration), drive.steady)
+    batch.limits[at] = if drive.rated.has(acceleration) { rated_limit } else { 1.0 }
+  }
+}
+
+inline fn Thermometer.warm(edit self, edit batch: Batch) {
   Block { earlier_own, earlier_fade, .. } = @block
-  start = earlier_own + @resting_heat * margin * earlier_fade
-  var angle = @angle, step = @step, own = @block.own, block_fade = @block.fade
-  for at, next in angles {
-    acceleration = next - angle - step
-    (angle, step) = (next, next - angle)
-    drive = @drives[step.sign() + 1]
-    torque = @inertia.mul_add(F64(acceleration), drive.steady)
-    own = own.mul_add(@keep, @gain.mul_add(torque * torque, floor))
-    block_fade = block_fade.mul_add(@keep, floor)
-    (heat, fade) = (start.mul_add(block_fade, own), earlier_fade * block_fade)
-    @top = max(@top, heat)
-    if @overheat is not none { continue }
-
-    // A frame that's within the rating can't take the heat past 1, whatever the margin adds to it.
-    can_overheat = @overheats_at_rest | (not drive.rated.has(acceleration))
-    if can_overheat & (@headroom.mul_add(fade, heat) > 1.0) {
-      @headroom = (1.0 - heat) / fade
-      if heat > 1.0 {
-        @overheat = Overheat { scene: scene.value, frame: @frames + at }
-      }
-    }
-
-    if heat > @peaks.bar() and @overheat is none { @peaks.add(heat, fade, scene) }
+  (keep, gain, start) = (@keep, @gain, earlier_own + @resting_heat * margin * earlier_fade)
+  var own = @block.own, fade = @block.fade
+  for at in 0..batch.frames {
+    torque = batch.torques[at]
+    own = own.mul_add(keep, (gain * torque).mul_add(torque, floor))
+    fade = fade.mul_add(keep, floor)
+    (batch.heats[at], batch.fades[at]) = (start.mul_add(fade, own), earlier_fade * fade)
   }
 
-  (@angle, @step, @block.own, @block.fade) = (angle, step, own, block_fade)
-  @frames += angles.size
+  (@block.own, @block.fade) = (own, fade)
+}
+
+// Whether some frame is the hottest so far, or has the least headroom. Most batches have neither.
+inline fn Thermometer.has_news(self, batch: Batch) -> Bool {
+  var count = 0
+  for at in 0..batch.frames {
+    count += Int((batch.heats[at] > @top) | batch.overheats(at, @headroom))
+  }
+
+  count > 0
+}
+
+inline fn Batch.overheats(self, at: Size, excess: F64) -> Bool {
+  excess.mul_add(@fades[at], @heats[at]) > @limits[at]
+}
+
+inline fn Thermometer.note(edit self, batch: Batch) {
+  for at in 0..batch.frames {
+    (heat, fade) = (batch.heats[at], batch.fades[at])
+    is_top = heat > @top
+    if is_top { @top = heat }
+    if @overheat is not none { continue }
+
+    if batch.overheats(at, @headroom) {
+      if heat > 1.0 {
+        @overheat = Overheat { scene: @scene.value, frame: @frames + at }
+        @headroom = -F64.infinity()
+        continue
+      }
+
+      @headroom = (1.0 - heat) / fade
+    }
+
+    if is_top and heat > @peaks.bar() { @peaks.add(heat, fade, @scene) }
+  }
 }
 
 // How a motor's heat goes over any number of shows. `show_time` is in time constants, and `rise` is
@@ -150,7 +227,7 @@ pub type Heating {
 // Follows the reset, once the joint has been given all of the show's angles.
 pub fn Thermometer.finish(take self) -> Heating {
   var ending = self
-  ending.follow(Frozen.of(Text(reset_scene)), [ending.opening, ending.opening])
+  ending.follow(reset_scene, [ending.opening, ending.opening])
   show_time = F64(ending.frames) * ending.frame_time
   block = ending.block
   rise = block.own + block.earlier_own * block.fade + ending.resting_heat * (-show_time).expm1()

@@ -7,7 +7,7 @@ import ./samples { free_joint }
 // Frames are in a scene that's named after their number, so that a wrong one shows.
 fn heating_of(joint: Joint, rate: Rate, angles: [Angle]) -> Heating {
   var thermometer = thermometer_for(joint, rate)
-  for frame, angle in angles { thermometer.follow(Frozen.of("{frame}"), [angle]) }
+  for frame, angle in angles { thermometer.follow("{frame}", [angle]) }
   thermometer.finish()
 }
 
@@ -22,7 +22,7 @@ fn holder(load: NewtonMeters, rest_load: NewtonMeters, time_constant: TimeConsta
 
 fn holding(joint: Joint, rate: Rate, frames: Size) -> Heating {
   var thermometer = thermometer_for(joint, rate)
-  thermometer.follow(Frozen.of("hold"), List<Angle>.filled(frames - 2, 0))
+  thermometer.follow("hold", List<Angle>.filled(frames - 2, 0))
   thermometer.finish()
 }
 
