@@ -13,3 +13,16 @@ code=0
 "$PROGRAM" "$demo/rig.csv" show.csv --rate 65 > out || code=$?
 [ "$code" = 1 ]
 grep -qF 'neck exceeds its peak torque at 42.338 s, in roar.' out
+
+"$PROGRAM" "$demo/rig_thermal.csv" show.csv --rate 50 > out
+grep -qxF 'PASS: rest 71 s between shows, for up to 22.35 shows an hour.' out
+grep -qxF 'neck  settles            75%     100%' out
+
+"$PROGRAM" "$demo/rig_thermal.csv" show.csv --rate 50 --rest 90 > out
+grep -qxF 'PASS: rest 90 s is enough, for up to 19.99 shows an hour. The least is 71 s.' out
+
+code=0
+"$PROGRAM" "$demo/rig_thermal.csv" show.csv --rate 50 --rest 33 > out || code=$?
+[ "$code" = 1 ]
+grep -qxF '  neck overheats in show 2.' out
+grep -qxF 'neck  settles            75%     115%' out
