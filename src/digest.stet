@@ -30,7 +30,7 @@ pub type Digest {
   pub readonly wears: List<SceneWear> = [],
   pub readonly listing: Listing,
 }
-  claim @totals.size == @joints.size
+  claim @totals.size == @joints.size == @thermometers.size
 
 pub fn Digest.new(take joints: List<Joint>, rate: Rate, contents: Contents) -> Digest {
   claim result.joints == joints and result.frames == 0

@@ -29,7 +29,7 @@ spec fn Duty.stays_cool(self, rest: Int) -> Bool {
 }
 
 // Merely standing between shows takes more than the continuous rating.
-spec fn Duty.overheats_at_rest(self) -> Bool {
+pub spec fn Duty.overheats_at_rest(self) -> Bool {
   (resting, rating) = (@motor.rest_load.value(), @motor.continuous_torque.value())
   resting * resting > rating * rating
 }
@@ -55,18 +55,33 @@ pub fn Duty.rest_for_average(self) -> Integer? {
   excess.div_rounded(cooling, :ceiling)
 }
 
-// The same for its heat too, if that's followed. Heat that never passes the rating can't average
-// more than it, so then the average only matters for a resting load that's above the rating.
+// It's at least the rest that the motor's heat needs, if that's followed.
+pub spec fn Duty.has_cooled(self, rest: Int) -> Bool {
+  heating = @heating else return true
+  heating.rest_needed() is some(needed) and needed <= rest
+}
+
+pub spec fn Duty.is_rested(self, rest: Int) -> Bool { @stays_cool(rest) and @has_cooled(rest) }
+
+// The fewest whole seconds that suit both its average and its heat. Heat that never passes the
+// rating can't average more, so with a time constant the average only rules out a resting load.
 pub fn Duty.rest_needed(self) -> Integer? {
+  claim if result is some(rest) { rest.value() >= 0 and @is_rested(rest.value()) }
+  claim if result is some(rest) { rest.value() == 0 or not @is_rested(rest.value() - 1) }
+  claim if result is not none { not @overheats_at_rest() }
+  claim (result is none)
+    == (@rest_for_average() is none or (@heating is some(heating) and heating.overheat is not none))
+
   for_average = try @rest_for_average()
   heating = @heating else return for_average
-  greater(for_average, try heating.rest_needed())
+  greater(for_average, Integer.from_int(try heating.rest_needed()))
 }
 
 // A longer rest, such as another joint needs, never does harm.
-proof fn longer_rest_is_cooler(duty: Duty, rest: Int, longer: Int) {
+pub proof fn longer_rest_is_cooler(duty: Duty, rest: Int, longer: Int) {
   require not duty.overheats_at_rest(), rest <= longer
   claim if duty.stays_cool(rest) { duty.stays_cool(longer) }
+  claim if duty.is_rested(rest) { duty.is_rested(longer) }
 }
 
 pub fn Duty.exceeds_a_peak(self) -> Bool {
@@ -81,9 +96,11 @@ pub fn Duty.exceeds_a_peak(self) -> Bool {
 pub fn recommended_rest(duties: [Duty]) -> Integer? {
   claim if result is some(rest) { rest.value() >= 0 }
 
-  // No motor is worked past its continuous rating.
+  // No motor is worked past its continuous rating, or gets less rest than its heat needs.
   claim if result is some(rest) {
-    every duty in duties { duty.stays_cool(rest.value()) }
+    every duty in duties {
+      duty.is_rested(rest.value()) and not duty.overheats_at_rest()
+    }
   }
 
   // A show that passes has no move beyond a peak rating.
@@ -95,7 +112,7 @@ pub fn recommended_rest(duties: [Duty]) -> Integer? {
 
   // A second less would be too little for some motor.
   claim if result is some(rest) {
-    rest.value() == 0 or any duty in duties { not duty.stays_cool(rest.value() - 1) }
+    rest.value() == 0 or any duty in duties { not duty.is_rested(rest.value() - 1) }
   }
 
   // A show only fails for a reason.
@@ -107,7 +124,7 @@ pub fn recommended_rest(duties: [Duty]) -> Integer? {
   for at, duty in duties {
     // The longest rest so far suits every joint so far.
     invariant every done in duties[..at] {
-      done.stays_cool(longest.value()) and not done.overheats_at_rest()
+      done.is_rested(longest.value()) and not done.overheats_at_rest()
     }
 
     if duty.exceeds_a_peak() { return none }
@@ -116,7 +133,7 @@ pub fn recommended_rest(duties: [Duty]) -> Integer? {
     proof longer_rest_is_cooler(duty, needed.value(), longer)
 
     // Making it longer for this joint does the others no harm.
-    prove every done in duties[..at] { done.stays_cool(longer) } by {
+    prove every done in duties[..at] { done.is_rested(longer) } by {
       longer_rest_is_cooler(done, longest.value(), longer)
     }
 

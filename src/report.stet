@@ -41,8 +41,29 @@ pub fn Report.new(take digest: Digest, rate: Rate, take planned: Integer? = none
 }
 
 pub fn Report.passes(self) -> Bool {
+  // A planned rest passes exactly when it's enough for every joint.
+  claim if @planned is some(rest) and rest.value() >= 0 {
+    result == (@rest is not none and every demand in @duties { demand.is_rested(rest.value()) })
+  }
+
+  claim if @planned is none { result == (@rest is not none) }
+
   least = @rest else return false
   planned = @planned else return true
+  prove every demand in @duties {
+    if planned.value() >= least.value() {
+      demand.is_rested(planned.value())
+    } else {
+      demand.is_rested(least.value() - 1) or not demand.is_rested(planned.value())
+    }
+  } by {
+    if planned.value() >= least.value() {
+      duty.longer_rest_is_cooler(demand, least.value(), planned.value())
+    } else {
+      duty.longer_rest_is_cooler(demand, planned.value(), least.value() - 1)
+    }
+  }
+
   planned.compare(least) >= 0
 }
 

@@ -77,9 +77,9 @@ data Block { own: F64 = 0.0, fade: F64 = 1.0, earlier_own: F64 = 0.0, earlier_fa
 // `frame` is counted from the show's start.
 pub data Overheat { scene: Text, frame: Size }
 
-// `frame_time` is in time constants, and each frame
-// multiplies the heat by `keep` and adds its squared torque times `gain`. `headroom` is the most
-// excess with which no frame so far overheats, and `top` is the highest heat so far.
+// `frame_time` is in time constants, and each frame multiplies the heat by `keep` and adds its
+// squared torque times `gain`. `headroom` is the most excess with which no frame so far overheats,
+// and `top` is the highest heat so far. Once a frame overheats, only `top` matters.
 pub type Thermometer {
   load: Load,
   resting_heat: F64,
@@ -279,7 +279,11 @@ pub fn Heating.first_overheating_show(self, rest: Integer) -> Integer? {
 }
 
 // The fewest whole seconds of rest with which no show overheats, or none if the first one does.
-pub fn Heating.rest_needed(self) -> Integer? {
+pub fn Heating.rest_needed(self) -> Size? {
+  claim (result is none) == (@overheat is not none)
+  claim if result is some(rest) { not @overheats(Integer.from_int(rest)) }
+  claim if result is some(rest) { rest == 0 or @overheats(Integer.from_int(rest - 1)) }
+
   if @overheat is not none { return none }
 
   // After 750 time constants no excess is left at all.
@@ -290,5 +294,5 @@ pub fn Heating.rest_needed(self) -> Integer? {
     if @overheats(Integer.from_int(middle)) { too_short = middle } else { enough = middle }
   }
 
-  Integer.from_int(enough)
+  Size(enough)
 }

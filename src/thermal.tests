@@ -26,8 +26,6 @@ fn holding(joint: Joint, rate: Rate, frames: Size) -> Heating {
   thermometer.finish()
 }
 
-fn Heating.seconds_needed(self) -> Int? { (try @rest_needed()).to_int() }
-
 fn Heating.bad_show(self, rest: Int) -> Int? {
   (try @first_overheating_show(Integer.from_int(rest))).to_int()
 }
@@ -35,7 +33,7 @@ fn Heating.bad_show(self, rest: Int) -> Int? {
 test "twice the rating for ten seconds needs more rest than its average does" {
   // The heat has to fall from 1 to 4 - 3e^(10/60), which takes 47.1 s.
   heating = holding(holder(20, 0, 60), 10, 100)
-  expect heating.seconds_needed() == 48
+  expect heating.rest_needed() == 48
   expect [0, 30, 47, 48].map(rest => heating.bad_show(rest)) == [2, 3, 7, none]
 }
 
@@ -49,7 +47,7 @@ test "a joint that overheats in the first show can't be rested" {
 
 test "a joint that's at its rating never overheats, and one that's a hair above it does" {
   time_constant = each<TimeConstant>(0.001, 1, 100_000)
-  expect holding(holder(10, each(0, 10, -10), time_constant), 1, 1000).seconds_needed() == 0
+  expect holding(holder(10, each(0, 10, -10), time_constant), 1, 1000).rest_needed() == 0
   expect holding(holder(10.000001, 10, time_constant), 1, 1000).overheat?.frame == 0
   expect holding(holder(10, 10.000001, 100_000), 1, 1000).overheat?.frame == 0
 }
@@ -61,8 +59,8 @@ test "a joint that stands at its rating first overheats when it moves" {
 
 test "a show that's tiny beside the time constant is averaged, to the second" {
   // A rest of 0.999997 s would do for the first, and 1.00002 s for the second.
-  expect holding(holder(20, 0, 100_000), 300_003, 100_000).seconds_needed() == 1
-  expect holding(holder(20, 0, 100_000), 299_997, 100_000).seconds_needed() == 2
+  expect holding(holder(20, 0, 100_000), 300_003, 100_000).rest_needed() == 1
+  expect holding(holder(20, 0, 100_000), 299_997, 100_000).rest_needed() == 2
 
   // It takes 100,000 ln(4/3) s to overheat, which is this many shows of 3 microseconds.
   show = holding(holder(20, 0, 100_000), 1_000_000, 3).bad_show(0) else panic("it overheats")
@@ -74,7 +72,7 @@ test "heat is carried from block to block" {
   expect holding(holder(20, 5, 700), 1000, 200_000).overheat?.frame == 156_200
 
   // The heat has to fall from 1 to 4 - 3e^(200/1000), toward 0.25, which takes 2168.2 s.
-  expect holding(holder(20, 5, 1000), 1000, 200_000).seconds_needed() == 2169
+  expect holding(holder(20, 5, 1000), 1000, 200_000).rest_needed() == 2169
 }
 
 // Its torque is often above its rating, and its shows often end hotter than they start.
@@ -126,7 +124,7 @@ test "overheating is found where the plain version has it, or within a millionth
 test "the rest, or a longer one, keeps the plain version cool, and a shorter doesn't" (seed: u64) {
   var rng = random.new(seed)
   (joint, angles) = (warm_joint(edit rng), warm_angles(edit rng))
-  rest = heating_of(joint, 2, angles).seconds_needed() else {
+  rest = heating_of(joint, 2, angles).rest_needed() else {
     expect first_above(plain.day_of(joint, 2.0, angles, 0)[..1], nearly_full) is not none
     return
   }
