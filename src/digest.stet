@@ -31,6 +31,7 @@ pub type Digest {
   pub readonly listing: Listing,
 }
   claim @totals.size == @joints.size == @thermometers.size
+  claim every at, joint in @joints { (@thermometers[at] is none) == (joint.time_constant is none) }
 
 pub fn Digest.new(take joints: List<Joint>, rate: Rate, contents: Contents) -> Digest {
   claim result.joints == joints and result.frames == 0

@@ -14,8 +14,21 @@ type Level = Int where 0 <= it <= 2 * steps
 data Line { heat: Level, fade: Level }
 data Peak { line: Line, scene: Frozen<Text> }
 
+inline fn Line.follows(self, earlier: Line) -> Bool {
+  @heat > earlier.heat and @fade <= earlier.fade
+}
+
+// The line's heat with an excess of `part` / `whole`, times `whole`.
+spec fn Line.height(self, part: Int, whole: Int) -> Int { @heat * whole + @fade * part }
+
+spec fn top_of(peaks: [Peak], part: Int, whole: Int) -> Int {
+  last = peaks.last() else return 0
+  max(top_of(peaks[..peaks.size - 1], part, whole), last.line.height(part, whole))
+}
+
 // The peaks are in the show's order, so each is hotter than the last, and has faded as much.
 pub type Peaks { peaks: List<Peak> = [] }
+  claim every at in 1..@peaks.size { @peaks[at].line.follows(@peaks[at - 1].line) }
 
 pub fn Peaks.new() -> Peaks { Peaks {} }
 
@@ -39,9 +52,30 @@ inline fn level_of(share: F64) -> Level {
 }
 
 inline fn Peaks.push(edit self, take peak: Peak) {
+  require @peaks.is_empty() or peak.line.follows(@peaks[@peaks.size - 1].line)
+
+  // Whatever the excess is, the lines that are dropped make no difference to the highest heat.
+  claim every part: Size, whole: Size {
+    top_of(@peaks, part, whole)
+      == max(top_of(old @peaks, part, whole), peak.line.height(part, whole))
+  }
+
   while @peaks.size >= 2 {
+    invariant every at in 1..@peaks.size { @peaks[at].line.follows(@peaks[at - 1].line) }
+    invariant @peaks.is_empty() or peak.line.follows(@peaks[@peaks.size - 1].line)
+    invariant every part: Size, whole: Size {
+      max(top_of(@peaks, part, whole), peak.line.height(part, whole))
+        == max(top_of(old @peaks, part, whole), peak.line.height(part, whole))
+    }
+
     (before, last) = (@peaks[@peaks.size - 2].line, @peaks[@peaks.size - 1].line)
     if last.rises_above(before, peak.line) { break }
+    prove every part: Size, whole: Size {
+      last.height(part, whole) <= max(before.height(part, whole), peak.line.height(part, whole))
+    } by {
+      is_never_on_top(before, last, peak.line, part, whole)
+    }
+
     @peaks.truncate(@peaks.size - 1)
   }
 
@@ -52,6 +86,38 @@ inline fn Peaks.push(edit self, take peak: Peak) {
 // large enough for it to be above the later.
 inline fn Line.rises_above(self, earlier: Line, later: Line) -> Bool {
   (@heat - earlier.heat) * (@fade - later.fade) > (later.heat - @heat) * (earlier.fade - @fade)
+}
+
+proof fn is_never_on_top(earlier: Line, line: Line, later: Line, part: Size, whole: Size) {
+  require line.follows(earlier), later.follows(line), not line.rises_above(earlier, later)
+  claim line.height(part, whole) <= max(earlier.height(part, whole), later.height(part, whole))
+
+  one_gap_is_closed(
+    line.heat - earlier.heat,
+    earlier.fade - line.fade,
+    later.heat - line.heat,
+    line.fade - later.fade,
+    part,
+    whole,
+  )
+}
+
+proof fn one_gap_is_closed(
+  rise: Int,
+  drop: Int,
+  next_rise: Int,
+  next_drop: Int,
+  part: Size,
+  whole: Size,
+) {
+  require rise > 0, next_rise > 0, drop >= 0, next_drop >= 0, rise * next_drop <= next_rise * drop
+  claim rise * whole <= drop * part or next_drop * part <= next_rise * whole
+
+  prove rise * next_drop * part <= next_rise * drop * part
+  prove if rise * whole > drop * part { next_rise * rise * whole > next_rise * drop * part }
+  prove if next_drop * part > next_rise * whole {
+    rise * next_drop * part > rise * next_rise * whole
+  }
 }
 
 pub data Hottest { scene: Text, heat: F64 }

@@ -26,6 +26,11 @@ pub type Report {
     demand.motor.is_for(@digest.joints[at], @rate) and demand.totals == @digest.totals[at]
   }
 
+  // And by its heat too, if it has a time constant.
+  claim every at, demand in @duties {
+    (demand.heating is none) == (@digest.joints[at].time_constant is none)
+  }
+
 pub fn Report.new(take digest: Digest, rate: Rate, take planned: Integer? = none) -> Report {
   claim result.rate == rate
     and result.planned == planned
