@@ -112,12 +112,6 @@ proof fn one_gap_is_closed(
 ) {
   require rise > 0, next_rise > 0, drop >= 0, next_drop >= 0, rise * next_drop <= next_rise * drop
   claim rise * whole <= drop * part or next_drop * part <= next_rise * whole
-
-  prove rise * next_drop * part <= next_rise * drop * part
-  prove if rise * whole > drop * part { next_rise * rise * whole > next_rise * drop * part }
-  prove if next_drop * part > next_rise * whole {
-    rise * next_drop * part > rise * next_rise * whole
-  }
 }
 
 pub data Hottest { scene: Text, heat: F64 }
