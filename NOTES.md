@@ -1,10 +1,10 @@
 # Notes
 
 ## Open questions about the spec
-- **May a joint with a time constant rest above its continuous rating?** Heat is only read at the end
-  of a frame, so a motor that cools within one frame could stand above 100% between shows and never
-  read so. That would break rule 1, so the show still fails with "can't cool", as it does without a
-  time constant. If the joint also overheats in the first show, it gets both lines.
+- **May a joint with a time constant rest above its continuous rating?** Heat is only read at the
+  end of a frame, so a motor that cools within one frame could stand above 100% between shows and
+  never read so. That would break rule 1, so the show still fails with "can't cool", as it does
+  without a time constant. If the joint also overheats in the first show, it gets both lines.
 
 ## Rules that must always hold
 1. With the recommended rest, or any longer one, no joint works harder than its continuous rating
