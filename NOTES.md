@@ -1,10 +1,7 @@
 # Notes
 
 ## Open questions about the spec
-- **May a joint with a time constant rest above its continuous rating?** Heat is only read at the
-  end of a frame, so a motor that cools within one frame could stand above 100% between shows and
-  never read so. That would break rule 1, so the show still fails with "can't cool", as it does
-  without a time constant. If the joint also overheats in the first show, it gets both lines.
+None.
 
 ## Rules that must always hold
 1. With the recommended rest, or any longer one, no joint works harder than its continuous rating
@@ -15,17 +12,23 @@
 4. Every reversal is counted exactly once, even across a pause, a scene boundary or the rest between
    shows. The counts match a plain version's.
 5. A joint is never run past its service limits within the performances that I'm promised.
-6. A joint or a sample is never left out of the check. Input that can't be read exactly is refused.
+6. A joint or a sample is never left out of the check, apart from the scenes that I skip. Input that
+   can't be read exactly is refused, even in those.
 7. Heat is never understated, and is overstated by at most a millionth (of 100%, or of itself if
    greater). A joint whose torque never exceeds its continuous rating, resting or not, never reads
    above 100%.
 8. A planned rest passes exactly when it's at least the recommended one.
-9. Time constants and `--rest` cost nothing when they aren't used: the report is the same, and as
-   fast. With them, a 16-hour show takes seconds and little memory, from a file or standard input.
+9. Time constants, `--rest` and `--skip` cost nothing when they aren't used: the report is the same,
+   and as fast. With them, a 16-hour show takes seconds and little memory, from a file or standard
+   input.
+10. What a skipped scene demands never counts against a joint. Apart from its "Skipped" lines, the
+    report is that of the show with those rows deleted.
+11. A name to skip that no row has never gets me a report, and nor does skipping every scene.
 
 ## Other rules
 - A demand that equals its rating passes. Ratings are compared exactly, with pi to 18 places.
-- A joint whose resting load is above its continuous rating always fails the show.
+- A joint whose resting load is above its continuous rating always fails the show with "can't cool",
+  with or without a time constant. If it also overheats in the first show, it gets both lines.
 - The frame in which a joint first overheats is given by the time at which it starts. Those lines
   come after the overloads and "can't cool", in the rig's order.
 - `all day` is the heat that the shows approach, even if none quite reaches it. Scenes whose heat is
@@ -35,6 +38,10 @@
   reversal between two performances belongs to the first scene in which that joint moves.
 - Any change of direction is a reversal, even by a thousandth of a degree. There's no dead band.
 - A scene is a run of rows with one name. If the name comes back later, that's another scene.
+- A name to skip is compared exactly as typed with the scene's cell, less its quotes and the spaces
+  around it. The show's own rows named `(reset)` can be skipped, but the two added frames stay.
+- A bad line is reported before a name that no row has. Of those names the first is reported, even
+  if the show is empty or the others skip all of it.
 - Wear is compared exactly, before it's rounded to whole plays or shows. Scenes with equal wear are
   listed in the show's order. A tie between joints goes to the first in the rig, and one between a
   joint's limits to travel. A scene in which nothing moves isn't listed.
