@@ -13,6 +13,7 @@ import ./report { Report }
 import ./rig { Joint }
 import ./rows { BadLine, RowReader, Run }
 import ./show { Show, Stretch, Wiring, frames_in, tally_in }
+import ./skips { SkipCounts }
 
 // Totals the heating, travel and reversals that a show demands of each animatronic joint, and finds
 // how often it can safely repeat. Exits with 0 if the show passes, 1 if it fails, 2 for input that
@@ -74,34 +75,52 @@ expect [100, 32 << 20, 5 << 30].map(size => Sizes {}.range_for(size))
   == [256 << 10, 512 << 10, 1 << 20]
 
 // A bad line is held here, as its number isn't known until the pieces before it have been counted.
-data Measured { stretch: Stretch, excerpt: Excerpt, lines: Size = 0, bad_line: BadLine? = none }
+data Measured {
+  stretch: Stretch,
+  excerpt: Excerpt,
+  skipped: SkipCounts = SkipCounts(),
+  lines: Size = 0,
+  bad_line: BadLine? = none,
+}
 
-fn Measured.add(edit self, wiring: Wiring, run: Run) {
-  @stretch.add(wiring, run)
-  @excerpt.add(run)
+// A skipped scene's frames are only counted, so all that follows sees a show without those rows.
+fn Measured.add(edit self, wiring: Wiring, skip: Set<Text>, run: Run) {
+  if skip.has(run.scene) {
+    @skipped.add(run.scene, run.frames)
+  } else {
+    @stretch.add(wiring, run)
+    @excerpt.add(run)
+  }
 }
 
 // `read` passes whole lines to the function that it's given, about `bytes` of them in all.
 fn measure_piece(
   names: [Text],
   wiring: Wiring,
+  skip: Set<Text>,
   empty_excerpt: Excerpt,
   bytes: Size,
   read: fn(fn([u8]) fails BadLine | io.Error) fails BadLine | io.Error,
 ) -> Measured {
   var reader = RowReader(copy names, bytes)
   var piece = Measured { stretch: Stretch(wiring), excerpt: empty_excerpt }
-  read(lines => reader.read(lines, run => piece.add(wiring, run))) catch BadLine(bad) {
+  read(lines => reader.read(lines, run => piece.add(wiring, skip, run))) catch BadLine(bad) {
     return Measured { ..piece, lines: reader.lines, bad_line: bad }
   }
 
-  reader.flush(run => piece.add(wiring, run))
+  reader.flush(run => piece.add(wiring, skip, run))
   Measured { ..piece, lines: reader.lines }
 }
 
 // The pieces that have been joined so far. `lines` counts theirs, and those up to the header.
 // `excerpts` has those whose heat is still to be followed.
-type Progress { show: Show, digest: Digest, lines: Size, excerpts: List<Excerpt> = [] }
+type Progress {
+  show: Show,
+  digest: Digest,
+  lines: Size,
+  excerpts: List<Excerpt> = [],
+  skipped: SkipCounts = SkipCounts(),
+}
   // The digest has each scene that the show has released, once.
   claim @digest.totals.size == @show.angles.size and @digest.frames == frames_in(@show.released)
   claim every joint, totals in @digest.totals { totals.tally() == tally_in(@show.released, joint) }
@@ -117,6 +136,7 @@ fn Progress.add(edit self, take piece: Measured) {
 
   if piece.bad_line is some(bad) { fail BadLine { ..bad, line: @lines + bad.line } }
   @lines += piece.lines
+  @skipped.add_all(piece.skipped)
   if piece.excerpt.has_joints() { @excerpts.push(take piece.excerpt) }
   @show.add(take piece.stretch)
   finished = @show.take_finished()
@@ -165,19 +185,24 @@ fn Stream.next_piece(edit self, bytes: Size) -> List<u8>? {
   lines
 }
 
+// `digest` is none if no frames are played.
+data Reading { digest: Digest? = none, skipped: SkipCounts = SkipCounts() }
+
 // Measures pieces of the show on every core, and joins them in order. `file` is what `input` reads,
-// if it's a file. Returns none if there are no frames.
+// if it's a file, and `skip` has the names of the scenes that aren't played.
 fn measure(
   take input: io.Reader,
   file: io.File?,
   joints: [Joint],
   rate: Rate,
   contents: Contents,
+  skip: Set<Text> = Set(),
   sizes: Sizes = Sizes {},
-) -> Digest? {
-  var header = try input.read_line(), header_lines: Size = 1
+) -> Reading {
+  var header = List<u8>(), header_lines: Size = 0
   while rows.is_blank(header) {
-    (header, header_lines) = (try input.read_line(), header_lines + 1)
+    header = input.read_line() else return Reading {}
+    header_lines += 1
   }
 
   columns = rows.read_header(header, header_lines, joints)
@@ -200,7 +225,7 @@ fn measure(
         round,
         :in_order,
         progress,
-        range => measure_piece(names, wiring, excerpt, range.end - range.start, add => {
+        range => measure_piece(names, wiring, skip, excerpt, range.end - range.start, add => {
           _ = range.read(open, sizes.chunk_bytes, add)
         }),
         Progress.add,
@@ -217,7 +242,7 @@ fn measure(
         (edit source) => source.next_piece(sizes.stream_bytes),
         :in_order,
         progress,
-        lines => measure_piece(names, wiring, excerpt, lines.size, add => add(lines)),
+        lines => measure_piece(names, wiring, skip, excerpt, lines.size, add => add(lines)),
         Progress.add,
       )
 
@@ -225,10 +250,10 @@ fn measure(
     }
   }
 
-  progress.finish()
+  Reading { skipped: progress.skipped, digest: progress.finish() }
 }
 
-fn measure_show(options: Options, joints: [Joint]) -> Digest? {
+fn measure_show(options: Options, joints: [Joint]) -> Reading {
   file = if options.show.path() is some(path) { io.open(path) } else { io.open_stdin() }
   contents = Contents { top: options.top, every_scene: options.scenes }
   if file is some(open) {
@@ -240,14 +265,14 @@ fn measure_show(options: Options, joints: [Joint]) -> Digest? {
 
 fn check_show(options: Options) -> Report {
   joints = read_rig(options.rig)
-  measured = measure_show(options, joints) catch e {
+  reading = measure_show(options, joints) catch e {
     fail match e {
       BadLine(bad) => BadInput { message: "{options.show}: {bad.message}, on line {bad.line}" }
       io.Error(reason) => BadInput { message: "{reason}" }
     }
   }
 
-  digest = measured else fail BadInput { message: "{options.show}: there are no frames" }
+  digest = reading.digest else fail BadInput { message: "{options.show}: there are no frames" }
   Report(digest, options.rate, options.rest.map(seconds => seconds.to_integer()))
 }
 

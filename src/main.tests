@@ -468,7 +468,7 @@ test "a name can't send control characters to the terminal" with scenarios {
 test "a long report is printed once and in order, whichever core finishes first" {
   lines = List.filled_by(400, at => "scene {at},{at % 7},{at % 2 * 30}\n").join("")
   with Fs, Disk, FileInfo, FileControl = disk_with("scene,jaw,neck\n{lines}") {
-    digest = measure(io.reader("show"), none, rig.read(rig_file), 2.25, full_contents)
+    digest = measure(io.reader("show"), none, rig.read(rig_file), 2.25, full_contents).digest
       else panic("there are frames")
     expected = report_on(digest)
     expect expected.size > 2 * least_write_bytes
@@ -576,11 +576,15 @@ fn report_on(take digest: Digest) -> Text {
 }
 
 // Reads the file "show" as a stream, or else by ranges.
-fn read_in_pieces(joints: [Joint], piece_bytes: Size, is_stream: Bool) -> Text? {
+fn reading_in_pieces(joints: [Joint], skip: [Text], piece_bytes: Size, is_stream: Bool) -> Reading {
   file = if is_stream { none } else { some(io.open("show")) }
   half = 1 + piece_bytes / 2
   sizes = Sizes { range_bytes: piece_bytes, chunk_bytes: half, stream_bytes: half, round_pieces: 3 }
-  report_on(try measure(io.reader("show"), file, joints, 2.25, full_contents, sizes))
+  measure(io.reader("show"), file, joints, 2.25, full_contents, Set.of(skip), sizes)
+}
+
+fn read_in_pieces(joints: [Joint], piece_bytes: Size, is_stream: Bool) -> Text? {
+  report_on(try reading_in_pieces(joints, [], piece_bytes, is_stream).digest)
 }
 
 fn disk_with(show_text: Str) -> FakeDisk {
@@ -700,6 +704,36 @@ test "any show, cut anywhere, gets the plain version's report" (seed: u64, is_st
   }
 }
 
+test "skipping scenes is deleting their rows, wherever the show is cut" (
+  seed: u64,
+  is_stream: Bool,
+) {
+  var rng = random.new(seed), names = List<Text>()
+  joints = random_rig(edit rng)
+  scenes: List<Text> = ["s", "S", "s1", "s 1"]
+  for _ in 0..=rng.below(9) {
+    names.grow_by(1 + rng.below(1 << rng.below(7)), scenes[rng.below(scenes.size)])
+  }
+
+  angles = joints.map(_ => random_angles(edit rng, names.size))
+  skip = scenes.filter(_ => rng.below(3) == 0)
+  played = List.filled_by(names.size, row => row).filter(row => not skip.has(names[row]))
+  expected = if played.is_empty() {
+    none
+  } else {
+    played_angles = angles.map(column => played.map(row => column[row]))
+    some(plain_report(joints, played.map(row => names[row]), played_angles))
+  }
+
+  with Fs, Disk, FileInfo, FileControl = disk_with(random_file(edit rng, names, angles)) {
+    reading = reading_in_pieces(joints, skip, 8 + rng.below(16 << rng.below(8)), is_stream)
+    expect reading.digest.map(digest => report_on(digest)) == expected
+    for scene in skip {
+      expect reading.skipped.frames_of(scene) == names.count(name => name == scene)
+    }
+  }
+}
+
 test "pieces are joined in the file's order, whichever core finishes first" {
   is_stream = each(false, true)
   expected = measure_in_pieces(show_file, 1000, false)
@@ -716,6 +750,17 @@ test "heat is followed in the file's order, whichever core finishes first" {
     expected = read_in_pieces(joints, 1000, false)
     expect expected?.starts_with("PASS") == true
     expect simulate(only: [], () => read_in_pieces(joints, 10, is_stream)) == expected
+  }
+}
+
+test "every skipped frame is counted once, whichever core finishes first" {
+  is_stream = each(false, true)
+  with Fs, Disk, FileInfo, FileControl = disk_with(heat_show) {
+    joints = rig.read(heat_rig)
+    expected = reading_in_pieces(joints, ["roar"], 1000, false).digest.map(d => report_on(d))
+    reading = simulate(only: [], () => reading_in_pieces(joints, ["roar"], 10, is_stream))
+    expect reading.skipped.frames_of("roar") == 6
+    expect reading.digest.map(digest => report_on(digest)) == expected
   }
 }
 
