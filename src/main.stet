@@ -19,16 +19,22 @@ import ./skips { SkipCounts }
 // how often it can safely repeat. Exits with 0 if the show passes, 1 if it fails, 2 for input that
 // can't be read, and 3 if the report was lost.
 data Options {
-  rig: cli.File,         // a CSV file of each joint's load figures and ratings
-  show: cli.FileOrDash,  // a CSV file of each frame's scene and angles, or -
-  rate: Rate,            // the show's frames per second
-  rest: Nat?,            // check a planned rest between shows, in whole seconds
-  top: Size = 5,         // list the N scenes that cause most wear
-  scenes: Bool,          // list every joint's figures in every scene
+  rig: cli.File,            // a CSV file of each joint's load figures and ratings
+  show: cli.FileOrDash,     // a CSV file of each frame's scene and angles, or -
+  rate: Rate,               // the show's frames per second
+  rest: Nat?,               // check a planned rest between shows, in whole seconds
+  skip: List<cli.AnyText>,  // leave out every scene with this name
+  top: Size = 5,            // list the N scenes that cause most wear
+  scenes: Bool,             // list every joint's figures in every scene
 }
 
 Options is cli.Cli {
-  rig as "RIG", show as "SHOW", rate as "--rate HZ", rest as "--rest S", top as "--top N"
+  rig as "RIG",
+  show as "SHOW",
+  rate as "--rate HZ",
+  rest as "--rest S",
+  skip as "--skip SCENE",
+  top as "--top N"
 }
 
 // Holds the message for the user.
@@ -253,27 +259,36 @@ fn measure(
   Reading { skipped: progress.skipped, digest: progress.finish() }
 }
 
-fn measure_show(options: Options, joints: [Joint]) -> Reading {
+fn measure_show(options: Options, joints: [Joint], skip: Set<Text>) -> Reading {
   file = if options.show.path() is some(path) { io.open(path) } else { io.open_stdin() }
   contents = Contents { top: options.top, every_scene: options.scenes }
   if file is some(open) {
-    read_unchanged(open, () => measure(open.reader(), file, joints, options.rate, contents))
+    read_unchanged(open, () => measure(open.reader(), file, joints, options.rate, contents, skip))
   } else {
-    measure(io.stdin(), none, joints, options.rate, contents)
+    measure(io.stdin(), none, joints, options.rate, contents, skip)
   }
 }
 
 fn check_show(options: Options) -> Report {
   joints = read_rig(options.rig)
-  reading = measure_show(options, joints) catch e {
+  skip = Set.of(options.skip.map(name => name.text()))
+  reading = measure_show(options, joints, skip) catch e {
     fail match e {
       BadLine(bad) => BadInput { message: "{options.show}: {bad.message}, on line {bad.line}" }
       io.Error(reason) => BadInput { message: "{reason}" }
     }
   }
 
-  digest = reading.digest else fail BadInput { message: "{options.show}: there are no frames" }
-  Report(digest, options.rate, options.rest.map(seconds => seconds.to_integer()))
+  skipped = reading.skipped.list(skip) catch e {
+    fail BadInput { message: "{options.show}: there's no scene \"{e.name}\" to skip" }
+  }
+
+  digest = reading.digest else {
+    problem = if skip.is_empty() { "there are no frames" } else { "can't skip every scene" }
+    fail BadInput { message: "{options.show}: {problem}" }
+  }
+
+  Report(digest, options.rate, options.rest.map(seconds => seconds.to_integer()), skipped)
 }
 
 // Less than this is gathered up, so that a short report is written all at once.

@@ -8,6 +8,7 @@ import ./figures { Demand }
 import ./listing { Page }
 import ./motion { Totals }
 import ./motor { Motor, Rate }
+import ./skips { Skipped }
 
 // `duties` is in the order of the joints. `rest` is in seconds, and is none if no rest makes the
 // show safe. `planned` is a rest that the user asked to have checked.
@@ -17,6 +18,7 @@ pub type Report {
   duties: List<Duty>,
   rest: Integer?,
   planned: Integer?,
+  skipped: List<Skipped>,
 }
   claim @rest == recommended_rest(@duties)
 
@@ -31,7 +33,12 @@ pub type Report {
     (demand.heating is none) == (@digest.joints[at].time_constant is none)
   }
 
-pub fn Report.new(take digest: Digest, rate: Rate, take planned: Integer? = none) -> Report {
+pub fn Report.new(
+  take digest: Digest,
+  rate: Rate,
+  take planned: Integer? = none,
+  take skipped: List<Skipped> = [],
+) -> Report {
   claim result.rate == rate
     and result.planned == planned
     and result.digest.joints == digest.joints
@@ -42,7 +49,7 @@ pub fn Report.new(take digest: Digest, rate: Rate, take planned: Integer? = none
     Duty(Motor(digest.joints[at], rate), digest.totals[at], heating)
   })
 
-  Report { rest: recommended_rest(duties), digest, rate, duties, planned }
+  Report { rest: recommended_rest(duties), digest, rate, duties, planned, skipped }
 }
 
 pub fn Report.passes(self) -> Bool {
@@ -148,6 +155,10 @@ fn Report.summary(self) -> Text {
   if @rest is not none and @planned is some(rest) { lines.append(@shortfalls(rest)) }
 
   lines.push("The show lasts {figures.seconds(@digest.frames, @rate)} s.")
+  for scene in @skipped {
+    lines.push("Skipped: {scene.name} ({figures.seconds(scene.frames, @rate)} s).")
+  }
+
   lines.push(match first_due(@digest.joints, at => @duties[at].totals) {
     some((at, life)) => "Service is first due on {@name_of(at)}, after {shows(life.plays())}."
     none => "No joint moves, so none wears."

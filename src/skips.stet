@@ -14,3 +14,17 @@ pub fn SkipCounts.add(edit self, name: Str, frames: Size) {
 pub fn SkipCounts.add_all(edit self, other: SkipCounts) {
   for name, frames in other.frames { @add(name, frames) }
 }
+
+// A name that the user gave, and the frames of every scene that has it.
+pub data Skipped { name: Text, frames: Size }
+
+pub data NoSuchScene { name: Text }
+
+// Lists the names in their order, once the whole show has been read.
+pub fn SkipCounts.list(self, names: Set<Text>) -> List<Skipped> {
+  names.map(name => {
+    frames = @frames_of(name)
+    if frames == 0 { fail NoSuchScene { name } }
+    Skipped { name, frames }
+  })
+}
