@@ -26,3 +26,9 @@ code=0
 [ "$code" = 1 ]
 grep -qxF '  neck overheats in show 2.' out
 grep -qxF 'neck  settles            75%     115%' out
+
+"$PROGRAM" "$demo/rig_thermal.csv" show.csv --rate 50 --skip roar > out
+grep -qxF 'PASS: rest 37 s between shows, for up to 30.24 shows an hour.' out
+grep -qxF 'The show lasts 82.040 s.' out
+grep -qxF 'Skipped: roar (8.000 s).' out
+grep -qxF 'neck  settles            65%     100%' out
