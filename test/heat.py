@@ -37,8 +37,8 @@ TORQUES = {kind: torques_of(angles) for kind, angles in ANGLES.items()}
 
 
 class Model:
-    def __init__(self, time_constant, rating):
-        self.time_constant, self.rating = time_constant, rating
+    def __init__(self, time_constant, rating, played=range(SCENES)):
+        self.time_constant, self.rating, self.played = time_constant, rating, played
         self.resting = (REST_LOAD / rating) ** 2
         self.gains = {kind: self.frames(0, kind)[-1] for kind in TORQUES}
 
@@ -51,15 +51,15 @@ class Model:
 
     def show(self, heat):
         """The highest heat, its scene, and the heat at the end."""
-        starts = []
-        for kind in KINDS:
-            starts.append(heat)
-            heat = self.after(heat, 0, FRAMES / RATE) + self.gains[kind]
+        starts = {}
+        for number in self.played:
+            starts[number] = heat
+            heat = self.after(heat, 0, FRAMES / RATE) + self.gains[KINDS[number]]
 
         # Of the scenes of one kind, the one that starts hottest gets hottest.
         peaks = []
         for kind in TORQUES:
-            start, number = max((starts[n], n) for n in range(SCENES) if KINDS[n] == kind)
+            start, number = max((starts[n], n) for n in self.played if KINDS[n] == kind)
             peaks.append((max(self.frames(start, kind)), f"{kind}{number}"))
         return *max(peaks), self.after(heat, LOAD, 2 / RATE)
 
@@ -88,6 +88,18 @@ def expected_heat_rows(rest):
     return rows
 
 
+def check_least_rest(*options):
+    code, (verdict, joint_table, heat_table) = run("show.csv", *options)
+    assert code == 0, verdict
+    rests = [int(row.split()[-2]) for row in joint_table[1:]]
+    for (name, model), rest in zip(models.items(), rests, strict=True):
+        assert max(model.day(rest))[0] <= 1, f"{name} overheats with {rest} s"
+        assert rest == 0 or max(model.day(rest - 1))[0] > 1 - 1e-6, f"{name} needs less than {rest} s"
+    assert verdict[0].startswith(f"PASS: rest {max(rests)} s"), verdict
+    assert [row.split() for row in heat_table[1:]] == expected_heat_rows(max(rests)), heat_table
+    return verdict, joint_table, rests
+
+
 with open("rig.csv", "w") as rig:
     print("joint,inertia_kgm2,friction_nm,load_nm,rest_load_nm,continuous_nm,peak_nm", end="", file=rig)
     print(",peak_deg_per_s,service_deg,service_reversals,thermal_s", file=rig)
@@ -106,14 +118,7 @@ with open("show.csv", "w") as show:
 
 models = {name: Model(*figures) for name, figures in JOINTS.items()}
 
-code, (verdict, joint_table, heat_table) = run("show.csv")
-assert code == 0, verdict
-rests = [int(row.split()[-2]) for row in joint_table[1:]]
-for (name, model), rest in zip(models.items(), rests, strict=True):
-    assert max(model.day(rest))[0] <= 1, f"{name} overheats with {rest} s"
-    assert rest == 0 or max(model.day(rest - 1))[0] > 1 - 1e-6, f"{name} needs less than {rest} s"
-assert verdict[0].startswith(f"PASS: rest {max(rests)} s"), verdict
-assert [row.split() for row in heat_table[1:]] == expected_heat_rows(max(rests)), heat_table
+verdict, joint_table, rests = check_least_rest()
 
 # The same show through a pipe, with too short a rest.
 short = max(rests) * 9 // 10
@@ -126,3 +131,11 @@ for name, model in models.items():
 assert code == 1 and verdict[:-2] == expected, verdict
 assert piped_table == joint_table, piped_table
 assert [row.split() for row in heat_table[1:]] == expected_heat_rows(short), heat_table
+
+# The same show without every third scene, which takes out the first and some of the roars.
+skipped = [f"{KINDS[number]}{number}" for number in range(0, SCENES, 3)]
+played = [number for number in range(SCENES) if number % 3]
+models = {name: Model(*figures, played) for name, figures in JOINTS.items()}
+verdict, _, _ = check_least_rest(*(f"--skip={name}" for name in skipped))
+assert verdict[1] == "The show lasts 38400.008 s.", verdict[1]
+assert verdict[2:-1] == [f"Skipped: {name} (10.000 s)." for name in skipped], verdict

@@ -24,6 +24,19 @@ grep -q '^scene 59  *joint 47 ' expected250
 grep -q 'exceeds its peak torque' expected2000
 grep -qx 'exit code 1' expected2000
 
+# Skipping scenes is the same as deleting their rows. The first and the last are among them.
+grep -vE '^scene (0|1|30|59),' show.csv > shorter.csv
+set -- --rate 250 --scenes --skip 'scene 59' --skip 'scene 1' --skip 'scene 30' --skip 'scene 0'
+"$PROGRAM" rig.csv shorter.csv --rate 250 --scenes > shorter
+sed '2a\
+Skipped: scene 59 (10.800 s).\
+Skipped: scene 1 (9.400 s).\
+Skipped: scene 30 (10.900 s).\
+Skipped: scene 0 (10.000 s).' shorter > expected
+"$PROGRAM" rig.csv show.csv "$@" | cmp - expected
+"$PROGRAM" rig.csv trimmed.csv "$@" | cmp - expected
+cat spaced.csv | "$PROGRAM" rig.csv - "$@" | cmp - expected
+
 # Several cores meet a bad line at once, and the first in the file is the one reported.
 sed '100000s/$/1/; 125000s/$/1/' show.csv > bad.csv
 check bad.csv > out 2>&1
