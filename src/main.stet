@@ -91,6 +91,21 @@ data Measured {
 
 // A skipped scene's frames are only counted, so all that follows sees a show without those rows.
 fn Measured.add(edit self, wiring: Wiring, skip: Set<Text>, run: Run) {
+  // Nothing of a skipped scene reaches a joint's totals or its heat, and no other angle is lost.
+  claim if skip.has(run.scene) {
+    identical(@stretch, old @stretch) and identical(@excerpt, old @excerpt)
+  } else {
+    every column, joint in wiring.columns {
+      @stretch.angles(joint) == (old @stretch).angles(joint) + run.column(column)
+    }
+  }
+
+  claim every name: Text {
+    @skipped.frames_of(name)
+      == (old @skipped).frames_of(name)
+        + if name == run.scene and skip.has(name) { run.frames } else { 0 }
+  }
+
   if skip.has(run.scene) {
     @skipped.add(run.scene, run.frames)
   } else {
@@ -137,6 +152,12 @@ fn Progress.add(edit self, take piece: Measured) {
   claim if succeeds {
     every joint, angles in @show.angles {
       angles == (old @show.angles)[joint] + piece.stretch.angles(joint)
+    }
+  }
+
+  claim if succeeds {
+    every name: Text {
+      @skipped.frames_of(name) == (old @skipped).frames_of(name) + piece.skipped.frames_of(name)
     }
   }
 
@@ -270,6 +291,13 @@ fn measure_show(options: Options, joints: [Joint], skip: Set<Text>) -> Reading {
 }
 
 fn check_show(options: Options) -> Report {
+  // There's no report unless some frames were skipped under each name that was given.
+  claim if succeeds {
+    every name in options.skip {
+      any scene in result.skipped { scene.name == name.text() and scene.frames > 0 }
+    }
+  }
+
   joints = read_rig(options.rig)
   skip = Set.of(options.skip.map(name => name.text()))
   reading = measure_show(options, joints, skip) catch e {

@@ -18,7 +18,7 @@ pub type Report {
   duties: List<Duty>,
   rest: Integer?,
   planned: Integer?,
-  skipped: List<Skipped>,
+  pub readonly skipped: List<Skipped>,
 }
   claim @rest == recommended_rest(@duties)
 
@@ -41,6 +41,7 @@ pub fn Report.new(
 ) -> Report {
   claim result.rate == rate
     and result.planned == planned
+    and result.skipped == skipped
     and result.digest.joints == digest.joints
     and result.digest.totals == digest.totals
 
