@@ -403,6 +403,18 @@ test "a time constant asks for more rest than the average does" with scenarios {
   })
 }
 
+test "a mistyped thermal_s heading is refused, and never passes a short rest" with scenarios {
+  (heading, column) =
+    each(("Thermal_s", "\"Thermal_s\""), ("thermal", "\"thermal\""), ("tau", "\"tau\""), ("", "11"))
+
+  with_files(heat_rig.replace("thermal_s", heading), heat_show, () => {
+    expect run_command("rig show --rate 1 --rest 6") == refusal(
+      "rig: column {column} is unknown, and there's no thermal_s column. If it has time constants, "
+        + "rename it thermal_s. If not, add an empty thermal_s column"
+    )
+  })
+}
+
 test "joints that overheat when rested come last, in the rig's order" with scenarios {
   rig_text = """
     {heat_header}
