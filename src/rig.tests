@@ -1,3 +1,5 @@
+import random
+
 const header = "joint,inertia_kgm2,friction_nm,load_nm,rest_load_nm,continuous_nm,peak_nm,"
   + "peak_deg_per_s,service_deg,service_reversals"
 
@@ -63,4 +65,60 @@ test "any other time constant is refused" {
     == "thermal_s: must be above 0, and at most 100000, on line 2"
   expect refusal(with_time_constant(each("0.0005", "2 min", "-", "nan", "inf")))
     == "thermal_s: must be a number with at most 3 decimal places, on line 2"
+}
+
+// A rig of three joints, with more columns among the usual ones. Each has its heading, and then a
+// cell for each joint. Also returns their positions, counting from 1.
+fn with_columns(others: [List<Text>], edit rng: random.Rng) -> (Text, List<Int>) {
+  var columns = List<List<Text>>(), positions = List<Int>()
+  for at, heading in header.split(',').list() {
+    columns.push([heading, "{at + 1}", "{at + 2}", "{at + 3}"])
+  }
+
+  for column in others {
+    after = positions.last() else 0
+    at = after + rng.below(columns.size + 1 - after)
+    columns.insert(at, copy column)
+    positions.push(at + 1)
+  }
+
+  lines = List.filled_by(4, row => columns.map(column => "\"{column[row]}\"").join(","))
+  (lines.join("\n"), positions)
+}
+
+test "however the time constants are headed, they're read or the rig is refused" (seed: u64) {
+  var rng = random.new(seed)
+  slips = ["", " ", "\t", "\n", "\r", "\u{b}", "\u{c}", "\u{a0}", "\u{feff}", "T", "-", "s", ","]
+  (before, after) = (["", "thermal"][rng.below(2)], ["", "_s", "thermal_s"][rng.below(3)])
+  heading = "{before}{slips[rng.below(slips.size)]}{after}{slips[rng.below(slips.size)]}"
+  seconds = List.filled_by(3, _ => rng.below(3))
+  cells = seconds.map(each_joint => if each_joint == 0 { "" } else { "{each_joint}" })
+  (text, _) = with_columns([[heading] + cells], edit rng)
+
+  joints = read(text) catch BadRig(_) { return }
+  expect joints.map(joint => joint.time_constant?.units else 0) == seconds.map(s => 1000 * s)
+}
+
+test "the first unknown column that's in use is refused, unless there's a thermal_s" (seed: u64) {
+  var rng = random.new(seed)
+  var others = List.filled_by(rng.below(4), at => {
+    heading: Text = ["", "notes {at}", " tau {at} "][rng.below(3)]
+    [heading] + List.filled_by(3, _ => Text(["", "", " ", "\t", "120", "new belt"][rng.below(6)]))
+  })
+
+  first_used = others.find_where(column => column[1..].any(cell => not cell.trim().is_empty()))
+  has_thermal = rng.below(3) == 0
+  if has_thermal {
+    others.insert(rng.below(others.size + 1), [" thermal_s", "", "", ""])
+  }
+
+  (text, positions) = with_columns(others, edit rng)
+
+  if not has_thermal and first_used is some(at) {
+    heading = others[at][0].trim()
+    column = if heading.is_empty() { "{positions[at]}" } else { "\"{heading}\"" }
+    expect refusal(text).starts_with("column {column} is unknown")
+  } else {
+    expect read(text) == read(with_columns([], edit rng).0)
+  }
 }
