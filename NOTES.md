@@ -24,6 +24,8 @@ None.
 10. What a skipped scene demands never counts against a joint. Apart from its "Skipped" lines, the
     report is that of the show with those rows deleted.
 11. A name to skip that no row has never gets me a report, and nor does skipping every scene.
+12. A misspelled `thermal_s` heading never gets me a report that leaves out my time constants,
+    unless the rig has a `thermal_s` column too.
 
 ## Other rules
 - A demand that equals its rating passes. Ratings are compared exactly, with pi to 18 places.
@@ -47,9 +49,11 @@ None.
   joint's limits to travel. A scene in which nothing moves isn't listed.
 - An overload is reported once for each scene, joint and rating, with the time that it first
   happens and the scene's peak. A joint's speed is listed before its torque.
-- The show's columns have to match the rig's joints, in any order. Other columns in the rig are
-  ignored, but no two may have the same name. Blank lines and spaces around cells are ignored in
-  both files. A cell of the show can't span lines.
+- The show's columns have to match the rig's joints, in any order. No two columns in the rig may
+  have the same name. Blank lines and spaces around cells are ignored in both files. A cell of the
+  show can't span lines.
+- When a rig is refused for its unknown columns, the leftmost that has something in a cell is named.
+  One with no heading is given by its position, counting from 1.
 - Torques in the rig may have 6 decimal places, inertia 9, and speeds and the rate 3. Service limits
   are whole numbers. A number that needs more places is refused, and never rounded.
 - A rig or a show whose file changes in size or modification time while it's being read is refused.

@@ -415,6 +415,25 @@ test "a mistyped thermal_s heading is refused, and never passes a short rest" wi
   })
 }
 
+test "an unknown column is ignored if it's empty, or if the rig has a thermal_s" with scenarios {
+  (others, is_refused) = each(
+    ([",notes,thermal_s", ",new belt,", ",spare 4471,"], false),
+    ([",notes,", ",,", ", ,"], false),
+    ([",notes,tau_seconds", ",,", ",,45"], true),
+  )
+
+  lines = rig_file.lines()
+  with_files(List.filled_by(3, at => "{lines[at]}{others[at]}\n").join(""), show_file, () => {
+    outcome = run_command("rig show --rate 1")
+    if is_refused {
+      expect outcome.exit_code == 2 and outcome.stdout.is_empty()
+      expect outcome.stderr.contains("column \"tau_seconds\" is unknown")
+    } else {
+      expect outcome == CommandResult { stdout: passing_report }
+    }
+  })
+}
+
 test "joints that overheat when rested come last, in the rig's order" with scenarios {
   rig_text = """
     {heat_header}

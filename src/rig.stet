@@ -53,11 +53,38 @@ fn without_padding(text: Str) -> Text {
   csv.repair(lines.join("\n"), ',', csv.Leniency { trim_around_quotes: true })
 }
 
+// What `trim_cells` drops from around a heading.
+const cell_padding = ascii_set(" \t")
+
+// With no thermal_s column, any unknown one that's in use may have the time constants. Returns the
+// first one's heading in quotes, or its position if it has none.
+fn doubtful_column(text: Str) -> Text? {
+  var reader = csv.named_reader(text, ',')
+  headings = reader.names.map(name => Text(name.trim_chars(cell_padding)))
+  if headings.has("thermal_s") { return none }
+
+  known = csv.column_names<Joint>()
+  var is_doubtful = List.filled(headings.size, false)
+  while reader.next() {
+    for at, cell in reader.row {
+      if not known.has(headings[at]) and not cell.is_blank() { is_doubtful[at] = true }
+    }
+  }
+
+  first = try is_doubtful.find(true)
+  if headings[first].is_blank() { "{first + 1}" } else { "\"{headings[first]}\"" }
+}
+
 pub fn read(bytes: [u8]) -> List<Joint> {
-  text = bytes.utf8() else fail BadRig { message: "the file isn't UTF-8" }
+  text = without_padding(bytes.utf8() else fail BadRig { message: "the file isn't UTF-8" })
   options = csv.RecordOptions { allow_missing: ["thermal_s"], trim_cells: true }
-  joints = csv.decode<Joint>(without_padding(text), ',', options) catch e {
+  (joints, doubtful) = (csv.decode<Joint>(text, ',', options), doubtful_column(text)) catch e {
     fail BadRig { message: "{e}" }
+  }
+
+  if doubtful is some(column) {
+    advice = "If it has time constants, rename it thermal_s. If not, add an empty thermal_s column"
+    fail BadRig { message: "column {column} is unknown, and there's no thermal_s column. {advice}" }
   }
 
   if joints.is_empty() { fail BadRig { message: "there are no joints" } }

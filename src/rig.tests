@@ -8,8 +8,9 @@ fn refusal(text: [u8]) -> Text {
   "accepted"
 }
 
-test "a joint is read exactly, and other columns are ignored" {
-  expect read("{header},maker\r\nneck, 0.000000125,1.5,-20,0,30,90.25,120.5,1000,70,Acme\r\n") == [
+test "a joint is read exactly, and beside a thermal_s other columns are ignored" {
+  row = "neck, 0.000000125,1.5,-20,0,30,90.25,120.5,1000,70,Acme,"
+  expect read("{header},maker,thermal_s\r\n{row}\r\n") == [
     Joint {
       name: "neck",
       inertia: 0.000000125,
@@ -57,7 +58,7 @@ test "a time constant is read exactly, and may be left out" {
   expect read(with_time_constant("0.001"))[0].time_constant?.units == 1
   expect read(with_time_constant(" 100000 "))[0].time_constant?.units == 100_000_000
   expect read(with_time_constant(each("", " ", "\"\"")))[0].time_constant is none
-  expect read("{header},thermal\nneck,1,1,1,1,1,1,1,1,1,5")[0].time_constant is none
+  expect read("{header},thermal\nneck,1,1,1,1,1,1,1,1,1,")[0].time_constant is none
 }
 
 test "any other time constant is refused" {
