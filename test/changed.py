@@ -1,27 +1,28 @@
 #!/usr/bin/env python3
 """Changes a show while the built program, $PROGRAM, is reading it.
 
-The program is stopped partway through the file, so nothing depends on lucky timing.
+Each way of handing over a file is tried with each kind of change, and with none. The program is
+stopped partway through the file, so nothing depends on lucky timing.
 """
+import itertools
 import os
 import signal
 import subprocess
 import sys
 import time
+from subprocess import PIPE
 
 if not os.path.exists("/proc/self/io"):
     with open(os.environ["SKIP_FILE"], "w") as reason:
         reason.write("this system doesn't say how much a program has read")
     sys.exit()
 
-ROWS = 4_000_000
-TITLE = b"title\n"
+# Its angles have spaces, so that the show is slow to read.
+ROWS, STILL, JUMP = 2_000_000, b"wait, 0.000\n", b"wait, 9.000\n"
 
 
 def show_with_jump_at(row):
-    """Its angles have spaces, so that it's slow to read."""
-    still = b"wait, 0.000\n"
-    return b"scene,neck\n" + still * row + b"wait, 9.000\n" + still * (ROWS - row - 1)
+    return b"scene,neck\n" + STILL * row + JUMP + STILL * (ROWS - row - 1)
 
 
 OLD, NEW = show_with_jump_at(ROWS - 10), show_with_jump_at(10)
@@ -46,16 +47,20 @@ def stop_partway(program):
         time.sleep(0.001)
 
 
-def run(mode, title, change):
-    """Gives the program the old show after its title, and calls `change` with the file's writer."""
+def run(way, change):
+    """Gives the program the old show, and returns its exit code, output and errors."""
+    argument, flags, title, is_deleted = way
     for _ in range(20):
         with open("show.csv", "wb", buffering=0) as writer:
             writer.write(title + OLD)
             os.utime(writer.fileno(), (0, 0))
-            with open("show.csv", mode, buffering=0) as file:
-                file.read(len(title))
-                command = [os.environ["PROGRAM"], "rig.csv", "-", "--rate", "250"]
-                program = subprocess.Popen(command, stdin=file, stdout=subprocess.PIPE, stderr=subprocess.PIPE)
+            file = os.open("show.csv", flags)
+            os.read(file, len(title))
+            if is_deleted:
+                os.remove("show.csv")
+            command = [os.environ["PROGRAM"], "rig.csv", argument, "--rate", "250"]
+            program = subprocess.Popen(command, stdin=file, stdout=PIPE, stderr=PIPE, text=True)
+            os.close(file)
             try:
                 is_partway = stop_partway(program)
                 change(writer.fileno(), len(title))
@@ -63,7 +68,7 @@ def run(mode, title, change):
                 os.kill(program.pid, signal.SIGCONT)
                 out, err = program.communicate()
         if is_partway:
-            return program.returncode, out.decode(), err.decode()
+            return program.returncode, out, err
     raise AssertionError("the program was never stopped in time")
 
 
@@ -71,7 +76,37 @@ def overwrite(file, start):
     os.pwrite(file, NEW, start)
 
 
-REFUSAL = (2, "", 'dutycheck: "standard input": it has changed since it was read\n')
-for mode, title in ("rb", b""), ("rb", TITLE), ("r+b", b""):
-    outcome = run(mode, title, overwrite)
-    assert outcome == REFUSAL, (mode, title, outcome)
+def touch(file, _start):
+    os.utime(file)
+
+
+def add_a_row_and_keep_the_time(file, _start):
+    os.write(file, STILL)
+    os.utime(file, (0, 0))
+
+
+def drop_the_jump(file, start):
+    os.ftruncate(file, start + len(OLD) - 20 * len(STILL))
+
+
+def leave_alone(_file, _start):
+    pass
+
+
+NAMED = [(name, os.O_RDONLY, b"", False) for name in ("show.csv", "/dev/stdin")]
+FLAGS = [os.O_RDONLY, os.O_RDWR, os.O_RDWR | os.O_APPEND]
+REDIRECTED = list(itertools.product(["-"], FLAGS, [b"", b"title\n"], [False, True]))
+
+expected = run(NAMED[0], leave_alone)
+assert expected[0] == 1 and "exceeds its peak speed at 7999.960 s" in expected[1], expected
+
+failures = []
+for way in NAMED + REDIRECTED:
+    assert run(way, leave_alone) == expected, way
+    name = "standard input" if way[0] == "-" else way[0]
+    refusal = (2, "", f'dutycheck: "{name}": it has changed since it was read\n')
+    for change in overwrite, touch, add_a_row_and_keep_the_time, drop_the_jump:
+        outcome = run(way, change)
+        if outcome != refusal:
+            failures.append(f"{way}, {change.__name__}: {outcome}"[:150])
+assert not failures, "\n".join([f"{len(failures)} runs weren't refused:"] + failures)
