@@ -57,3 +57,6 @@ None.
 - Torques in the rig may have 6 decimal places, inertia 9, and speeds and the rate 3. Service limits
   are whole numbers. A number that needs more places is refused, and never rounded.
 - A rig or a show whose file changes in size or modification time while it's being read is refused.
+  That includes any file behind standard input, which is read from where it stands. A pipe isn't
+  checked. On a system with no /dev/stdin, a file there that's been partly read, or is open for
+  writing too, can't be told from a pipe.

@@ -41,17 +41,21 @@ Options is cli.Cli {
 data BadInput { message: Text }
 
 // Refuses a file that changes while `read` runs, as that may have got only part of it, or a mix of
-// two versions. A named pipe's time changes with every write, so it isn't checked.
-fn read_unchanged<T, E>(file: io.File, read: fn() -> T fails E) -> T fails E | io.Error {
-  before = file.stat()
+// two versions. A pipe's time changes with every write, so it isn't checked.
+fn read_unchanged<T, E>(
+  name: Str,
+  stat: fn() -> io.Stat? fails io.Error,
+  read: fn() -> T fails E,
+) -> T fails E | io.Error {
+  before = stat()
   contents = read()
-  if before.kind is :file and file.stat() != before { fail file.error(:changed) }
+  if before?.kind == :file and stat() != before { fail io.Error { path: name, reason: :changed } }
   contents
 }
 
 fn read_whole(path: Path) -> List<u8> {
   file = io.open(path)
-  read_unchanged(file, () => file.read_all())
+  read_unchanged(file.name, () => file.stat(), () => file.read_all())
 }
 
 fn read_rig(file: cli.File) -> List<Joint> {
@@ -284,9 +288,18 @@ fn measure_show(options: Options, joints: [Joint], skip: Set<Text>) -> Reading {
   file = if options.show.path() is some(path) { io.open(path) } else { io.open_stdin() }
   contents = Contents { top: options.top, every_scene: options.scenes }
   if file is some(open) {
-    read_unchanged(open, () => measure(open.reader(), file, joints, options.rate, contents, skip))
+    read_unchanged(
+      open.name,
+      () => open.stat(),
+      () => measure(open.reader(), file, joints, options.rate, contents, skip),
+    )
   } else {
-    measure(io.stdin(), none, joints, options.rate, contents, skip)
+    // This may still be a file, if it's been partly read or is open for writing too.
+    read_unchanged(
+      "standard input",
+      () => io.stat("/dev/stdin"),
+      () => measure(io.stdin(), none, joints, options.rate, contents, skip),
+    )
   }
 }
 

@@ -37,6 +37,10 @@ mkfifo rig.pipe show.pipe
 expect_exit 0 "$PROGRAM" rig.pipe show.pipe --rate 1
 expect_text out 'PASS: rest 15 s'
 
+(sleep 0.1; head -n 2 show.csv; sleep 0.1; tail -n +3 show.csv) > show.pipe &
+expect_exit 0 "$PROGRAM" rig.csv - --rate 1 < show.pipe
+expect_text out 'PASS: rest 15 s'
+
 expect_exit 2 "$PROGRAM" rig.csv missing --rate 1
 expect_text err 'no such file or folder'
 
