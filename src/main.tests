@@ -668,6 +668,45 @@ test "a bad line is refused with its number, in a skipped scene or after one" wi
   })
 }
 
+const numbered_rig = """
+  {rig_file.cut('\n').0}
+  1,0,3,0,0,2,8,120,1000000,50000
+  2,0,3,0,0,2,8,120,1000000,50000
+  """
+
+test "a second header is refused, even if the joints are numbered" with scenarios {
+  header = each("scene,1,2", "\u{feff}scene,2,1")
+  show_text = "scene,1,2\na,0,0\na,4,0\na,0,0\n{header}\nb,0,0\nb,0,6\nb,0,0\n"
+  skip = each("", "--skip b", "--skip scene")
+  with_files(numbered_rig, show_text, () => {
+    expect run_command("rig show --rate 1 {skip}")
+      == refusal("show: the header is repeated, on line 5")
+    expect run_command("rig - --rate 1 {skip}", input: show_text)
+      == refusal("-: the header is repeated, on line 5")
+  })
+}
+
+test "a row that only looks like the header is a frame" with scenarios {
+  stdout = """
+    PASS: rest 2 s between shows, for up to 400.00 shows an hour.
+    The show lasts 7.000 s.
+    Service is first due on 2, after 12500 shows.
+
+    joint  peak deg/s      peak Nm        RMS Nm  travel deg  reversals  rest s  shows to service
+    1        1.0 (1%)  3.000 (38%)   1.604 (81%)         2.0          2       0             25000
+    2        2.0 (2%)  3.000 (38%)  2.268 (114%)         6.0          4       2             12500
+
+    most wear  joint  starts s           by  plays to service
+    scene      2         0.000  2 reversals             25000
+    b          2         3.000  2 reversals             25000
+
+    """
+
+  with_files(numbered_rig, "scene,1,2\nscene,0,0\nscene,1.0,2\nscene,1,1\nb,1,2\nb,0,0\n", () => {
+    expect run_command("rig show --rate 1") == CommandResult { stdout }
+  })
+}
+
 test "the joint that's due first may be anywhere in the rig" with scenarios {
   (reversals, due) = each(
     (104, "neck, after 25 shows"),
