@@ -1012,6 +1012,67 @@ test "skipping scenes is deleting their rows, wherever the show is cut" (
   }
 }
 
+// A row with these cells, perhaps with byte-order marks, quotes and spaces.
+fn random_row(cells: [Text], edit rng: random.Rng) -> Text {
+  marks = "\u{feff}".repeat([0, 0, 0, 1, 2][rng.below(5)])
+  line = cells.map(cell => if cell.has(',') { "\"{cell}\"" } else { copy cell }).join(",")
+  if rng.below(3) > 0 { return marks + line }
+  marks
+    + (laid_out(line, edit rng).lines().first_where(row => not row.is_blank())
+      else panic("it has a row"))
+}
+
+// The names are of one style, so that each of the fast readers meets some that it takes for angles.
+fn random_names(edit rng: random.Rng) -> List<Text> {
+  style = ["#", "#", "#.000", "#.000", "-#.5", "#e1", "00000000#", "j#", "#,5", "é#"][rng.below(10)]
+  List.filled_by(1 + rng.below(9), at => style.replace("#", "{at + 1}"))
+}
+
+test "a row is refused as a header exactly when it would do for one" (seed: u64, is_stream: Bool) {
+  var rng = random.new(seed)
+  names = random_names(edit rng)
+  joints = names.map(name => Joint { ..free_joint(), name })
+
+  // The row is a header, or is one cell away from being one.
+  var cells = copy names
+  rng.shuffle(edit cells)
+  cells.insert(0, "scene")
+  at = rng.below(cells.size)
+  match rng.below(6) {
+    0 => cells[at] = "0{cells[at]}"
+    1 => cells[at] = copy names[0]
+    else => {}
+  }
+
+  row = random_row(cells, edit rng)
+  frames = ["scene", "a"].map(scene => "{scene}{",0.000".repeat(names.size)}\n")
+  lines = List.filled_by(2, _ => frames[rng.below(2)].repeat(rng.below(1 << rng.below(8))))
+  show_text = "{random_row(["scene"] + names, edit rng)}\n{lines[0]}{row}\n{lines[1]}"
+  skip = ["scene", "a"].filter(_ => rng.below(4) == 0).map(scene => Text(scene))
+  piece_bytes = 8 + rng.below(16 << rng.below(12))
+
+  if refusal_of("{row}\n", joints, [], 1000, is_stream) is none {
+    expect refusal_of(show_text, joints, skip, piece_bytes, is_stream)
+      == BadLine { line: 2 + lines[0].count("\n"), message: "the header is repeated" }
+  } else {
+    expect refusal_of(show_text, joints, skip, piece_bytes, is_stream)?.message
+      != "the header is repeated"
+  }
+}
+
+fn refusal_of(
+  show_text: Str,
+  joints: [Joint],
+  skip: [Text],
+  piece_bytes: Size,
+  is_stream: Bool,
+) -> BadLine? {
+  with Fs, Disk, FileInfo, FileControl = disk_with(show_text) {
+    _ = reading_in_pieces(joints, skip, piece_bytes, is_stream) catch BadLine(bad) { return bad }
+    none
+  }
+}
+
 test "pieces are joined in the file's order, whichever core finishes first" {
   is_stream = each(false, true)
   expected = measure_in_pieces(show_file, 1000, false)
