@@ -26,6 +26,7 @@ None.
 11. A name to skip that no row has never gets me a report, and nor does skipping every scene.
 12. A misspelled `thermal_s` heading never gets me a report that leaves out my time constants,
     unless the rig has a `thermal_s` column too.
+13. A header is never played as a frame.
 
 ## Other rules
 - A demand that equals its rating passes. Ratings are compared exactly, with pi to 18 places.

@@ -236,7 +236,7 @@ fn measure(
     header_lines += 1
   }
 
-  columns = rows.read_header(header, header_lines, joints)
+  columns = rows.read_header(header, header_lines, joints.map(joint => joint.name))
   names = columns.map(at => joints[at].name)
   wiring = Wiring(joints.map(joint => Motor(joint, rate)), columns)
   excerpt = Excerpt(joints, columns)

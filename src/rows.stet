@@ -1,27 +1,27 @@
 // Reads the lines of a show: a CSV file with a row for each frame, which has the scene's name and
 // then each joint's angle in degrees.
-part rows_fast, rows_numbers
+part rows_fast, rows_header, rows_numbers
 
 import csv
 import masks
 import ./motion { Angle, max_angle }
 import ./patterns { Patterns, batch_rows }
-import ./rig { Degrees, Joint }
+import ./rig { Degrees }
 
 // `line` counts from 1, at the start of the bytes that were being read.
 pub data BadLine { line: Size, message: Text }
 
 pub fn is_blank(line: [u8]) -> Bool { line.utf8() is some(text) and text.is_blank() }
 
-// Returns the position in `joints` of the joint in each column of angles.
-pub fn read_header(line: [u8], number: Size, joints: [Joint]) -> List<Size> {
+// Returns the position in `joints` of the name over each column of angles.
+pub fn read_header(line: [u8], number: Size, joints: [Text]) -> List<Size> {
   claim if succeeds { result.size == joints.size and is_one_each(result) }
 
   cells = read_cells(line, number)
   ["scene", ..] = cells
     else fail BadLine { line: number, message: "the first column must be scene" }
 
-  positions = Map.of_pairs(List.filled_by(joints.size, at => (joints[at].name[..], at)))
+  positions = Map.of_pairs(List.filled_by(joints.size, at => (joints[at][..], at)))
   var columns = List<Size>(), has_column = List.filled(joints.size, false)
   for name in cells[1..] {
     invariant columns.size == has_column.count(has => has)
@@ -40,7 +40,7 @@ pub fn read_header(line: [u8], number: Size, joints: [Joint]) -> List<Size> {
   }
 
   if has_column.find(false) is some(at) {
-    fail BadLine { line: number, message: "there's no column for {joints[at].name}" }
+    fail BadLine { line: number, message: "there's no column for {joints[at]}" }
   }
 
   columns
@@ -87,6 +87,7 @@ const run_angles = 64 * 1024
 // and the comma after it, just as they were written.
 pub type RowReader {
   names: List<Text>,
+  header: HeaderSigns,
   pub readonly lines: Size = 0,
   run: Run,
   prefix: List<u8> = [],
@@ -101,7 +102,8 @@ pub fn RowReader.new(take names: List<Text>, bytes: Size) -> RowReader {
 
   column_size = min(run_angles, bytes / 8).ceil_div(names.size).round_up(lanes) + block_rows
   angles = List<Angle>.filled(column_size * names.size, 0)
-  RowReader { patterns: Patterns(names.size), names, run: Run { column_size, angles } }
+  run = Run { column_size, angles }
+  RowReader { header: HeaderSigns(names), patterns: Patterns(names.size), names, run }
 }
 
 // Reads whole lines, and passes each run to `add` as it ends. The last one is left for `flush`.
@@ -138,6 +140,7 @@ fn RowReader.add_patterned_rows(edit self, bytes: [u8], start: Size, add: fn(Run
     batch = @patterns.read(bytes[at..], @prefix, most)
     if batch.rows > 0 {
       @patterns.store(edit @run.angles, @run.column_size, @run.frames)
+      if @has_stored_header(bytes[at..at + batch.bytes], batch.rows) { break }
     }
 
     @lines += batch.rows
@@ -155,7 +158,7 @@ fn RowReader.read_blocks(edit self, bytes: [u8], add: fn(Run)) {
   while next < @line_starts.size - 1 {
     if @run.frames + block_rows > @run.column_size { @flush(add) }
     rows = @find_block(bytes, next)
-    if rows >= min_block_rows and @add_block(bytes, rows) {
+    if rows >= min_block_rows and @add_block(bytes, next, rows) {
       next += rows
       continue
     }
@@ -181,6 +184,10 @@ fn without_ending(line: [u8]) -> [u8] {
 // Reads any line, slowly.
 fn RowReader.add_line(edit self, line: [u8], add: fn(Run)) {
   @lines += 1
+  if @is_header(line) {
+    fail BadLine { line: @lines, message: "the header is repeated" }
+  }
+
   cells = read_cells(line, @lines)
   if cells.is_empty() { return }
   if cells.size != @names.size + 1 {

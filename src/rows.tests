@@ -1,11 +1,8 @@
 import random
-import ./samples { free_joint }
 
 const names: List<Text> = ["neck", "jaw"]
 
-fn header_of(line: Str) -> List<Size> {
-  read_header(line, 1, names.map(name => Joint { ..free_joint(), name }))
-}
+fn header_of(line: Str) -> List<Size> { read_header(line, 1, names) }
 
 // How many lines were read, and each scene with its angles by column.
 data Batch { lines: Size = 0, scenes: List<(Text, List<List<Angle>>)> = [] }
@@ -153,7 +150,7 @@ test "the fast code takes ordinary rows itself" {
   reader.flush(_ => {})
   find_line_starts("\n{block}{padding}", edit reader.line_starts)
   expect reader.find_block("\n{block}{padding}", 1) == 3
-  expect reader.add_block("\n{block}{padding}", 3)
+  expect reader.add_block("\n{block}{padding}", 1, 3)
 }
 
 test "a bad row is refused in the middle of a block too" {
@@ -176,6 +173,18 @@ test "a bad row is refused in the middle of a block too" {
   lines = "{good}{row}\n{good}{padding}"
   expect read_batch(lines, names) fails BadLine { line: 6, .. }
   expect outcome(lines) == plain_outcome(lines)
+}
+
+test "no fast reader takes a header, wherever it comes in a batch or a block" {
+  places = each("", ".000")
+  joints = [1, 2, 3].map(number => "{number}{places}")
+  frame = "scene,1.000,3.000,02.000\n"
+  for before in 0..=block_rows + 2 {
+    lines = "{frame.repeat(before)}scene,{joints.reversed().join(",")}\n{frame.repeat(10)}"
+    expected = "{BadLine { line: before + 1, message: "the header is repeated" }}"
+    expect outcome(lines, joints) == expected
+    expect blocks_outcome(lines, joints) == expected
+  }
 }
 
 fn three_places(angle: Int) -> Text {

@@ -99,7 +99,7 @@ fn RowReader.find_block(edit self, bytes: [u8], first: Size) -> Size {
 }
 
 // Adds all of a block's rows, or returns false and adds none. The run has to have room for a block.
-simd fn RowReader.add_block(edit self, bytes: [u8], rows: Size) -> Bool {
+simd fn RowReader.add_block(edit self, bytes: [u8], first_line: Size, rows: Size) -> Bool {
   require 0 < rows <= block_rows
 
   // Spare lanes read the last row again, and their angles are left beyond the run's frames.
@@ -129,7 +129,8 @@ simd fn RowReader.add_block(edit self, bytes: [u8], rows: Size) -> Bool {
     }
   }
 
-  if unread != 0 { return false }
+  lines = bytes[@line_starts[first_line]..@line_starts[first_line + rows]]
+  if unread != 0 or @has_stored_header(lines, rows) { return false }
   @lines += rows
   @run.frames += rows
   true
@@ -198,7 +199,7 @@ fn RowReader.add_simple_row(edit self, line: [u8], add: fn(Run)) -> Bool {
     start = end + 1
   }
 
-  if start <= line.size { return false }
+  if start <= line.size or @has_stored_header(line, 1) { return false }
   @lines += 1
   @run.frames += 1
   true
