@@ -55,6 +55,7 @@ None.
   show can't span lines.
 - When a rig is refused for its unknown columns, the leftmost that has something in a cell is named.
   One with no heading is given by its position, counting from 1.
+- When a heading of the show isn't a joint, the message gives at most 200 bytes of it.
 - Torques in the rig may have 6 decimal places, inertia 9, and speeds and the rate 3. Service limits
   are whole numbers. A number that needs more places is refused, and never rounded.
 - A rig or a show whose file changes in size or modification time while it's being read is refused.

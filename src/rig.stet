@@ -75,8 +75,22 @@ fn doubtful_column(text: Str) -> Text? {
   if headings[first].is_blank() { "{first + 1}" } else { "\"{headings[first]}\"" }
 }
 
+// A header with this many cells is cheap to read, and may then get a more helpful refusal.
+const cheap_header_cells = 4096
+
+// A cell takes far more memory than its text, and a damaged header may have millions. So this
+// refuses one that's too wide for any row to match, and leaves other faults to `csv.decode`.
+fn check_header_width(text: Str) {
+  commas_below = (text.trim_start().cut('\n').1 else "").count(",")
+  _ = csv.named_reader(text, ',', max_cells: max(commas_below + 1, cheap_header_cells)) catch e {
+    if e.kind is not :too_many_cells { return }
+    fail BadRig { message: "the header has more cells than any row, on line {e.line}" }
+  }
+}
+
 pub fn read(bytes: [u8]) -> List<Joint> {
   text = without_padding(bytes.utf8() else fail BadRig { message: "the file isn't UTF-8" })
+  check_header_width(text)
   options = csv.RecordOptions { allow_missing: ["thermal_s"], trim_cells: true }
   (joints, doubtful) = (csv.decode<Joint>(text, ',', options), doubtful_column(text)) catch e {
     fail BadRig { message: "{e}" }

@@ -123,3 +123,10 @@ test "the first unknown column that's in use is refused, unless there's a therma
     expect read(text) == read(with_columns([], edit rng).0)
   }
 }
+
+test "a rig may have any number of columns, if its rows do too" {
+  spare = ",".repeat(2 * cheap_header_cells)
+  expect read("\n{header}{spare}\nneck,1,1,1,1,1,1,1,1,1{spare}").size == 1
+  expect refusal("\n{header}{spare}\nneck,1,1,1,1,1,1,1,1,1")
+    == "the header has more cells than any row, on line 2"
+}

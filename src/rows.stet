@@ -1,6 +1,6 @@
 // Reads the lines of a show: a CSV file with a row for each frame, which has the scene's name and
 // then each joint's angle in degrees.
-part rows_fast, rows_header, rows_numbers
+part rows_cells, rows_fast, rows_header, rows_numbers
 
 import csv
 import masks
@@ -17,7 +17,8 @@ pub fn is_blank(line: [u8]) -> Bool { line.utf8() is some(text) and text.is_blan
 pub fn read_header(line: [u8], number: Size, joints: [Text]) -> List<Size> {
   claim if succeeds { result.size == joints.size and is_one_each(result) }
 
-  cells = read_cells(line, number)
+  // If there are too many columns, the first spare one is enough to refuse them.
+  cells = read_cells(line, number, joints.size + 2).first
   ["scene", ..] = cells
     else fail BadLine { line: number, message: "the first column must be scene" }
 
@@ -30,7 +31,7 @@ pub fn read_header(line: [u8], number: Size, joints: [Text]) -> List<Size> {
     invariant are_distinct(columns)
 
     at = positions.get(name)
-      else fail BadLine { line: number, message: "the rig has no joint {name}" }
+      else fail BadLine { line: number, message: "the rig has no joint {shortened(name)}" }
     if has_column[at] {
       fail BadLine { line: number, message: "there are two columns for {name}" }
     }
@@ -44,6 +45,11 @@ pub fn read_header(line: [u8], number: Size, joints: [Text]) -> List<Size> {
   }
 
   columns
+}
+
+// A damaged header may have a cell of megabytes.
+fn shortened(name: Str) -> Text {
+  if name.size <= 200 { name } else { "{name.first_bytes(200)}…" }
 }
 
 // Each joint has exactly one column, and each column has a joint.
@@ -188,10 +194,10 @@ fn RowReader.add_line(edit self, line: [u8], add: fn(Run)) {
     fail BadLine { line: @lines, message: "the header is repeated" }
   }
 
-  cells = read_cells(line, @lines)
-  if cells.is_empty() { return }
-  if cells.size != @names.size + 1 {
-    message = "expected {@names.size + 1} cells, but found {cells.size}"
+  Cells { first: cells, count } = read_cells(line, @lines, @names.size + 1)
+  if count == 0 { return }
+  if count != @names.size + 1 {
+    message = "expected {@names.size + 1} cells, but found {count}"
     fail BadLine { line: @lines, message }
   }
 
@@ -226,17 +232,6 @@ fn scene_prefix(line: [u8], columns: Size) -> [u8] {
   var name = line
   for _ in 0..columns { name = name.cut_last(',').0 }
   line[..name.size + 1]
-}
-
-// Returns a line's cells without the spaces around them. A blank line has none.
-fn read_cells(line: [u8], number: Size) -> List<Text> {
-  text = line.utf8() else fail BadLine { line: number, message: "the line isn't UTF-8" }
-  if text.is_blank() { return [] }
-  rows = csv.rows(csv.repair(text, ',', csv.Leniency { trim_around_quotes: true }), ',') catch e {
-    fail BadLine { line: number, message: "{e.kind.message()}" }
-  }
-
-  rows.flat_map(row => row.map(cell => Text(cell.trim())))
 }
 
 fn read_angle(cell: Str) -> Angle? { Angle.of((try Degrees.read(cell)).units) }

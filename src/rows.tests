@@ -62,6 +62,40 @@ test "a row of the wrong shape is refused" {
   expect refusal("\"wake,1,2\n") == "1: a quote isn't closed"
 }
 
+// The line's first cells and their number, by parsing it whole.
+fn plain_cells(text: Str, most: Size) -> Text {
+  if text.is_blank() { return "{Cells {}}" }
+  rows = csv.rows(csv.repair(text, ',', csv.Leniency { trim_around_quotes: true }), ',') catch e {
+    return "{e.kind.message()}"
+  }
+
+  cells = rows.flat_map(row => row.map(cell => Text(cell.trim())))
+  "{Cells { first: copy cells.first_items(most), count: cells.size }}"
+}
+
+test "reading a line in spans changes no cell, count or refusal" (seed: u64) {
+  var rng = random.new(seed)
+  parts = [",", ",", ",", ",", "a", "é", " ", "\u{feff}", ",\"\",", ", \"a,\"\",\" ,", "\"", "\r"]
+  for _ in 0..50 {
+    kinds = parts.size - rng.below(3)
+    line = List.filled_by(rng.below(12), _ => parts[rng.below(kinds)]).join("")
+    most = rng.below(12)
+    actual = "{read_cells(line, 1, most, least_span: 1 + rng.below(8))}" catch e { e.message }
+    expect actual == plain_cells(line, most)
+  }
+}
+
+test "a name may be longer than a span, but a long one isn't quoted in full" {
+  name = "é".repeat(span_bytes)
+  expect read_header("scene,jaw,{name}", 1, [name, "jaw"]) == [1, 0]
+  expect read_batch("{name},1,2\n{name},3,4", names).scenes
+    == [(name, [[1000, 3000], [2000, 4000]])]
+  expect header_of("scene,{name}") fails BadLine {
+    line: 1,
+    message: "the rig has no joint {"é".repeat(100)}…",
+  }
+}
+
 // Reads every line the slow way. Returns the scenes, or where and why the lines are refused.
 fn plain_outcome(bytes: [u8], joints: [Text] = names) -> Text {
   var reader = RowReader(copy joints, 0), batch = Batch {}
