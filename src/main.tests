@@ -142,6 +142,28 @@ test "a scene with more wear comes first, even if it allows as many whole plays"
   })
 }
 
+const chatter_rig = "{rig_file.cut('\n').0}\njaw,0,1,0,0,1.6,8,120,1000000,50000"
+
+test "the wear table writes thousands of reversals without a comma" with scenarios {
+  stdout = """
+    PASS: rest 0 s between shows, for up to 2.39 shows an hour.
+    The show lasts 1502.000 s.
+    Service is first due on jaw, after 33 shows.
+
+    joint  peak deg/s      peak Nm       RMS Nm  travel deg  reversals  rest s  shows to service
+    jaw      1.0 (1%)  1.000 (13%)  1.000 (63%)      1500.0       1500       0                33
+
+    most wear  joint  starts s              by  plays to service
+    chatter    jaw       0.000  1499 reversals                33
+    (reset)    jaw    1500.000      1 reversal             50000
+
+    """
+
+  with_files(chatter_rig, "scene,jaw\n{"chatter,0\nchatter,1\n".repeat(750)}", () => {
+    expect run_command("rig show --rate 1") == CommandResult { stdout }
+  })
+}
+
 // The exit code, and the report's lines before its first table.
 fn summary_of(arguments: Str, input: Str = "") -> (Int, List<Text>) {
   outcome = run_command(arguments, input: input)
