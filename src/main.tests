@@ -164,6 +164,19 @@ test "the wear table writes thousands of reversals without a comma" with scenari
   })
 }
 
+test "no number in any kind of report has a comma, however large" with scenarios {
+  (peak_speed, options) =
+    each((9000, ""), (9000, "--rest 9999999"), (9000, "--rest 2000"), (20, ""))
+  (service, seconds) = (each("999999999999,9999999", "9999999,9999999999"), each("", "100000"))
+  rig_text = "{heat_header}\njaw,0,9000,0,0,2000,99000,{peak_speed},{service},{seconds}"
+  scenes = ["chatter", "gnash", "snap"].map(scene => "{scene},0\n{scene},2000\n".repeat(600))
+  with_files(rig_text, "scene,jaw\n{scenes.join("")}", () => {
+    outcome = run_command("rig show --rate 1 --scenes --skip gnash {options}")
+    expect outcome.stdout.contains("most wear")
+    expect outcome.stdout.words().filter(word => word.trim_suffix(",").has(',')).is_empty()
+  })
+}
+
 // The exit code, and the report's lines before its first table.
 fn summary_of(arguments: Str, input: Str = "") -> (Int, List<Text>) {
   outcome = run_command(arguments, input: input)
