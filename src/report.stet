@@ -161,15 +161,19 @@ fn Report.summary(self) -> Text {
   }
 
   lines.push(match first_due(@digest.joints, at => @duties[at].totals) {
-    some((at, life)) => "Service is first due on {@name_of(at)}, after {shows(life.plays())}."
+    some((at, life)) => {
+      shows = counted(life.plays(), "show")
+      "Service is first due on {@name_of(at)}, after {shows}."
+    }
     none => "No joint moves, so none wears."
   })
 
   lines.map(line => "{replace_control_chars(line)}\n").join("")
 }
 
-fn shows(count: i128) -> Text {
-  if count == 1 { "1 show" } else { "{count} shows" }
+// Unlike `with_noun`, this puts no commas in the number.
+fn counted(count: i128, noun: Str) -> Text {
+  if count == 1 { "1 {noun}" } else { "{count} {noun}s" }
 }
 
 fn Report.joint_table(self) -> Text {
@@ -221,7 +225,7 @@ fn Report.wear_table(self) -> Text {
   for wear in @digest.wears {
     cause = match wear.life.limit {
       :travel => "{figures.travel(Totals { travel: wear.life.used })} deg"
-      :reversals => Int(wear.life.used).with_noun("reversal", "reversals")
+      :reversals => counted(wear.life.used, "reversal")
     }
 
     start = figures.seconds(wear.start, @rate)
