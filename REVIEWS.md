@@ -1,5 +1,8 @@
 # Reviews
 
+Nothing below is still open. The bug is fixed, and a mistyped `thermal_s` heading and a second header
+are refused. The owner settled the questions about radians and a skipped scene's jump as they stand.
+
 ## 2027-01-07, at ef06409: one bug, in a rare case
 
 ### Bug: a show that changes during the run isn't always refused on standard input
