@@ -1,7 +1,8 @@
 # Reviews
 
-Nothing below is still open. The bug is fixed, and a mistyped `thermal_s` heading and a second header
-are refused. The owner settled the questions about radians and a skipped scene's jump as they stand.
+Nothing below is still open. The bug is fixed, and a mistyped `thermal_s` heading and a second
+header are refused. The owner settled the questions about radians and a skipped scene's jump as the
+program stands.
 
 ## 2027-01-07, at ef06409: one bug, in a rare case
 

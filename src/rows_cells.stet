@@ -50,5 +50,6 @@ fn parse_row(text: Str, number: Size) -> List<Text> {
     fail BadLine { line: number, message: "{e.kind.message()}" }
   }
 
+  // The parser finds no row in a byte-order mark alone.
   rows.pop() else [""]
 }

@@ -98,7 +98,8 @@ fn RowReader.find_block(edit self, bytes: [u8], first: Size) -> Size {
   starts.size - 1
 }
 
-// Adds all of a block's rows, or returns false and adds none. The run has to have room for a block.
+// Adds all of a block's rows, or returns false and adds none. `first_line` is where `find_block`
+// began it, and the run has to have room for a block.
 simd fn RowReader.add_block(edit self, bytes: [u8], first_line: Size, rows: Size) -> Bool {
   require 0 < rows <= block_rows
 
