@@ -4,29 +4,26 @@
 None.
 
 ## Rules that must always hold
-1. With the recommended rest, or any longer one, no joint works harder than its continuous rating
-   on average, and none with a time constant overheats in any frame of any show. If no rest can do
-   that, the show fails.
-2. I'm never told to rest longer than I need to, to the second, apart from the millionth in rule 7.
-3. A move that exceeds a peak speed or a peak torque always fails the show, however long the rest.
-4. Every reversal is counted exactly once, even across a pause, a scene boundary or the rest between
+1. The recommended rest is the least that's safe, to the second, apart from the millionth in rule 6.
+   With it, or any longer one, no joint works harder than its continuous rating on average, and none
+   with a time constant overheats in any frame of any show. If no rest can do that, the show fails.
+   A planned rest passes exactly when it's at least the recommended one.
+2. A move that exceeds a peak speed or a peak torque always fails the show, however long the rest.
+3. Every reversal is counted exactly once, even across a pause, a scene boundary or the rest between
    shows. The counts match a plain version's.
-5. A joint is never run past its service limits within the performances that I'm promised.
-6. A joint or a sample is never left out of the check, apart from the scenes that I skip. Input that
-   can't be read exactly is refused, even in those.
-7. Heat is never understated, and is overstated by at most a millionth (of 100%, or of itself if
+4. A joint is never run past its service limits within the performances that I'm promised.
+5. I get a report on all that I gave, apart from the scenes that I skip, or else a refusal. So a
+   joint or a sample is never left out, and a header is never played as a frame. These are refused:
+   - input that can't be read exactly, even in a skipped scene
+   - time constants under a misspelled heading, unless the rig has a `thermal_s` column too
+   - a name to skip that no row has, and skipping every scene
+6. Heat is never understated, and is overstated by at most a millionth (of 100%, or of itself if
    greater). A joint whose torque never exceeds its continuous rating, resting or not, never reads
    above 100%.
-8. A planned rest passes exactly when it's at least the recommended one.
-9. Time constants, `--rest` and `--skip` cost nothing when they aren't used: the report is the same,
-   and as fast. With them, a 16-hour show takes seconds and little memory, from a file or standard
-   input.
-10. What a skipped scene demands never counts against a joint. Apart from its "Skipped" lines, the
-    report is that of the show with those rows deleted.
-11. A name to skip that no row has never gets me a report, and nor does skipping every scene.
-12. A misspelled `thermal_s` heading never gets me a report that leaves out my time constants,
-    unless the rig has a `thermal_s` column too.
-13. A header is never played as a frame.
+7. What a skipped scene demands never counts against a joint. Apart from its "Skipped" lines, the
+   report is that of the show with those rows deleted.
+8. A 16-hour show takes seconds and little memory, from a file or standard input, even with time
+   constants, `--rest` and `--skip`.
 
 ## Other rules
 - A demand that equals its rating passes. Ratings are compared exactly, with pi to 18 places.
@@ -58,7 +55,3 @@ None.
 - When a heading of the show isn't a joint, the message gives at most 200 bytes of it.
 - Torques in the rig may have 6 decimal places, inertia 9, and speeds and the rate 3. Service limits
   are whole numbers. A number that needs more places is refused, and never rounded.
-- A rig or a show whose file changes in size or modification time while it's being read is refused.
-  That includes any file behind standard input, which is read from where it stands. A pipe isn't
-  checked. On a system with no /dev/stdin, a file there that's been partly read, or is open for
-  writing too, can't be told from a pipe.
