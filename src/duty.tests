@@ -1,14 +1,11 @@
 import ./motion { Angle }
-import ./plain
 import ./rig { NewtonMeters }
-import ./samples { free_joint }
-
-fn totals_of(angles: [Angle]) -> Totals { plain.totals_of(plain.frames_of(0, angles)) }
+import ./samples { free_joint, totals_through }
 
 // Ten seconds of holding still, against a continuous rating of 10 and a peak rating of 30.
 fn holding(load: NewtonMeters, rest_load: NewtonMeters) -> Duty {
   motor = Motor(Joint { ..free_joint(), load, rest_load }, 10)
-  Duty(motor, totals_of(List<Angle>.filled(100, 0)))
+  Duty(motor, totals_through(List<Angle>.filled(100, 0)))
 }
 
 fn rest_for(duties: [Duty]) -> Int? { (try recommended_rest(duties)).to_int() }
@@ -38,7 +35,7 @@ test "the joint that needs most rest decides, wherever it's listed" {
 test "a move past a peak rating fails, though rest would cool the motor" {
   expect holding(30.000001, 0).rest_needed() is not none
   expect rest_for([holding(0, 0), holding(30.000001, 0)]) is none
-  expect rest_for([Duty(Motor(free_joint(), 10), totals_of([10_001]))]) is none
+  expect rest_for([Duty(Motor(free_joint(), 10), totals_through([10_001]))]) is none
 }
 
 fn plays_and_limit(joint: Joint, totals: Totals) -> (i128, Wear)? {
@@ -46,11 +43,11 @@ fn plays_and_limit(joint: Joint, totals: Totals) -> (i128, Wear)? {
 }
 
 test "service is due at whichever limit comes first" {
-  totals = totals_of([1000, 0, 1000, 500])  // 3.5 degrees, and 3 reversals.
+  totals = totals_through([1000, 0, 1000, 500])  // 3.5 degrees, and 3 reversals.
   expect plays_and_limit(Joint { ..free_joint(), service_travel: 35 }, totals) == (10, :travel)
   expect plays_and_limit(Joint { ..free_joint(), service_reversals: 29 }, totals) == (9, :reversals)
   expect service_life(Joint { ..free_joint(), service_travel: 3 }, totals)?.plays() == 0
-  expect service_life(free_joint(), totals_of([0, 0])) is none
+  expect service_life(free_joint(), totals_through([0, 0])) is none
 }
 
 test "lives are compared exactly, however large their numbers" {

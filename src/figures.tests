@@ -1,28 +1,24 @@
-import ./motion { Angle }
 import ./motor { Hertz }
-import ./plain
 import ./rig { Joint }
-import ./samples { free_joint }
-
-fn totals_of(angles: [Angle]) -> Totals { plain.totals_of(plain.frames_of(0, angles)) }
+import ./samples { free_joint, totals_through }
 
 test "a demand at its rating is 100%, and any more is above that" {
   motor = Motor(Joint { ..free_joint(), load: 10, friction: 0.000001 }, 10)
-  expect top_speed(motor, totals_of([10_000])) == "100.0 (100%)"
-  expect top_speed(motor, totals_of([10_001])) == "100.1 (101%)"
-  expect rms_torque(motor, totals_of([0, 0])) == "10.000 (100%)"
-  expect rms_torque(motor, totals_of([0, 1])) == "10.001 (101%)"
-  expect top_torque(motor, totals_of([0, 1])) == "10.001 (34%)"
+  expect top_speed(motor, totals_through([10_000])) == "100.0 (100%)"
+  expect top_speed(motor, totals_through([10_001])) == "100.1 (101%)"
+  expect rms_torque(motor, totals_through([0, 0])) == "10.000 (100%)"
+  expect rms_torque(motor, totals_through([0, 1])) == "10.001 (101%)"
+  expect top_torque(motor, totals_through([0, 1])) == "10.001 (34%)"
 }
 
 test "the RMS torque is the root of the mean square" {
   motor = Motor(Joint { ..free_joint(), friction: 8 }, 10)
-  expect rms_torque(motor, totals_of([0, 0, 0, -1])) == "4.000 (40%)"
+  expect rms_torque(motor, totals_through([0, 0, 0, -1])) == "4.000 (40%)"
 }
 
 test "travel and times" {
-  expect travel(totals_of([])) == "0.0"
-  expect travel(totals_of([1])) == "0.1"
+  expect travel(totals_through([])) == "0.0"
+  expect travel(totals_through([1])) == "0.1"
   expect seconds(3000, 29.97) == "100.100"
   expect shows_per_hour(600, Integer.from_int(10), 10) == "51.42"
 }

@@ -1,11 +1,8 @@
 import random
 import ./figures
 import ./motion { Angle, max_angle }
-import ./plain
 import ./rig { Joint }
-import ./samples { free_joint, random_motor }
-
-fn totals_of(angles: [Angle]) -> Totals { plain.totals_of(plain.frames_of(0, angles)) }
+import ./samples { free_joint, random_motor, totals_through }
 
 // Returns how many of the figures the gauge gave.
 fn expect_exact_figures(motor: Motor, totals: Totals) -> Int {
@@ -23,7 +20,7 @@ test "a figure that's given is the exact one" (seed: u64) {
   for _ in 0..10 {
     reach = 1 << rng.below(29)
     angles = List.filled_by(1 + rng.below(6), _ => Angle(rng.below(reach) * (rng.below(3) - 1)))
-    _ = expect_exact_figures(random_motor(edit rng), totals_of(angles))
+    _ = expect_exact_figures(random_motor(edit rng), totals_through(angles))
   }
 }
 
@@ -36,22 +33,22 @@ test "the gauge gives ordinary figures itself, even round ones" {
   }
 
   angles = each<List<Angle>>([0, 0], [5, 10, 15], [10, 30, 30, 25, 0])
-  expect expect_exact_figures(Motor(joint, 250), totals_of(angles)) == Demand.all.size
+  expect expect_exact_figures(Motor(joint, 250), totals_through(angles)) == Demand.all.size
 }
 
 test "a torque that's within a float's error of a round number is left in doubt" {
   // The RMS of 0, 0, 0 and 8 Nm is exactly 4.
   motor = Motor(Joint { ..free_joint(), friction: 8 }, 10)
-  expect Gauge(motor).figure(:rms, totals_of([0, 0, 0, -1])) is none
+  expect Gauge(motor).figure(:rms, totals_through([0, 0, 0, -1])) is none
 
   // Beside this load, the inertia's torque is too small for a float to hold.
   heavy = Motor(Joint { ..free_joint(), inertia: 0.000000001, load: 20 }, 0.001)
-  expect figures.exact(:torque, heavy, totals_of([1])) == "20.001 (67%)"
-  expect Gauge(heavy).figure(:torque, totals_of([1])) is none
+  expect figures.exact(:torque, heavy, totals_through([1])) == "20.001 (67%)"
+  expect Gauge(heavy).figure(:torque, totals_through([1])) is none
 }
 
 test "the largest figures are left to the exact code" {
   joint = Joint { ..free_joint(), inertia: 9_000_000_000, load: each(0, -9_000_000_000_000) }
   motor = Motor(joint, 9_000_000_000_000_000)
-  expect expect_exact_figures(motor, totals_of([max_angle, -max_angle])) == 2
+  expect expect_exact_figures(motor, totals_through([max_angle, -max_angle])) == 2
 }

@@ -1,8 +1,6 @@
 import ./motion { Angle }
 import ./plain
-import ./samples { free_joint }
-
-fn totals_of(angles: [Angle]) -> Totals { plain.totals_of(plain.frames_of(0, angles)) }
+import ./samples { free_joint, totals_through }
 
 fn in_newton_meters(torque: Integer, power: Size) -> F64 {
   torque.divide_to_float(in_torque_units(1).pow(power)) else panic("a test's torques are modest")
@@ -10,26 +8,26 @@ fn in_newton_meters(torque: Integer, power: Size) -> F64 {
 
 test "one kilogram square meter at 180 degrees per second squared takes pi newton meters" {
   motor = Motor(Joint { ..free_joint(), inertia: 1 }, 10)
-  torque = motor.top_torque(totals_of([1800]))
+  torque = motor.top_torque(totals_through([1800]))
   expect torque.compare(in_torque_units(3.141592)) > 0
   expect torque.compare(in_torque_units(3.141593)) < 0
 }
 
 test "friction adds to the load one way, and takes from it the other" {
   motor = Motor(Joint { ..free_joint(), friction: 2, load: -5 }, 10)
-  expect motor.top_torque(totals_of([1])) == in_torque_units(3)
-  expect motor.top_torque(totals_of([0])) == in_torque_units(5)
-  expect motor.top_torque(totals_of([-1])) == in_torque_units(7)
+  expect motor.top_torque(totals_through([1])) == in_torque_units(3)
+  expect motor.top_torque(totals_through([0])) == in_torque_units(5)
+  expect motor.top_torque(totals_through([-1])) == in_torque_units(7)
 }
 
 test "a move may reach a peak rating, but not pass it" {
   motor = Motor(Joint { ..free_joint(), friction: 10, load: 20 }, 50)
-  expect not motor.exceeds(:speed, totals_of([-2000]))
-  expect motor.exceeds(:speed, totals_of([-2001]))
-  expect not motor.exceeds(:torque, totals_of([1]))
+  expect not motor.exceeds(:speed, totals_through([-2000]))
+  expect motor.exceeds(:speed, totals_through([-2001]))
+  expect not motor.exceeds(:torque, totals_through([1]))
 
   heavier = Motor(Joint { ..free_joint(), friction: 10.000001, load: 20 }, 50)
-  expect heavier.exceeds(:torque, totals_of([1]))
+  expect heavier.exceeds(:torque, totals_through([1]))
 }
 
 test "peak torque and heat match a sum over the frames" (

@@ -2,7 +2,7 @@ import random
 import ./motion { max_angle }
 import ./plain
 import ./rig { Joint }
-import ./samples { free_joint, random_motor }
+import ./samples { free_joint, random_motor, totals_through }
 
 // Compares the limits with the motor's own exact sums, a frame at a time.
 fn expect_motors_answer(motor: Motor, rating: PeakRating, angles: [Angle]) {
@@ -33,7 +33,7 @@ test "a move at a limit passes, and one just past it doesn't" {
 
   past = each(0, 1)
   angles = List<Angle>.filled(each(0, 1, 2, 17, 18), 0) + [Angle(edge + past * edge.sign())]
-  expect limits.are_exceeded(rating, plain.totals_of(plain.frames_of(0, angles))) == (past == 1)
+  expect limits.are_exceeded(rating, totals_through(angles)) == (past == 1)
   expect_motors_answer(motor, rating, angles)
 }
 

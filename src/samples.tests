@@ -1,6 +1,8 @@
 // Inputs that several modules' tests use.
 import random
+import ./motion { Angle, Totals }
 import ./motor { Hertz, Motor, Rate }
+import ./plain
 import ./rig { Degrees, Joint, KilogramSquareMeters, NewtonMeters }
 
 // A joint with no loads, for a test to change.
@@ -18,6 +20,9 @@ pub fn free_joint() -> Joint {
     service_reversals: 1_000_000,
   }
 }
+
+// The plain version's totals for a joint that stands at 0, and then goes through these angles.
+pub fn totals_through(angles: [Angle]) -> Totals { plain.totals_of(plain.frames_of(0, angles)) }
 
 // A number above 0 with up to this many digits. It's often round, so that there are ties.
 fn random_amount(edit rng: random.Rng, digits: Size) -> Int {
