@@ -9,28 +9,12 @@ import ./motion { Angle }
 import ./motor { PeakRating }
 import ./plain
 import ./rig { Degrees }
-import ./samples { free_joint }
+import ./samples { free_joint, heat_rig, heat_show, rig_file, rig_header, show_file }
 import ./show { Overload, Part, Scene }
 
-const rig_file = """
-  joint,inertia_kgm2,friction_nm,load_nm,rest_load_nm,continuous_nm,peak_nm,peak_deg_per_s,service_deg,service_reversals
-  neck,0,0,20,0,10,30,20,1000,1000
-  jaw,1,0.5,0,0,2,4,200,100000,100
-  """
-
-// At one frame a second this lasts 8 s with its reset, so the neck's 20 Nm needs 24 s of rest.
-const show_file = """
-  scene,jaw,neck
-  wake,0,0
-  wake,0,10
-  roar,90,20
-  roar,0,20
-  "sleep, snoring",45,10
-  "sleep, snoring",0,0
-  """
-
-fn with_tool(scene: fn()) {
-  scenarios.run(main, autostart: false, files: [("rig", rig_file), ("show", show_file)], scene)
+// Runs a scene on a machine that has the files "rig" and "show".
+fn with_files(rig_text: Str, show_text: Str, scene: fn()) {
+  scenarios.run(main, autostart: false, files: [("rig", rig_text), ("show", show_text)], scene)
 }
 
 fn refusal(message: Str) -> CommandResult {
@@ -54,7 +38,7 @@ const passing_report = """
   """
 
 test "a show that passes" with scenarios {
-  with_tool(() => {
+  with_files(rig_file, show_file, () => {
     expect run_command("rig show --rate 1") == CommandResult { stdout: passing_report }
     expect run_command("rig - --rate 1", input: "\u{feff}{show_file.replace("\n", "\r\n")}")
       == CommandResult { stdout: passing_report }
@@ -69,7 +53,7 @@ test "blank lines, and spaces around quotes, are ignored in both files" with sce
     ("rig", rig_file.replace("jaw,", "\"jaw\" ,")),
   )
 
-  with_tool(() => {
+  with_files(rig_file, show_file, () => {
     write_file(path, text)
     expect run_command("rig show --rate 1") == CommandResult { stdout: passing_report }
   })
@@ -102,7 +86,7 @@ test "a file's layout changes no report, and a bad line keeps its number" (seed:
   (rig_text, show_text) = (laid_out(rig_file, edit rng), laid_out(show_file, edit rng))
   (good, bad) = [("scene", "act"), ("90", "9x")][rng.below(2)]
   bad_line = 1 + show_text.cut_text(good).0.count("\n")
-  with_tool(() => {
+  with_files(rig_file, show_file, () => {
     write_file("rig", rig_text)
     write_file("show", show_text)
     expect run_command("rig show --rate 1") == CommandResult { stdout: passing_report }
@@ -112,7 +96,7 @@ test "a file's layout changes no report, and a bad line keeps its number" (seed:
 }
 
 test "--top shortens the list of wear, and --scenes lists every scene" with scenarios {
-  with_tool(() => {
+  with_files(rig_file, show_file, () => {
     expect run_command("rig show --rate 1 --top 1").stdout
       .ends_with("plays to service\nroar       jaw       2.000  2 reversals                50\n")
 
@@ -134,7 +118,7 @@ test "--top shortens the list of wear, and --scenes lists every scene" with scen
 }
 
 test "a scene with more wear comes first, even if it allows as many whole plays" with scenarios {
-  with_tool(() => {
+  with_files(rig_file, show_file, () => {
     // The neck may travel 1,000 degrees between services.
     lines = "scene,neck,jaw\nnod,0,0\nnod,255,0\nnod,0,0\nlunge,495,0\nlunge,0,0"
     expect run_command("rig - --rate 0.01 --top 1", input: lines).stdout.lines().last()
@@ -142,7 +126,7 @@ test "a scene with more wear comes first, even if it allows as many whole plays"
   })
 }
 
-const chatter_rig = "{rig_file.cut('\n').0}\njaw,0,1,0,0,1.6,8,120,1000000,50000"
+const chatter_rig = "{rig_header}\njaw,0,1,0,0,1.6,8,120,1000000,50000"
 
 test "the wear table writes thousands of reversals without a comma" with scenarios {
   stdout = """
@@ -168,7 +152,7 @@ test "no number in any kind of report has a comma, however large" with scenarios
   (peak_speed, options) =
     each((9000, ""), (9000, "--rest 9999999"), (9000, "--rest 2000"), (20, ""))
   (service, seconds) = (each("999999999999,9999999", "9999999,9999999999"), each("", "100000"))
-  rig_text = "{heat_header}\njaw,0,9000,0,0,2000,99000,{peak_speed},{service},{seconds}"
+  rig_text = "{rig_header},thermal_s\njaw,0,9000,0,0,2000,99000,{peak_speed},{service},{seconds}"
   scenes = ["chatter", "gnash", "snap"].map(scene => "{scene},0\n{scene},2000\n".repeat(600))
   with_files(rig_text, "scene,jaw\n{scenes.join("")}", () => {
     outcome = run_command("rig show --rate 1 --scenes --skip gnash {options}")
@@ -184,7 +168,7 @@ fn summary_of(arguments: Str, input: Str = "") -> (Int, List<Text>) {
 }
 
 test "a show that's played too fast fails, and the report says where" with scenarios {
-  with_tool(() => {
+  with_files(rig_file, show_file, () => {
     expect summary_of("rig show --rate 2.25")
       == (
         1,
@@ -204,7 +188,7 @@ test "a show that's played too fast fails, and the report says where" with scena
 }
 
 test "a joint that can't cool fails the show" with scenarios {
-  with_tool(() => {
+  with_files(rig_file, show_file, () => {
     write_file("rig", rig_file.replace("neck,0,0,20,0", "neck,0,0,20,10"))
     expect summary_of("rig - --rate 1", "scene,neck,jaw\nwait,0,0")
       == (
@@ -222,7 +206,7 @@ test "a joint that can't cool fails the show" with scenarios {
 test "a planned rest passes if it's at least the recommended one" with scenarios {
   (rest, per_hour) = each(("24", "112.50"), ("52", "60.00"), ("99999999999999999999", "0.00"))
   verdict = "PASS: rest {rest} s is enough, for up to {per_hour} shows an hour. The least is 24 s."
-  with_tool(() => {
+  with_files(rig_file, show_file, () => {
     expect run_command("rig show --rate 1 --rest {rest}")
       == CommandResult { stdout: "{verdict}\n{passing_report.cut('\n').1 else ""}" }
   })
@@ -230,7 +214,7 @@ test "a planned rest passes if it's at least the recommended one" with scenarios
 
 test "a rest that's too short fails, with each joint that needs more" with scenarios {
   (rest, joints) = each<(Int, List<Text>)>((0, ["neck", "jaw"]), (23, ["neck"]))
-  with_tool(() => {
+  with_files(rig_file, show_file, () => {
     write_file("rig", rig_file.replace("0,0,2,4", "0,0,1.5,4"))
     (exit_code, lines) = summary_of("rig show --rate 1 --rest {rest}")
     expect exit_code == 1
@@ -241,48 +225,18 @@ test "a rest that's too short fails, with each joint that needs more" with scena
 }
 
 test "a planned rest changes nothing if no rest makes the show safe" with scenarios {
-  with_tool(() => {
+  with_files(rig_file, show_file, () => {
     expect run_command("rig show --rate 2.25 --rest {each(0, 1000)}")
       == run_command("rig show --rate 2.25")
   })
 }
 
 test "a planned rest has to be whole seconds from 0" with scenarios {
-  with_tool(() => {
+  with_files(rig_file, show_file, () => {
     outcome = run_command("rig show --rate 1 --rest={each("1.5", "-1", "", "60s", "1e3")}")
     expect outcome.exit_code == 2 and outcome.stdout.is_empty()
     expect outcome.stderr.contains("--rest")
   })
-}
-
-const heat_header = "{rig_file.cut('\n').0},thermal_s"
-
-const heat_rig = """
-  {heat_header}
-  neck,40,8,6,3,10,60,90,1000000,50000,30
-  jaw,0,3,0,0,1.6,8,120,1000000,50000,
-  """
-
-const heat_show = """
-  scene,neck,jaw
-  wakes,0,0
-  wakes,0,0
-  wakes,2,0
-  wakes,4,0
-  roar,14,10
-  roar,30,20
-  roar,40,10
-  roar,30,20
-  roar,14,10
-  roar,4,0
-  sleeps,2,0
-  sleeps,0,0
-  sleeps,0,0
-  sleeps,0,0
-  """
-
-fn with_files(rig_text: Str, show_text: Str, scene: fn()) {
-  scenarios.run(main, autostart: false, files: [("rig", rig_text), ("show", show_text)], scene)
 }
 
 // The exit code, and the verdict with its fault lines.
@@ -385,7 +339,7 @@ test "a show that no rest makes safe has no heat for the day" with scenarios {
 
 test "the first show may be the hottest, and a joint may stay at its rating" with scenarios {
   rig_text = """
-    {heat_header}
+    {rig_header},thermal_s
     wing,0,11,1,9,10,60,90,1000000,50000,20
     prop,0,0,5,-5,5,60,90,1000000,50000,0.25
     """
@@ -414,7 +368,8 @@ test "the first show may be the hottest, and a joint may stay at its rating" wit
 
 test "a steady heat is given exactly" with scenarios {
   (load, heat) = each(("0", "0%"), ("5", "25%"), ("-10", "100%"))
-  rig_text = "{heat_header}\nneck,0,0,{load},{load},10,60,90,1,1,{each("0.001", "7", "100000")}"
+  rig_text =
+    "{rig_header},thermal_s\nneck,0,0,{load},{load},10,60,90,1,1,{each("0.001", "7", "100000")}"
   with_files(rig_text, "scene,neck\nwait,0\nstay,0", () => {
     outcome = run_command("rig show --rate 3 --rest {each("0", "9".repeat(400))}")
     expect outcome.exit_code == 0
@@ -471,7 +426,7 @@ test "an unknown column is ignored if it's empty, or if the rig has a thermal_s"
 
 test "joints that overheat when rested come last, in the rig's order" with scenarios {
   rig_text = """
-    {heat_header}
+    {rig_header},thermal_s
     neck,40,8,6,3,10,60,90,1000000,50000,7.5
     jaw,0,3,0,2,1.6,8,9,1000000,50000,100
     """
@@ -488,16 +443,20 @@ test "joints that overheat when rested come last, in the rig's order" with scena
 }
 
 test "a joint that's too hot at rest fails, though every frame ends cool" with scenarios {
-  with_files("{heat_header}\nneck,0,0,0,11,10,60,90,1,1,0.001", "scene,neck\nwait,0", () => {
-    expect verdict_of("rig show --rate 1").1 == [
-      "FAIL: no rest makes this show safe.",
-      "  neck can't cool: its resting load uses all of its continuous rating.",
-    ]
-  })
+  with_files(
+    "{rig_header},thermal_s\nneck,0,0,0,11,10,60,90,1,1,0.001",
+    "scene,neck\nwait,0",
+    () => {
+      expect verdict_of("rig show --rate 1").1 == [
+        "FAIL: no rest makes this show safe.",
+        "  neck can't cool: its resting load uses all of its continuous rating.",
+      ]
+    },
+  )
 }
 
 const skip_rig = """
-  {rig_file.cut('\n').0}
+  {rig_header}
   neck,40,8,6,3,8,60,90,1000000,50000
   jaw,0,3,0,0,1.6,8,120,1000000,50000
   """
@@ -704,7 +663,7 @@ test "a bad line is refused with its number, in a skipped scene or after one" wi
 }
 
 const numbered_rig = """
-  {rig_file.cut('\n').0}
+  {rig_header}
   1,0,3,0,0,2,8,120,1000000,50000
   2,0,3,0,0,2,8,120,1000000,50000
   """
@@ -750,14 +709,14 @@ test "the joint that's due first may be anywhere in the rig" with scenarios {
     (3, "jaw, after 0 shows"),
   )
 
-  with_tool(() => {
+  with_files(rig_file, show_file, () => {
     write_file("rig", rig_file.replace("100000,100", "100000,{reversals}"))
     expect summary_of("rig show --rate 1").1.last() == "Service is first due on {due}."
   })
 }
 
 test "a joint past a peak is given no rest, and one that stands still no service" with scenarios {
-  with_tool(() => {
+  with_files(rig_file, show_file, () => {
     outcome = run_command("rig - --rate 1", input: "scene,neck,jaw\na,0,0\na,21,0")
     expect outcome.exit_code == 1
     expect outcome.stdout.split_text("\n\n").get(1) == """
@@ -769,7 +728,7 @@ test "a joint past a peak is given no rest, and one that stands still no service
 }
 
 test "a name can't send control characters to the terminal" with scenarios {
-  with_tool(() => {
+  with_files(rig_file, show_file, () => {
     write_file("rig", rig_file.replace("neck,0,0,20,0", "\u{1b}[2J,0,0,20,10"))
     outcome =
       run_command("rig - --rate 1 --scenes", input: "scene,\u{1b}[2J,jaw\n\u{1b},0,0\n\u{1b},21,0")
@@ -793,7 +752,7 @@ test "a long report is printed once and in order, whichever core finishes first"
 }
 
 test "input that can't be read is refused, with no report" with scenarios {
-  with_tool(() => {
+  with_files(rig_file, show_file, () => {
     expect run_command("none show --rate 1") == refusal("\"none\": no such file or folder")
     expect run_command("rig none --rate 1") == refusal("\"none\": no such file or folder")
     expect run_command("rig rig --rate 1")
@@ -822,7 +781,7 @@ fn run_with_save_at(operation: Int, path: Str, text: Str) -> CommandResult? {
 }
 
 test "a show that gains a scene while it's being read is refused" with scenarios {
-  with_tool(() => {
+  with_files(rig_file, show_file, () => {
     var last = 1
     while run_with_save_at(last + 1, "show", show_file) is not none { last += 1 }
 
@@ -849,7 +808,7 @@ test "a file that's saved at any point in a run never gets a report on part of i
   var rng = random.new(seed)
   (path, original) = if rng.below(2) == 0 { ("rig", rig_file) } else { ("show", show_file) }
   saved = edited(original, edit rng)
-  with_tool(() => {
+  with_files(rig_file, show_file, () => {
     write_file(path, saved)
     expected = run_command("rig show --rate 1")
     for operation in 1..100 {
@@ -867,14 +826,14 @@ test "a file that's saved at any point in a run never gets a report on part of i
 }
 
 test "the rate is required, and has to be above 0" with scenarios {
-  with_tool(() => {
+  with_files(rig_file, show_file, () => {
     expect run_command("rig show").exit_code == 2
     expect run_command("rig show --rate 0").stderr.contains("must be above 0")
   })
 }
 
 test "a report that's lost doesn't count as a pass" with scenarios {
-  with_tool(() => {
+  with_files(rig_file, show_file, () => {
     process = start_command("rig show --rate 1")
     process.close_output()
     expect process.wait_for_exit(1m) == 3

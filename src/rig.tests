@@ -1,7 +1,5 @@
 import random
-
-const header = "joint,inertia_kgm2,friction_nm,load_nm,rest_load_nm,continuous_nm,peak_nm,"
-  + "peak_deg_per_s,service_deg,service_reversals"
+import ./samples { rig_header }
 
 fn refusal(text: [u8]) -> Text {
   _ = read(text) catch e { return e.message }
@@ -10,7 +8,7 @@ fn refusal(text: [u8]) -> Text {
 
 test "a joint is read exactly, and beside a thermal_s other columns are ignored" {
   row = "neck, 0.000000125,1.5,-20,0,30,90.25,120.5,1000,70,Acme,"
-  expect read("{header},maker,thermal_s\r\n{row}\r\n") == [
+  expect read("{rig_header},maker,thermal_s\r\n{row}\r\n") == [
     Joint {
       name: "neck",
       inertia: 0.000000125,
@@ -27,38 +25,44 @@ test "a joint is read exactly, and beside a thermal_s other columns are ignored"
 }
 
 test "figures that make no sense are refused" {
-  expect refusal("{header}\nneck,-1,1,1,1,1,1,1,1,1")
+  expect refusal("{rig_header}\nneck,-1,1,1,1,1,1,1,1,1")
     == "inertia_kgm2: can't be negative, on line 2"
-  expect refusal("{header}\nneck,1,-1,1,1,1,1,1,1,1") == "friction_nm: can't be negative, on line 2"
-  expect refusal("{header}\nneck,1,1,1,,1,1,1,1,1")
+  expect refusal("{rig_header}\nneck,1,-1,1,1,1,1,1,1,1")
+    == "friction_nm: can't be negative, on line 2"
+  expect refusal("{rig_header}\nneck,1,1,1,,1,1,1,1,1")
     == "rest_load_nm: is empty, but must be a number with at most 6 decimal places, on line 2"
-  expect refusal("{header}\nneck,1,1,1,1,0,1,1,1,1") == "continuous_nm: must be above 0, on line 2"
-  expect refusal("{header}\nneck,1,1,1,1,2,1,1,1,1") == "continuous_nm is above peak_nm, on line 2"
-  expect refusal("{header}\nneck,1,1,1,1,1,1,0,1,1") == "peak_deg_per_s: must be above 0, on line 2"
-  expect refusal("{header}\nneck,1,1,1,1,1,1,1,0,1") == "service_deg: must be above 0, on line 2"
-  expect refusal(concat([header, "\nneck", [0xff], ",1,1,1,1,1,1,1,1,1"])) == "the file isn't UTF-8"
-  expect refusal("{header}\nneck,1,1,1,1,1,1,1,1,0")
+  expect refusal("{rig_header}\nneck,1,1,1,1,0,1,1,1,1")
+    == "continuous_nm: must be above 0, on line 2"
+  expect refusal("{rig_header}\nneck,1,1,1,1,2,1,1,1,1")
+    == "continuous_nm is above peak_nm, on line 2"
+  expect refusal("{rig_header}\nneck,1,1,1,1,1,1,0,1,1")
+    == "peak_deg_per_s: must be above 0, on line 2"
+  expect refusal("{rig_header}\nneck,1,1,1,1,1,1,1,0,1")
+    == "service_deg: must be above 0, on line 2"
+  expect refusal(concat([rig_header, "\nneck", [0xff], ",1,1,1,1,1,1,1,1,1"]))
+    == "the file isn't UTF-8"
+  expect refusal("{rig_header}\nneck,1,1,1,1,1,1,1,1,0")
     == "service_reversals: must be above 0, on line 2"
-  expect refusal("{header}\nneck,1,1,0.0000001,1,1,1,1,1,1")
+  expect refusal("{rig_header}\nneck,1,1,0.0000001,1,1,1,1,1,1")
     == "load_nm: must be a number with at most 6 decimal places, on line 2"
 }
 
 test "a rig needs every column, and joints with different names" {
   row = "neck,1,1,1,1,1,1,1,1,1"
-  expect refusal("{header.replace("rest_load_nm", "rest_nm")}\n{row}")
+  expect refusal("{rig_header.replace("rest_load_nm", "rest_nm")}\n{row}")
     == "rest_load_nm: there's no column with this name (no field matches 'rest_nm'), on line 1"
-  expect refusal("{header}\n{row}\n{row}") == "there are two joints named neck"
-  expect refusal(header) == "there are no joints"
+  expect refusal("{rig_header}\n{row}\n{row}") == "there are two joints named neck"
+  expect refusal(rig_header) == "there are no joints"
   expect refusal("") == "joint: there's no column with this name, on line 1"
 }
 
-fn with_time_constant(cell: Str) -> Text { "{header},thermal_s\nneck,1,1,1,1,1,1,1,1,1,{cell}" }
+fn with_time_constant(cell: Str) -> Text { "{rig_header},thermal_s\nneck,1,1,1,1,1,1,1,1,1,{cell}" }
 
 test "a time constant is read exactly, and may be left out" {
   expect read(with_time_constant("0.001"))[0].time_constant?.units == 1
   expect read(with_time_constant(" 100000 "))[0].time_constant?.units == 100_000_000
   expect read(with_time_constant(each("", " ", "\"\"")))[0].time_constant is none
-  expect read("{header},thermal\nneck,1,1,1,1,1,1,1,1,1,")[0].time_constant is none
+  expect read("{rig_header},thermal\nneck,1,1,1,1,1,1,1,1,1,")[0].time_constant is none
 }
 
 test "any other time constant is refused" {
@@ -72,7 +76,7 @@ test "any other time constant is refused" {
 // cell for each joint. Also returns their positions, counting from 1.
 fn with_columns(others: [List<Text>], edit rng: random.Rng) -> (Text, List<Int>) {
   var columns = List<List<Text>>(), positions = List<Int>()
-  for at, heading in header.split(',').list() {
+  for at, heading in rig_header.split(',').list() {
     columns.push([heading, "{at + 1}", "{at + 2}", "{at + 3}"])
   }
 
@@ -126,7 +130,7 @@ test "the first unknown column that's in use is refused, unless there's a therma
 
 test "a rig may have any number of columns, if its rows do too" {
   spare = ",".repeat(2 * cheap_header_cells)
-  expect read("\n{header}{spare}\nneck,1,1,1,1,1,1,1,1,1{spare}").size == 1
-  expect refusal("\n{header}{spare}\nneck,1,1,1,1,1,1,1,1,1")
+  expect read("\n{rig_header}{spare}\nneck,1,1,1,1,1,1,1,1,1{spare}").size == 1
+  expect refusal("\n{rig_header}{spare}\nneck,1,1,1,1,1,1,1,1,1")
     == "the header has more cells than any row, on line 2"
 }

@@ -5,6 +5,51 @@ import ./motor { Hertz, Motor, Rate }
 import ./plain
 import ./rig { Degrees, Joint, KilogramSquareMeters, NewtonMeters }
 
+pub const rig_header = "joint,inertia_kgm2,friction_nm,load_nm,rest_load_nm,continuous_nm,peak_nm,"
+  + "peak_deg_per_s,service_deg,service_reversals"
+
+pub const rig_file = """
+  {rig_header}
+  neck,0,0,20,0,10,30,20,1000,1000
+  jaw,1,0.5,0,0,2,4,200,100000,100
+  """
+
+// At one frame a second this lasts 8 s with its reset, so the neck's 20 Nm needs 24 s of rest.
+pub const show_file = """
+  scene,jaw,neck
+  wake,0,0
+  wake,0,10
+  roar,90,20
+  roar,0,20
+  "sleep, snoring",45,10
+  "sleep, snoring",0,0
+  """
+
+// Only the neck has a time constant.
+pub const heat_rig = """
+  {rig_header},thermal_s
+  neck,40,8,6,3,10,60,90,1000000,50000,30
+  jaw,0,3,0,0,1.6,8,120,1000000,50000,
+  """
+
+pub const heat_show = """
+  scene,neck,jaw
+  wakes,0,0
+  wakes,0,0
+  wakes,2,0
+  wakes,4,0
+  roar,14,10
+  roar,30,20
+  roar,40,10
+  roar,30,20
+  roar,14,10
+  roar,4,0
+  sleeps,2,0
+  sleeps,0,0
+  sleeps,0,0
+  sleeps,0,0
+  """
+
 // A joint with no loads, for a test to change.
 pub fn free_joint() -> Joint {
   Joint {
