@@ -1,4 +1,5 @@
 // Inputs that several modules' tests use.
+import csv
 import random
 import ./motion { Angle, Totals }
 import ./motor { Hertz, Motor, Rate }
@@ -100,4 +101,25 @@ pub fn random_rate(edit rng: random.Rng) -> Rate {
 
 pub fn random_motor(edit rng: random.Rng) -> Motor {
   Motor(random_joint(edit rng), random_rate(edit rng))
+}
+
+fn random_spaces(edit rng: random.Rng) -> Text { ["", "", " ", "\t  "][rng.below(4)] }
+
+// The same cells, with blank lines, spaces, quotes and either line ending wherever they may go.
+pub fn laid_out(text: Str, edit rng: random.Rng) -> Text {
+  var lines = List<Text>()
+  for row in csv.rows(text, ',') {
+    cells = row.map(cell => {
+      quote = if cell.has(',') or rng.below(3) == 0 { "\"" } else { "" }
+      "{random_spaces(edit rng)}{quote}{cell}{quote}{random_spaces(edit rng)}"
+    })
+
+    lines.push(cells.join(","))
+  }
+
+  for _ in 0..rng.below(5) {
+    lines.insert(rng.below(lines.size + 1), random_spaces(edit rng))
+  }
+
+  lines.map(line => line + ["\n", "\r\n"][rng.below(2)]).join("")
 }
