@@ -3,7 +3,7 @@ import random
 import sim
 import server/scenarios { CommandResult, run_command, write_file }
 import ./main { passing_report, refusal, with_files }
-import ./samples { heat_rig, heat_show, laid_out, rig_file, rig_header, show_file }
+import ./samples { dragon_rig, heat_rig, heat_show, laid_out, rig_file, rig_header, show_file }
 
 const numbered_rig = """
   {rig_header}
@@ -50,6 +50,34 @@ test "blank lines, and spaces around quotes, are ignored in both files" with sce
   })
 }
 
+test "columns may be in any order, and numbers spelled in any exact way" with scenarios {
+  rig_text = "\u{feff}service_reversals,service_deg,joint,inertia_kgm2,friction_nm,load_nm,"
+    + "rest_load_nm,continuous_nm,peak_nm,peak_deg_per_s\r\n"
+    + "50000,1000000, \"neck\" ,40,8,6,3,12,60,90\r\n\r\n"
+    + "50000,1000000,jaw,0, 3 ,0,0,1.6,8,120\r\n"
+  input = "\u{feff}scene, jaw ,\"neck\"\r\n\"sleeps, snoring\",0,0.000\r\n\r\n"
+    + " \"sleeps, snoring\" ,.125,1.5\r\nroar,\"10\",4.0000\r\n"
+    + " roar , -2.5 ,1.500\r\nroar,0,0"
+  stdout = """
+    PASS: rest 8 s between shows, for up to 240.00 shows an hour.
+    The show lasts 7.000 s.
+    Service is first due on neck, after 25000 shows.
+
+    joint  peak deg/s       peak Nm        RMS Nm  travel deg  reversals  rest s  shows to service
+    neck     2.5 (3%)  15.048 (26%)   9.227 (77%)         8.0          2       0             25000
+    jaw    12.5 (11%)   3.000 (38%)  2.268 (142%)        25.0          2       8             25000
+
+    most wear        joint  starts s           by  plays to service
+    roar             jaw       2.000  2 reversals             25000
+    sleeps, snoring  neck      0.000   1 reversal             50000
+
+    """
+
+  with_files(rig_text, "", () => {
+    expect run_command("rig - --rate 1 --top 2", input: input) == CommandResult { stdout }
+  })
+}
+
 test "a file's layout changes no report, and a bad line keeps its number" (seed: u64)
     with scenarios {
   var rng = random.new(seed)
@@ -79,6 +107,18 @@ test "input that can't be read is refused, with no report" with scenarios {
     expect run_command("rig - --rate 1", input: "scene,jaw,neck\nbow,x,0") == refusal(
       "-: jaw must be -500000 to 500000 degrees, with at most 3 decimal places, on line 2"
     )
+  })
+}
+
+test "a row with no scene name is refused" with scenarios {
+  with_files(dragon_rig, "scene,neck,jaw\nwakes,0,0\n\n,1,0\nwakes,0,0\n", () => {
+    expect run_command("rig show --rate 1") == refusal("show: the scene has no name, on line 4")
+  })
+}
+
+test "a show that leaves out a joint is refused" with scenarios {
+  with_files(dragon_rig, "scene,neck\nwakes,0\nwakes,1\n", () => {
+    expect run_command("rig show --rate 1") == refusal("show: there's no column for jaw, on line 1")
   })
 }
 

@@ -1,7 +1,7 @@
 // Runs the command, and reads its report: why a show fails, wear and service, and how it's written.
 import server/scenarios { CommandResult, run_command, write_file }
 import ./main { summary_of, with_files }
-import ./samples { rig_file, rig_header, show_file }
+import ./samples { dragon_rig, rig_file, rig_header, show_file }
 
 const chatter_rig = "{rig_header}\njaw,0,1,0,0,1.6,8,120,1000000,50000"
 
@@ -25,6 +25,43 @@ test "a show that's played too fast fails, and the report says where" with scena
   })
 }
 
+test "the way back to the opening pose can fail a show, and cause the most wear" with scenarios {
+  show_text = """
+    scene,neck,jaw
+    wakes,0,0
+    wakes,1,20
+    lunge,22,40
+    lunge,30,60
+    lunge,31,70
+    gapes,20,70
+    gapes,10,70
+    gapes,2,70
+    """
+
+  stdout = """
+    FAIL: no rest makes this show safe.
+      neck exceeds its peak torque at 1.000 s, in lunge. Peak Nm 69.851 (117%).
+      jaw exceeds its peak speed at 4.000 s, in (reset). Peak deg/s 140.0 (117%).
+    The show lasts 5.000 s.
+    Service is first due on jaw, after 7142 shows.
+
+    joint    peak deg/s        peak Nm         RMS Nm  travel deg  reversals  rest s  shows to service
+    neck     42.0 (47%)  69.851 (117%)  27.114 (226%)        62.0          2    FAIL             16129
+    jaw    140.0 (117%)    3.000 (38%)   2.122 (133%)       140.0          2    FAIL              7142
+
+    most wear  joint  starts s          by  plays to service
+    (reset)    jaw       4.000    70.0 deg             14285
+    lunge      jaw       1.000    50.0 deg             20000
+    gapes      neck      2.500    29.0 deg             34482
+    wakes      neck      0.000  1 reversal             50000
+
+    """
+
+  with_files(dragon_rig, show_text, () => {
+    expect run_command("rig show --rate 2") == CommandResult { exit_code: 1, stdout }
+  })
+}
+
 test "a joint that can't cool fails the show" with scenarios {
   with_files(rig_file, show_file, () => {
     write_file("rig", rig_file.replace("neck,0,0,20,0", "neck,0,0,20,10"))
@@ -38,6 +75,30 @@ test "a joint that can't cool fails the show" with scenarios {
           "No joint moves, so none wears.",
         ],
       )
+  })
+}
+
+test "a joint may rest at its continuous rating, but not above it" with scenarios {
+  rig_text = """
+    {rig_header}
+    wing,5,1,4,-10.000001,10,30,60,1000,1000
+    tail,2,1,-5,5,5,30,60,1000,1000
+    """
+
+  stdout = """
+    FAIL: no rest makes this show safe.
+      wing can't cool: its resting load uses all of its continuous rating.
+    The show lasts 1.000 s.
+    No joint moves, so none wears.
+
+    joint  peak deg/s      peak Nm        RMS Nm  travel deg  reversals  rest s  shows to service
+    wing     0.0 (0%)  4.000 (14%)   4.000 (40%)         0.0          0    FAIL                 -
+    tail     0.0 (0%)  5.000 (17%)  5.000 (100%)         0.0          0       0                 -
+
+    """
+
+  with_files(rig_text, "scene,tail,wing\nasleep,-12.5,40\nasleep,-12.5,40\n", () => {
+    expect run_command("rig show --rate 4") == CommandResult { exit_code: 1, stdout }
   })
 }
 
@@ -95,6 +156,58 @@ test "--top shortens the list of wear, and --scenes lists every scene" with scen
       "(reset)         neck      6.000    0.0 (0%)  20.000 (67%)  20.000 (200%)         0.0          0",
       "(reset)         jaw       6.000    0.0 (0%)   0.786 (20%)    0.556 (28%)         0.0          0",
     ]
+  })
+}
+
+test "a demand may equal its rating, and a scene that comes back is listed again" with scenarios {
+  rig_text = """
+    {rig_header}
+    jaw,0,3,0,0,3,3,10,1000,3
+    """
+
+  show_text = """
+    scene,jaw
+    waits,0
+    opens,10
+    holds,10
+    holds,10
+    opens,10.001
+    shuts,5
+    holds,5
+    gasps,5.001
+    shuts,0
+    """
+
+  stdout = """
+    PASS: rest 0 s between shows, for up to 327.27 shows an hour.
+    The show lasts 11.000 s.
+    Service is first due on jaw, after 0 shows.
+
+    joint   peak deg/s       peak Nm       RMS Nm  travel deg  reversals  rest s  shows to service
+    jaw    10.0 (100%)  3.000 (100%)  2.023 (68%)        20.1          4       0                 0
+
+    most wear  joint  starts s          by  plays to service
+    opens      jaw       1.000  1 reversal                 3
+    shuts      jaw       5.000  1 reversal                 3
+    gasps      jaw       7.000  1 reversal                 3
+    shuts      jaw       8.000  1 reversal                 3
+    opens      jaw       4.000     0.1 deg           1000000
+
+    scene    joint  starts s   peak deg/s       peak Nm        RMS Nm  travel deg  reversals
+    waits    jaw       0.000     0.0 (0%)    0.000 (0%)    0.000 (0%)         0.0          0
+    opens    jaw       1.000  10.0 (100%)  3.000 (100%)  3.000 (100%)        10.0          1
+    holds    jaw       2.000     0.0 (0%)    0.000 (0%)    0.000 (0%)         0.0          0
+    opens    jaw       4.000     0.1 (1%)  3.000 (100%)  3.000 (100%)         0.1          0
+    shuts    jaw       5.000    5.1 (51%)  3.000 (100%)  3.000 (100%)         5.1          1
+    holds    jaw       6.000     0.0 (0%)    0.000 (0%)    0.000 (0%)         0.0          0
+    gasps    jaw       7.000     0.1 (1%)  3.000 (100%)  3.000 (100%)         0.1          1
+    shuts    jaw       8.000    5.1 (51%)  3.000 (100%)  3.000 (100%)         5.1          1
+    (reset)  jaw       9.000     0.0 (0%)    0.000 (0%)    0.000 (0%)         0.0          0
+
+    """
+
+  with_files(rig_text, show_text, () => {
+    expect run_command("rig show --rate 1 --scenes") == CommandResult { stdout }
   })
 }
 

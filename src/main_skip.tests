@@ -2,7 +2,7 @@
 import printf { replace_control_chars }
 import server/scenarios { CommandResult, run_command }
 import ./main { refusal, summary_of, with_files }
-import ./samples { heat_rig, rig_header }
+import ./samples { dragon_rig, heat_rig, rig_header }
 
 const skip_rig = """
   {rig_header}
@@ -123,6 +123,27 @@ test "a jump across a skipped scene is a move of the shorter show" with scenario
   })
 }
 
+test "the jump counts in the next scene's figures, and in its joint's travel" with scenarios {
+  show_text = "scene,neck,jaw\nshut,0,0\nopens,0,70\ngapes,0,140\ngapes,0,140\nshuts,0,70\n"
+  stdout = """
+    FAIL: no rest makes this show safe.
+      jaw exceeds its peak speed at 1.000 s, in gapes. Peak deg/s 140.0 (117%).
+    The show lasts 6.000 s.
+    Skipped: opens (1.000 s).
+    Service is first due on jaw, after 3571 shows.
+
+    joint    peak deg/s      peak Nm        RMS Nm  travel deg  reversals  rest s  shows to service
+    neck       0.0 (0%)  6.000 (10%)   6.000 (50%)         0.0          0       0                 -
+    jaw    140.0 (117%)  3.000 (38%)  2.122 (133%)       280.0          2    FAIL              3571
+
+    """
+
+  with_files(dragon_rig, show_text, () => {
+    expect run_command("rig show --rate 1 --skip opens --top 0")
+      == CommandResult { exit_code: 1, stdout }
+  })
+}
+
 test "a skipped scene's overloads don't count, but the others' still do" with scenarios {
   stdout = """
     FAIL: no rest makes this show safe.
@@ -208,5 +229,14 @@ test "a bad line is refused with its number, in a skipped scene or after one" wi
   with_files(skip_rig, "{show_of(["wakes", "roar"])}{each("roar", "bow")},1", () => {
     expect run_command("rig show --rate 1 --skip roar {each("", "--skip Roar")}")
       == refusal("show: expected 3 cells, but found 2, on line 16")
+  })
+}
+
+test "an angle that can't be read exactly is refused, even in a skipped scene" with scenarios {
+  input = "scene,neck,jaw\nwakes,0,0\nroar,1,0.0005\nwakes,0,0\n"
+  with_files(dragon_rig, "", () => {
+    expect run_command("rig - --rate 1 --skip roar", input: input) == refusal(
+      "-: jaw must be -500000 to 500000 degrees, with at most 3 decimal places, on line 3"
+    )
   })
 }

@@ -26,6 +26,13 @@ pub const show_file = """
   "sleep, snoring",0,0
   """
 
+// The jaw moves at up to 120 degrees a second, and no joint has a time constant.
+pub const dragon_rig = """
+  {rig_header}
+  neck,40,8,6,3,12,60,90,1000000,50000
+  jaw,0,3,0,0,1.6,8,120,1000000,50000
+  """
+
 // Only the neck has a time constant.
 pub const heat_rig = """
   {rig_header},thermal_s
