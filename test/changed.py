@@ -12,6 +12,8 @@ import sys
 import time
 from subprocess import PIPE
 
+from rigs import RIG_HEADER
+
 if not os.path.exists("/proc/self/io"):
     with open(os.environ["SKIP_FILE"], "w") as reason:
         reason.write("this system doesn't say how much a program has read")
@@ -27,8 +29,7 @@ def show_with_jump_at(row):
 
 OLD, NEW = show_with_jump_at(ROWS - 10), show_with_jump_at(10)
 with open("rig.csv", "w") as rig:
-    print("joint,inertia_kgm2,friction_nm,load_nm,rest_load_nm,continuous_nm,peak_nm", end="", file=rig)
-    print(",peak_deg_per_s,service_deg,service_reversals", file=rig)
+    print(RIG_HEADER, file=rig)
     print("neck,0,0,0,0,10,30,90,1000,1000", file=rig)
 
 

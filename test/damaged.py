@@ -8,12 +8,11 @@ import re
 import subprocess
 from subprocess import PIPE
 
+from rigs import RIG_HEADER
+
 LINE_BYTES = 50_000_000
 HEADER, ROW = b"scene,neck,jaw\n", b"wait,0.000,10.000\n"
-RIG = (
-    b"joint,inertia_kgm2,friction_nm,load_nm,rest_load_nm,continuous_nm,peak_nm,peak_deg_per_s,"
-    b"service_deg,service_reversals\nneck,0,0,0,0,1,1,1,1,1\njaw,0,0,0,0,1,1,1,1,1\n"
-)
+RIG = RIG_HEADER.encode() + b"\nneck,0,0,0,0,1,1,1,1,1\njaw,0,0,0,0,1,1,1,1,1\n"
 with open("rig.csv", "wb") as rig:
     rig.write(RIG)
 

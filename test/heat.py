@@ -8,6 +8,8 @@ import math
 import os
 import subprocess
 
+from rigs import RIG_HEADER
+
 RATE, FRAMES, SCENES = 250, 2500, 5760
 INERTIA, FRICTION, LOAD, REST_LOAD = 2, 3, 4, 2
 
@@ -101,8 +103,7 @@ def check_least_rest(*options):
 
 
 with open("rig.csv", "w") as rig:
-    print("joint,inertia_kgm2,friction_nm,load_nm,rest_load_nm,continuous_nm,peak_nm", end="", file=rig)
-    print(",peak_deg_per_s,service_deg,service_reversals,thermal_s", file=rig)
+    print(RIG_HEADER, "thermal_s", sep=",", file=rig)
     for name, (time_constant, rating) in JOINTS.items():
         loads = [INERTIA, FRICTION, LOAD, REST_LOAD]
         print(name, *loads, rating, 100, 500, 10**9, 10**9, time_constant, sep=",", file=rig)

@@ -10,6 +10,8 @@ import random
 import re
 import subprocess
 
+from rigs import RIG_HEADER
+
 JOINTS, FRAMES, SCENES, RATE = 64, 4000, 300, 1000
 INERTIA, FRICTION, LOAD, REST_LOAD, CONTINUOUS = 0.01, 1.5, -4, 2, 6
 SERVICE_DEGREES, SERVICE_REVERSALS = 10**10, 10**8
@@ -54,8 +56,7 @@ def expected_figures(angles):
 names = [f"j{joint}" for joint in range(JOINTS)]
 columns = [random_angles(5 + joint * joint) for joint in range(JOINTS)]
 with open("rig.csv", "w") as rig:
-    print("joint,inertia_kgm2,friction_nm,load_nm,rest_load_nm,continuous_nm,peak_nm", end="", file=rig)
-    print(",peak_deg_per_s,service_deg,service_reversals", file=rig)
+    print(RIG_HEADER, file=rig)
     for name in names:
         loads = [INERTIA, FRICTION, LOAD, REST_LOAD]
         ratings = [CONTINUOUS, 2000, 5000, SERVICE_DEGREES, SERVICE_REVERSALS]

@@ -18,10 +18,8 @@ expect_text() {
   grep -qF -- "$2" "$1" || { echo "expected '$2' in $1, but got: $(cat "$1")"; exit 1; }
 }
 
-cat > rig.csv <<END
-joint,inertia_kgm2,friction_nm,load_nm,rest_load_nm,continuous_nm,peak_nm,peak_deg_per_s,service_deg,service_reversals
-neck,0,0,20,0,10,30,20,1000,1000
-END
+head -n 1 "$(dirname "$0")/../demo/rig.csv" > rig.csv
+echo neck,0,0,20,0,10,30,20,1000,1000 >> rig.csv
 printf 'scene,neck\nnod,0\nnod,10\nnod,0\n' > show.csv
 
 expect_exit 0 "$PROGRAM" rig.csv show.csv --rate 1
