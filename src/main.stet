@@ -6,7 +6,7 @@ import io
 import system
 import ./digest { Contents }
 import ./motor { Rate }
-import ./reading { Reading, measure }
+import ./reading { Reading, Request }
 import ./report { Report }
 import ./rig { Joint }
 import ./rows { BadLine }
@@ -63,21 +63,26 @@ fn read_rig(file: cli.File) -> List<Joint> {
   }
 }
 
-fn measure_show(options: Options, joints: [Joint], skip: Set<Text>) -> Reading {
-  file = if options.show.path() is some(path) { io.open(path) } else { io.open_stdin() }
-  contents = Contents { top: options.top, every_scene: options.scenes }
+fn read_show(show: cli.FileOrDash, request: Request) -> Reading {
+  open_and_read(show.path(), request) catch e {
+    fail match e {
+      BadLine(bad) => BadInput { message: "{show}: {bad.message}, on line {bad.line}" }
+      io.Error(reason) => BadInput { message: "{reason}" }
+    }
+  }
+}
+
+// With no path, the show is on standard input.
+fn open_and_read(show_path: Path?, request: Request) -> Reading {
+  file = if show_path is some(path) { io.open(path) } else { io.open_stdin() }
   if file is some(open) {
-    read_unchanged(
-      open.name,
-      () => open.stat(),
-      () => measure(open.reader(), file, joints, options.rate, contents, skip),
-    )
+    read_unchanged(open.name, () => open.stat(), () => reading.read(open.reader(), file, request))
   } else {
     // This may still be a file, if it's been partly read or is open for writing too.
     read_unchanged(
       "standard input",
       () => io.stat("/dev/stdin"),
-      () => measure(io.stdin(), none, joints, options.rate, contents, skip),
+      () => reading.read(io.stdin(), none, request),
     )
   }
 }
@@ -90,21 +95,20 @@ fn check_show(options: Options) -> Report {
     }
   }
 
-  joints = read_rig(options.rig)
-  skip = Set.of(options.skip.map(name => name.text()))
-  reading = measure_show(options, joints, skip) catch e {
-    fail match e {
-      BadLine(bad) => BadInput { message: "{options.show}: {bad.message}, on line {bad.line}" }
-      io.Error(reason) => BadInput { message: "{reason}" }
-    }
+  request = Request {
+    joints: read_rig(options.rig),
+    rate: options.rate,
+    contents: Contents { top: options.top, every_scene: options.scenes },
+    skip: Set.of(options.skip.map(name => name.text())),
   }
 
-  skipped = reading.skipped.list(skip) catch e {
+  reading = read_show(options.show, request)
+  skipped = reading.skipped.list(request.skip) catch e {
     fail BadInput { message: "{options.show}: there's no scene \"{e.name}\" to skip" }
   }
 
   digest = reading.digest else {
-    problem = if skip.is_empty() { "there are no frames" } else { "can't skip every scene" }
+    problem = if options.skip.is_empty() { "there are no frames" } else { "can't skip every scene" }
     fail BadInput { message: "{options.show}: {problem}" }
   }
 

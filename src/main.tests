@@ -54,8 +54,8 @@ test "a show that passes" with scenarios {
 test "a long report is printed once and in order, whichever core finishes first" {
   lines = List.filled_by(400, at => "scene {at},{at % 7},{at % 2 * 30}\n").join("")
   with Fs, Disk, FileInfo, FileControl = disk_with("scene,jaw,neck\n{lines}") {
-    digest = measure(io.reader("show"), none, rig.read(rig_file), 2.25, full_contents).digest
-      else panic("there are frames")
+    request = Request { joints: rig.read(rig_file), rate: 2.25, contents: full_contents }
+    digest = reading.read(io.reader("show"), none, request).digest else panic("there are frames")
     expected = report_on(digest)
     expect expected.size > 2 * least_write_bytes
     with Stdout = FakeStdout.new() {

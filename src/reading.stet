@@ -7,9 +7,71 @@ import ./motion { repeated_frames, tally_of }
 import ./motor { Motor, Rate }
 import ./pieces
 import ./rig { Joint }
-import ./rows { BadLine, RowReader, Run }
+import ./rows { BadLine, RowReader, Run, is_one_each }
 import ./show { Show, Stretch, Wiring, frames_in, tally_in }
 import ./skips { SkipCounts }
+
+// What to read a show for. `skip` has the names of the scenes that aren't played.
+pub data Request {
+  joints: List<Joint>,
+  rate: Rate,
+  contents: Contents,
+  skip: Set<Text> = Set(),
+  sizes: Sizes = Sizes {},
+}
+
+// `digest` is none if no frames are played.
+pub data Reading { digest: Digest? = none, skipped: SkipCounts = SkipCounts() }
+
+// `file` is what `input` reads, if it's a file. Each core then reads its own pieces from that.
+pub fn read(take input: io.Reader, file: io.File?, request: Request) -> Reading {
+  header = read_header(edit input, request.joints) else return Reading {}
+  meter = Meter(request, header.columns)
+  start = Progress(request, meter.wiring, header.lines)
+  sizes = request.sizes
+
+  // With no time constants there's no heat to stop for, so there's only one round.
+  round_pieces = if meter.empty_excerpt.has_joints() { sizes.round_pieces } else { Size.largest() }
+  progress = if file is some(open) and input.size() is some(size) and input.position() < size {
+    ranges = pieces.ranges(input.position(), size, sizes.range_for(size))
+    start.add_in_rounds(
+      round_pieces,
+      ranges.reversed(),
+      (edit left) => left.pop(),
+      range => {
+        meter.measure(range.end - range.start, add => {
+          _ = range.read(open, sizes.chunk_bytes, add)
+        })
+      },
+    )
+  } else {
+    start.add_in_rounds(
+      round_pieces,
+      input,
+      (edit stream) => pieces.next_lines(edit stream, sizes.stream_bytes),
+      lines => meter.measure(lines.size, add => add(lines)),
+    )
+  }
+
+  Reading { skipped: progress.skipped, digest: progress.finish() }
+}
+
+// `columns` has the position in the rig of each column's joint. `lines` counts the header and any
+// blank lines before it.
+data Header { columns: List<Size>, lines: Size }
+
+// Returns none if every line is blank.
+fn read_header(edit input: io.Reader, joints: [Joint]) -> Header? {
+  claim if succeeds and result is some(header) { is_one_each(header.columns) }
+
+  var line = List<u8>(), lines: Size = 0
+  while rows.is_blank(line) {
+    line = try input.read_line()
+    lines += 1
+  }
+
+  Header { columns: rows.read_header(line, lines, joints.map(joint => joint.name)), lines }
+}
 
 // Four pieces for each core may be waiting to be joined. A piece of one-frame scenes takes up to
 // about a hundred times its bytes, so pieces are no larger than speed needs.
@@ -62,22 +124,35 @@ fn Measured.add(edit self, wiring: Wiring, skip: Set<Text>, run: Run) {
   }
 }
 
-// `read` passes whole lines to the function that it's given, about `bytes` of them in all.
-fn measure_piece(
-  names: [Text],
-  wiring: Wiring,
-  skip: Set<Text>,
-  empty_excerpt: Excerpt,
+// All that a core needs to measure any piece. `names` has the name of the joint in each column.
+data Meter { names: List<Text>, wiring: Wiring, skip: Set<Text>, empty_excerpt: Excerpt }
+
+fn Meter.new(request: Request, columns: [Size]) -> Meter {
+  proved require is_one_each(columns)
+
+  Meter {
+    names: columns.map(at => request.joints[at].name),
+    wiring: Wiring(request.joints.map(joint => Motor(joint, request.rate)), columns),
+    skip: request.skip,
+    empty_excerpt: Excerpt(request.joints, columns),
+  }
+}
+
+// `read_piece` passes whole lines to the function that it's given, about `bytes` of them in all.
+fn Meter.measure(
+  self,
   bytes: Size,
-  read: fn(fn([u8]) fails BadLine | io.Error) fails BadLine | io.Error,
+  read_piece: fn(fn([u8]) fails BadLine | io.Error) fails BadLine | io.Error,
 ) -> Measured {
-  var reader = RowReader(copy names, bytes)
-  var piece = Measured { stretch: Stretch(wiring), excerpt: empty_excerpt }
-  read(lines => reader.read(lines, run => piece.add(wiring, skip, run))) catch BadLine(bad) {
+  var reader = RowReader(copy @names, bytes)
+  var piece = Measured { stretch: Stretch(@wiring), excerpt: @empty_excerpt }
+  read_piece(
+    lines => reader.read(lines, run => piece.add(@wiring, @skip, run))
+  ) catch BadLine(bad) {
     return Measured { ..piece, lines: reader.lines, bad_line: bad }
   }
 
-  reader.flush(run => piece.add(wiring, skip, run))
+  reader.flush(run => piece.add(@wiring, @skip, run))
   Measured { ..piece, lines: reader.lines }
 }
 
@@ -93,6 +168,41 @@ type Progress {
   // The digest has each scene that the show has released, once.
   claim @digest.totals.size == @show.angles.size and @digest.frames == frames_in(@show.released)
   claim every joint, totals in @digest.totals { totals.tally() == tally_in(@show.released, joint) }
+
+fn Progress.new(request: Request, wiring: Wiring, header_lines: Size) -> Progress {
+  require wiring.columns.size == request.joints.size
+
+  digest = Digest(request.joints, request.rate, request.contents)
+  Progress { show: Show(wiring), digest, lines: header_lines }
+}
+
+// Takes every piece from `source` with `next`, measures them on every core, and adds them in order.
+// Each joint's heat has to be followed in order too, but the joints can share the cores. So reading
+// stops for that after each round of pieces.
+fn Progress.add_in_rounds<Source: Owned, Piece: Owned>(
+  take self,
+  round_pieces: Size,
+  take source: Source,
+  next: concurrent fn(edit Source) -> Piece? fails BadLine | io.Error,
+  measure: concurrent fn(take Piece) -> Measured fails BadLine | io.Error,
+) -> Progress {
+  var progress = self, round = Round { source }
+  while not round.is_last {
+    round.pieces_left = round_pieces
+    (progress, round) = cores.fold_stream(
+      round,
+      (edit current) => current.next_piece(next),
+      :in_order,
+      progress,
+      measure,
+      Progress.add,
+    )
+
+    progress.follow_heat()
+  }
+
+  progress
+}
 
 fn Progress.add(edit self, take piece: Measured) {
   claim succeeds == (piece.bad_line is none)
@@ -149,81 +259,14 @@ fn Progress.finish(take self) -> Digest? {
   whole
 }
 
-// Input that's read from start to end, such as a pipe. `pieces_left` is for the current round.
-type Stream { input: io.Reader, pieces_left: Size = 0, has_ended: Bool = false }
+// Gives out a limited number of a source's pieces. `is_last` says that the source has ended.
+type Round<Source> { source: Source, pieces_left: Size = 0, is_last: Bool = false }
 
-fn Stream.next_piece(edit self, bytes: Size) -> List<u8>? {
+fn Round.next_piece<Source, Piece, E>(edit self, next: fn(edit Source) -> Piece? fails E) -> Piece?
+    fails E {
   if @pieces_left == 0 { return none }
   @pieces_left -= 1
-  lines = pieces.next_lines(edit @input, bytes)
-  @has_ended = lines is none
-  lines
-}
-
-// `digest` is none if no frames are played.
-pub data Reading { digest: Digest? = none, skipped: SkipCounts = SkipCounts() }
-
-// Measures pieces of the show on every core, and joins them in order. `file` is what `input` reads,
-// if it's a file, and `skip` has the names of the scenes that aren't played.
-pub fn measure(
-  take input: io.Reader,
-  file: io.File?,
-  joints: [Joint],
-  rate: Rate,
-  contents: Contents,
-  skip: Set<Text> = Set(),
-  sizes: Sizes = Sizes {},
-) -> Reading {
-  var header = List<u8>(), header_lines: Size = 0
-  while rows.is_blank(header) {
-    header = input.read_line() else return Reading {}
-    header_lines += 1
-  }
-
-  columns = rows.read_header(header, header_lines, joints.map(joint => joint.name))
-  names = columns.map(at => joints[at].name)
-  wiring = Wiring(joints.map(joint => Motor(joint, rate)), columns)
-  excerpt = Excerpt(joints, columns)
-  var progress = Progress {
-    show: Show(wiring),
-    digest: Digest(copy joints, rate, contents),
-    lines: header_lines,
-  }
-
-  // Each joint's heat has to be followed in order, but the joints can share the cores. So reading
-  // stops for that after each round of pieces. With no time constants there's only one round.
-  round_pieces = if excerpt.has_joints() { sizes.round_pieces } else { Size.largest() }
-  if file is some(open) and input.size() is some(size) and input.position() < size {
-    ranges = pieces.ranges(input.position(), size, sizes.range_for(size))
-    for round in ranges.chunks(round_pieces) {
-      progress = cores.fold(
-        round,
-        :in_order,
-        progress,
-        range => measure_piece(names, wiring, skip, excerpt, range.end - range.start, add => {
-          _ = range.read(open, sizes.chunk_bytes, add)
-        }),
-        Progress.add,
-      )
-
-      progress.follow_heat()
-    }
-  } else {
-    var stream = Stream { input }
-    while not stream.has_ended {
-      stream.pieces_left = round_pieces
-      (progress, stream) = cores.fold_stream(
-        stream,
-        (edit source) => source.next_piece(sizes.stream_bytes),
-        :in_order,
-        progress,
-        lines => measure_piece(names, wiring, skip, excerpt, lines.size, add => add(lines)),
-        Progress.add,
-      )
-
-      progress.follow_heat()
-    }
-  }
-
-  Reading { skipped: progress.skipped, digest: progress.finish() }
+  piece = next(edit @source)
+  @is_last = piece is none
+  piece
 }

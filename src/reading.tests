@@ -20,7 +20,8 @@ fn reading_in_pieces(joints: [Joint], skip: [Text], piece_bytes: Size, is_stream
   file = if is_stream { none } else { some(io.open("show")) }
   half = 1 + piece_bytes / 2
   sizes = Sizes { range_bytes: piece_bytes, chunk_bytes: half, stream_bytes: half, round_pieces: 3 }
-  measure(io.reader("show"), file, joints, 2.25, full_contents, Set.of(skip), sizes)
+  request = Request { joints, rate: 2.25, contents: full_contents, skip: Set.of(skip), sizes }
+  read(io.reader("show"), file, request)
 }
 
 fn read_in_pieces(joints: [Joint], piece_bytes: Size, is_stream: Bool) -> Text? {
