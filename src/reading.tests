@@ -1,3 +1,4 @@
+// Reads shows in small pieces, which the command only does to large ones.
 import random
 import system { FakeDisk }
 import ./motion { Angle }
@@ -15,41 +16,94 @@ pub fn report_on(take digest: Digest) -> Text {
   outcome.sections().map(section => outcome.text_of(section).utf8_lossy()).join("")
 }
 
-// Reads the file "show" as a stream, or else by ranges.
-fn reading_in_pieces(joints: [Joint], skip: [Text], piece_bytes: Size, is_stream: Bool) -> Reading {
-  file = if is_stream { none } else { some(io.open("show")) }
-  half = 1 + piece_bytes / 2
-  sizes = Sizes { range_bytes: piece_bytes, chunk_bytes: half, stream_bytes: half, round_pieces: 3 }
-  request = Request { joints, rate: 2.25, contents: full_contents, skip: Set.of(skip), sizes }
-  read(io.reader("show"), file, request)
-}
-
-fn read_in_pieces(joints: [Joint], piece_bytes: Size, is_stream: Bool) -> Text? {
-  report_on(try reading_in_pieces(joints, [], piece_bytes, is_stream).digest)
-}
-
 pub fn disk_with(show_text: Str) -> FakeDisk {
   var disk = FakeDisk.new()
   disk.files["show"] = copy show_text.bytes
   disk
 }
 
-fn measure_in_pieces(show_text: Str, piece_bytes: Size, is_stream: Bool) -> Text? {
-  with Fs, Disk, FileInfo, FileControl = disk_with(show_text) {
-    read_in_pieces(rig.read(rig_file), piece_bytes, is_stream)
+// How a show is cut into pieces: as a stream, or else by ranges of its file.
+data Cut { piece_bytes: Size, is_stream: Bool }
+
+// A short show fits in one piece.
+const uncut = Cut { piece_bytes: 1000, is_stream: false }
+
+// Reads the file "show". A simulation calls this, so that its disk is set up outside it.
+fn read_from_disk(joints: [Joint], cut: Cut, skip: [Text] = []) -> Reading {
+  file = if cut.is_stream { none } else { some(io.open("show")) }
+  half = 1 + cut.piece_bytes / 2
+  sizes = Sizes {
+    range_bytes: cut.piece_bytes,
+    chunk_bytes: half,
+    stream_bytes: half,
+    round_pieces: 3,
+  }
+
+  request = Request { joints, rate: 2.25, contents: full_contents, skip: Set.of(skip), sizes }
+  read(io.reader("show"), file, request)
+}
+
+fn read_from_text(show_text: Str, joints: [Joint], cut: Cut, skip: [Text] = []) -> Reading {
+  with Fs, Disk, FileInfo, FileControl = disk_with(show_text) { read_from_disk(joints, cut, skip) }
+}
+
+// Returns none if the show isn't refused.
+fn bad_line_in(show_text: Str, joints: [Joint], cut: Cut, skip: [Text] = []) -> BadLine? {
+  _ = read_from_text(show_text, joints, cut, skip) catch BadLine(bad) { return bad }
+  none
+}
+
+fn Reading.report(self) -> Text? { report_on(try @digest) }
+
+test "it makes no difference where the file is cut into pieces" {
+  joints = rig.read(rig_file)
+  cut = Cut { piece_bytes: each(1, 10, 25, 40), is_stream: each(false, true) }
+  expect read_from_text(show_file, joints, cut).report()
+    == read_from_text(show_file, joints, uncut).report()
+  expect bad_line_in("{show_file}\n\nbow,1\nbow,0,0\nbow,x,0", joints, cut)?.line == 9
+}
+
+test "pieces are joined in the file's order, whichever core finishes first" {
+  joints = rig.read(rig_file)
+  cut = Cut { piece_bytes: 10, is_stream: each(false, true) }
+  expected = read_from_text(show_file, joints, uncut).report()
+  with Fs, Disk, FileInfo, FileControl = disk_with(show_file) {
+    expect simulate(only: [], () => read_from_disk(joints, cut)).report() == expected
   }
 }
 
-test "it makes no difference where the file is cut into pieces" {
-  (piece_bytes, is_stream) = (each(1, 10, 25, 40), each(false, true))
-  expect measure_in_pieces(show_file, piece_bytes, is_stream)
-    == measure_in_pieces(show_file, 1000, false)
-  expect measure_in_pieces(
-    "{show_file}\n\nbow,1\nbow,0,0\nbow,x,0",
-    piece_bytes,
-    is_stream,
-  ) fails BadLine { line: 9, .. }
+test "heat is followed in the file's order, whichever core finishes first" {
+  joints = rig.read(heat_rig.replace("40,8,6,3,10,60", "9,8,6,3,10,60"))
+  cut = Cut { piece_bytes: 10, is_stream: each(false, true) }
+  expected = read_from_text(heat_show, joints, uncut).report()
+  expect expected?.starts_with("PASS") == true
+  with Fs, Disk, FileInfo, FileControl = disk_with(heat_show) {
+    expect simulate(only: [], () => read_from_disk(joints, cut)).report() == expected
+  }
 }
+
+test "every skipped frame is counted once, whichever core finishes first" {
+  joints = rig.read(heat_rig)
+  cut = Cut { piece_bytes: 10, is_stream: each(false, true) }
+  expected = read_from_text(heat_show, joints, uncut, ["roar"]).report()
+  with Fs, Disk, FileInfo, FileControl = disk_with(heat_show) {
+    reading = simulate(only: [], () => read_from_disk(joints, cut, ["roar"]))
+    expect reading.skipped.frames_of("roar") == 6
+    expect reading.report() == expected
+  }
+}
+
+test "a disk that fails gives no report, and never one on part of the show" {
+  joints = rig.read(rig_file)
+  cut = Cut { piece_bytes: 25, is_stream: each(false, true) }
+  expected = read_from_text(show_file, joints, uncut).report()
+  with Fs, Disk, FileInfo, FileControl = disk_with(show_file) {
+    reading = simulate(() => read_from_disk(joints, cut)) catch io.Error(_) { return }
+    expect reading.report() == expected
+  }
+}
+
+// Generated shows, against the plain version.
 
 // Each joint has its own ratings, so that a mix-up between two of them shows.
 fn random_rig(edit rng: random.Rng) -> List<Joint> {
@@ -131,33 +185,21 @@ fn plain_report(joints: [Joint], names: [Text], angles: [List<Angle>]) -> Text {
   report_on(digest)
 }
 
-test "any show, cut anywhere, gets the plain version's report" (seed: u64, is_stream: Bool) {
-  var rng = random.new(seed), names = List<Text>()
-  joints = random_rig(edit rng)
-  for _ in 0..=rng.below(5) {
-    names.grow_by(1 + rng.below(1 << rng.below(7)), "s{rng.below(3)}")
-  }
-
-  angles = joints.map(_ => random_angles(edit rng, names.size))
-  with Fs, Disk, FileInfo, FileControl = disk_with(random_file(edit rng, names, angles)) {
-    expect read_in_pieces(joints, 8 + rng.below(16 << rng.below(8)), is_stream)
-      == plain_report(joints, names, angles)
-  }
-}
-
-test "skipping scenes is deleting their rows, wherever the show is cut" (
-  seed: u64,
-  is_stream: Bool,
-) {
-  var rng = random.new(seed), names = List<Text>()
-  joints = random_rig(edit rng)
-  scenes: List<Text> = ["s", "S", "s1", "s 1"]
-  for _ in 0..=rng.below(9) {
+// Each row's scene, in a show of up to `most` scenes with these names.
+fn random_scenes(edit rng: random.Rng, scenes: [Text], most: Size) -> List<Text> {
+  var names = List<Text>()
+  for _ in 0..=rng.below(most) {
     names.grow_by(1 + rng.below(1 << rng.below(7)), scenes[rng.below(scenes.size)])
   }
 
+  names
+}
+
+// Draws a rig, angles for these rows and a cut. The plain version only gets the rows that are
+// played.
+fn expect_plain_report(edit rng: random.Rng, names: [Text], skip: [Text], is_stream: Bool) {
+  joints = random_rig(edit rng)
   angles = joints.map(_ => random_angles(edit rng, names.size))
-  skip = scenes.filter(_ => rng.below(3) == 0)
   played = List.filled_by(names.size, row => row).filter(row => not skip.has(names[row]))
   expected = if played.is_empty() {
     none
@@ -166,14 +208,32 @@ test "skipping scenes is deleting their rows, wherever the show is cut" (
     some(plain_report(joints, played.map(row => names[row]), played_angles))
   }
 
-  with Fs, Disk, FileInfo, FileControl = disk_with(random_file(edit rng, names, angles)) {
-    reading = reading_in_pieces(joints, skip, 8 + rng.below(16 << rng.below(8)), is_stream)
-    expect reading.digest.map(digest => report_on(digest)) == expected
-    for scene in skip {
-      expect reading.skipped.frames_of(scene) == names.count(name => name == scene)
-    }
+  cut = Cut { piece_bytes: 8 + rng.below(16 << rng.below(8)), is_stream }
+  reading = read_from_text(random_file(edit rng, names, angles), joints, cut, skip)
+  expect reading.report() == expected
+  for scene in skip {
+    expect reading.skipped.frames_of(scene) == names.count(name => name == scene)
   }
 }
+
+test "any show, cut anywhere, gets the plain version's report" (seed: u64, is_stream: Bool) {
+  var rng = random.new(seed)
+  names = random_scenes(edit rng, ["s0", "s1", "s2"], most: 5)
+  expect_plain_report(edit rng, names, [], is_stream)
+}
+
+test "skipping scenes is deleting their rows, wherever the show is cut" (
+  seed: u64,
+  is_stream: Bool,
+) {
+  var rng = random.new(seed)
+  scenes: List<Text> = ["s", "S", "s1", "s 1"]
+  names = random_scenes(edit rng, scenes, most: 9)
+  skip = scenes.filter(_ => rng.below(3) == 0)
+  expect_plain_report(edit rng, names, skip, is_stream)
+}
+
+// Generated rows that are headers, or nearly.
 
 // A row with these cells, perhaps with byte-order marks, quotes and spaces.
 fn random_row(cells: [Text], edit rng: random.Rng) -> Text {
@@ -212,66 +272,12 @@ test "a row is refused as a header exactly when it would do for one" (seed: u64,
   lines = List.filled_by(2, _ => frames[rng.below(2)].repeat(rng.below(1 << rng.below(8))))
   show_text = "{random_row(["scene"] + names, edit rng)}\n{lines[0]}{row}\n{lines[1]}"
   skip = ["scene", "a"].filter(_ => rng.below(4) == 0).map(scene => Text(scene))
-  piece_bytes = 8 + rng.below(16 << rng.below(12))
+  cut = Cut { piece_bytes: 8 + rng.below(16 << rng.below(12)), is_stream }
 
-  if refusal_of("{row}\n", joints, [], 1000, is_stream) is none {
-    expect refusal_of(show_text, joints, skip, piece_bytes, is_stream)
+  if bad_line_in("{row}\n", joints, Cut { ..uncut, is_stream }) is none {
+    expect bad_line_in(show_text, joints, cut, skip)
       == BadLine { line: 2 + lines[0].count("\n"), message: "the header is repeated" }
   } else {
-    expect refusal_of(show_text, joints, skip, piece_bytes, is_stream)?.message
-      != "the header is repeated"
-  }
-}
-
-fn refusal_of(
-  show_text: Str,
-  joints: [Joint],
-  skip: [Text],
-  piece_bytes: Size,
-  is_stream: Bool,
-) -> BadLine? {
-  with Fs, Disk, FileInfo, FileControl = disk_with(show_text) {
-    _ = reading_in_pieces(joints, skip, piece_bytes, is_stream) catch BadLine(bad) { return bad }
-    none
-  }
-}
-
-test "pieces are joined in the file's order, whichever core finishes first" {
-  is_stream = each(false, true)
-  expected = measure_in_pieces(show_file, 1000, false)
-  with Fs, Disk, FileInfo, FileControl = disk_with(show_file) {
-    joints = rig.read(rig_file)
-    expect simulate(only: [], () => read_in_pieces(joints, 10, is_stream)) == expected
-  }
-}
-
-test "heat is followed in the file's order, whichever core finishes first" {
-  is_stream = each(false, true)
-  with Fs, Disk, FileInfo, FileControl = disk_with(heat_show) {
-    joints = rig.read(heat_rig.replace("40,8,6,3,10,60", "9,8,6,3,10,60"))
-    expected = read_in_pieces(joints, 1000, false)
-    expect expected?.starts_with("PASS") == true
-    expect simulate(only: [], () => read_in_pieces(joints, 10, is_stream)) == expected
-  }
-}
-
-test "every skipped frame is counted once, whichever core finishes first" {
-  is_stream = each(false, true)
-  with Fs, Disk, FileInfo, FileControl = disk_with(heat_show) {
-    joints = rig.read(heat_rig)
-    expected = reading_in_pieces(joints, ["roar"], 1000, false).digest.map(d => report_on(d))
-    reading = simulate(only: [], () => reading_in_pieces(joints, ["roar"], 10, is_stream))
-    expect reading.skipped.frames_of("roar") == 6
-    expect reading.digest.map(digest => report_on(digest)) == expected
-  }
-}
-
-test "a disk that fails gives no report, and never one on part of the show" {
-  is_stream = each(false, true)
-  expected = measure_in_pieces(show_file, 1000, false)
-  with Fs, Disk, FileInfo, FileControl = disk_with(show_file) {
-    joints = rig.read(rig_file)
-    actual = simulate(() => read_in_pieces(joints, 25, is_stream)) catch io.Error(_) { return }
-    expect actual == expected
+    expect bad_line_in(show_text, joints, cut, skip)?.message != "the header is repeated"
   }
 }
