@@ -1,5 +1,19 @@
 // Reads the lines of a show: a CSV file with a row for each frame, which has the scene's name and
 // then each joint's angle in degrees.
+//
+// There are four readers. Each takes what those above it leave, and the first three are the fast
+// ones, in rows_fast.stet.
+//
+// 1. `read_patterned` goes first, if the show has at least `min_patterned_columns` joints. It takes
+//    rows whose angles all have three places. At the first other line, or once its patterns change
+//    too often to pay, it leaves the rest of the bytes to `read_blocks`, which picks from the
+//    others.
+// 2. `add_block` takes from `min_block_rows` to `block_rows` rows of the current scene at once, if
+//    all their angles are short numbers.
+// 3. `add_simple_row` takes one row that no block took, such as one that starts a scene, or has a
+//    long number or spaces.
+// 4. `add_line` takes any line, by the full rules of CSV. Only it skips a blank line, or refuses
+//    one.
 part rows_cells, rows_fast, rows_header, rows_numbers
 
 import csv
@@ -12,60 +26,6 @@ import ./rig { Degrees }
 pub data BadLine { line: Size, message: Text }
 
 pub fn is_blank(line: [u8]) -> Bool { line.utf8() is some(text) and text.is_blank() }
-
-// Returns the position in `joints` of the name over each column of angles.
-pub fn read_header(line: [u8], number: Size, joints: [Text]) -> List<Size> {
-  claim if succeeds { result.size == joints.size and is_one_each(result) }
-
-  // If there are too many columns, the first spare one is enough to refuse them.
-  cells = read_cells(line, number, joints.size + 2).first
-  ["scene", ..] = cells
-    else fail BadLine { line: number, message: "the first column must be scene" }
-
-  positions = Map.of_pairs(List.filled_by(joints.size, at => (joints[at][..], at)))
-  var columns = List<Size>(), has_column = List.filled(joints.size, false)
-  for name in cells[1..] {
-    invariant columns.size == has_column.count(has => has)
-    invariant every at in columns { at < joints.size }
-    invariant every at in 0..joints.size { has_column[at] == columns.has(at) }
-    invariant are_distinct(columns)
-
-    at = positions.get(name)
-      else fail BadLine { line: number, message: "the rig has no joint {shortened(name)}" }
-    if has_column[at] {
-      fail BadLine { line: number, message: "there are two columns for {name}" }
-    }
-
-    has_column[at] = true
-    columns.push(at)
-  }
-
-  if has_column.find(false) is some(at) {
-    fail BadLine { line: number, message: "there's no column for {joints[at]}" }
-  }
-
-  columns
-}
-
-// A damaged header may have a cell of megabytes.
-fn shortened(name: Str) -> Text {
-  if name.size <= 200 { name } else { "{name.first_bytes(200)}…" }
-}
-
-// Each joint has exactly one column, and each column has a joint.
-pub spec fn is_one_each(columns: [Size]) -> Bool {
-  are_distinct(columns)
-    and (every joint in columns { joint < columns.size })
-    and every joint in 0..columns.size {
-      any each in columns { each == joint }
-    }
-}
-
-pub spec fn are_distinct(columns: [Size]) -> Bool {
-  every later in 0..columns.size {
-    every earlier in 0..later { columns[earlier] != columns[later] }
-  }
-}
 
 // Successive frames of one scene, with the angles of each column side by side for the vector code.
 pub type Run {
@@ -118,46 +78,7 @@ pub fn RowReader.read(edit self, bytes: [u8], add: fn(Run)) {
   if end < bytes.size { @read_blocks(bytes[end..], add) }
 }
 
-// Narrower rows than this leave most of a pattern's vector empty.
-const min_patterned_columns = 3
-
-// Reads rows for as long as patterns suit them, and returns where they end.
-fn RowReader.read_patterned(edit self, bytes: [u8], add: fn(Run)) -> Size {
-  @patterns.renew_credit()
-  var at: Size = 0
-  while at < bytes.size and @patterns.are_paying_off() {
-    if not @enter_scene_of(bytes[at..].cut('\n').0, add) { break }
-    end = @add_patterned_rows(bytes, at, add)
-    if end == at { break }
-    at = end
-  }
-
-  at
-}
-
-// The same, within the current scene.
-fn RowReader.add_patterned_rows(edit self, bytes: [u8], start: Size, add: fn(Run)) -> Size {
-  var at = start
-  while @patterns.are_paying_off() {
-    if @run.frames + batch_rows > @run.column_size { @flush(add) }
-
-    // One short batch makes up for another, so that the rest are stored as whole cache lines.
-    most = batch_rows - @run.frames % batch_rows
-    batch = @patterns.read(bytes[at..], @prefix, most)
-    if batch.rows > 0 {
-      @patterns.store(edit @run.angles, @run.column_size, @run.frames)
-      if @has_stored_header(bytes[at..at + batch.bytes], batch.rows) { break }
-    }
-
-    @lines += batch.rows
-    @run.frames += batch.rows
-    at += batch.bytes
-    if batch.rows < most { break }
-  }
-
-  at
-}
-
+// Reads every line: in a block if it can, and otherwise by itself.
 fn RowReader.read_blocks(edit self, bytes: [u8], add: fn(Run)) {
   find_line_starts(bytes, edit @line_starts)
   var next: Size = 0

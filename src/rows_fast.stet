@@ -1,13 +1,53 @@
 // The fast ways to read rows. They never reject one: any that they're unsure of is left to
-// `add_line`.
-//
+// `add_line`. The top of rows.stet says when each takes over.
+part of rows
+
+// Narrower rows than this leave most of a pattern's vector empty.
+const min_patterned_columns = 3
+
+// Reads rows for as long as patterns suit them, and returns where they end.
+fn RowReader.read_patterned(edit self, bytes: [u8], add: fn(Run)) -> Size {
+  @patterns.renew_credit()
+  var at: Size = 0
+  while at < bytes.size and @patterns.are_paying_off() {
+    if not @enter_scene_of(bytes[at..].cut('\n').0, add) { break }
+    end = @add_patterned_rows(bytes, at, add)
+    if end == at { break }
+    at = end
+  }
+
+  at
+}
+
+// The same, within the current scene.
+fn RowReader.add_patterned_rows(edit self, bytes: [u8], start: Size, add: fn(Run)) -> Size {
+  var at = start
+  while @patterns.are_paying_off() {
+    if @run.frames + batch_rows > @run.column_size { @flush(add) }
+
+    // One short batch makes up for another, so that the rest are stored as whole cache lines.
+    most = batch_rows - @run.frames % batch_rows
+    batch = @patterns.read(bytes[at..], @prefix, most)
+    if batch.rows > 0 {
+      @patterns.store(edit @run.angles, @run.column_size, @run.frames)
+      if @has_stored_header(bytes[at..at + batch.bytes], batch.rows) { break }
+    }
+
+    @lines += batch.rows
+    @run.frames += batch.rows
+    at += batch.bytes
+    if batch.rows < most { break }
+  }
+
+  at
+}
+
 // A *block* is some rows that begin with the same prefix as the row before them. Their commas are
 // found with vector compares, and their cells are sorted into columns, to be converted side by
 // side.
-part of rows
+const block_rows = 64
 
 const scan_bytes = 64
-const block_rows = 64
 
 // Fewer rows than this are read faster one at a time.
 const min_block_rows = 3

@@ -1,5 +1,59 @@
-// Spots a header that's repeated among the rows, as when two shows have been joined.
+// Reads the header, and spots one that's repeated among the rows, as when two shows were joined.
 part of rows
+
+// Returns the position in `joints` of the name over each column of angles.
+pub fn read_header(line: [u8], number: Size, joints: [Text]) -> List<Size> {
+  claim if succeeds { result.size == joints.size and is_one_each(result) }
+
+  // If there are too many columns, the first spare one is enough to refuse them.
+  cells = read_cells(line, number, joints.size + 2).first
+  ["scene", ..] = cells
+    else fail BadLine { line: number, message: "the first column must be scene" }
+
+  positions = Map.of_pairs(List.filled_by(joints.size, at => (joints[at][..], at)))
+  var columns = List<Size>(), has_column = List.filled(joints.size, false)
+  for name in cells[1..] {
+    invariant columns.size == has_column.count(has => has)
+    invariant every at in columns { at < joints.size }
+    invariant every at in 0..joints.size { has_column[at] == columns.has(at) }
+    invariant are_distinct(columns)
+
+    at = positions.get(name)
+      else fail BadLine { line: number, message: "the rig has no joint {shortened(name)}" }
+    if has_column[at] {
+      fail BadLine { line: number, message: "there are two columns for {name}" }
+    }
+
+    has_column[at] = true
+    columns.push(at)
+  }
+
+  if has_column.find(false) is some(at) {
+    fail BadLine { line: number, message: "there's no column for {joints[at]}" }
+  }
+
+  columns
+}
+
+// A damaged header may have a cell of megabytes.
+fn shortened(name: Str) -> Text {
+  if name.size <= 200 { name } else { "{name.first_bytes(200)}…" }
+}
+
+// Each joint has exactly one column, and each column has a joint.
+pub spec fn is_one_each(columns: [Size]) -> Bool {
+  are_distinct(columns)
+    and (every joint in columns { joint < columns.size })
+    and every joint in 0..columns.size {
+      any each in columns { each == joint }
+    }
+}
+
+pub spec fn are_distinct(columns: [Size]) -> Bool {
+  every later in 0..columns.size {
+    every earlier in 0..later { columns[earlier] != columns[later] }
+  }
+}
 
 const byte_order_mark = "\u{feff}"
 
