@@ -41,6 +41,9 @@ pub fn Run.angles_in(self, column: Size) -> [Angle] {
   @angles[column * @column_size..column * @column_size + @frames]
 }
 
+// Where a column's next angle goes in `angles`.
+inline fn Run.next_slot(self, column: Size) -> Int { column * @column_size + @frames }
+
 pub spec fn Run.column(self, column: Int) -> [Angle] {
   start = column * @column_size
   if 0 <= start and start + @frames <= @angles.size { @angles[start..start + @frames] } else { [] }
@@ -128,7 +131,7 @@ fn RowReader.add_line(edit self, line: [u8], add: fn(Run)) {
 
   @enter(cells[0], scene_prefix(line, @names.size), add)
   for column, name in @names {
-    @run.angles[column * @run.column_size + @run.frames] = read_angle(cells[column + 1]) else {
+    @run.angles[@run.next_slot(column)] = read_angle(cells[column + 1]) else {
       message = "{name} must be -500000 to 500000 degrees, with at most 3 decimal places"
       fail BadLine { line: @lines, message }
     }

@@ -2,6 +2,15 @@
 // `add_line`. The top of rows.stet says when each takes over.
 part of rows
 
+// A fast reader stores its rows' angles after the run's frames, and they only count once it has
+// called this. If one of the lines is a header, this returns false and counts none of them.
+inline fn RowReader.accept_stored(edit self, lines: [u8], rows: Size) -> Bool {
+  if @has_stored_header(lines, rows) { return false }
+  @lines += rows
+  @run.frames += rows
+  true
+}
+
 // Narrower rows than this leave most of a pattern's vector empty.
 const min_patterned_columns = 3
 
@@ -30,11 +39,9 @@ fn RowReader.add_patterned_rows(edit self, bytes: [u8], start: Size, add: fn(Run
     batch = @patterns.read(bytes[at..], @prefix, most)
     if batch.rows > 0 {
       @patterns.store(edit @run.angles, @run.column_size, @run.frames)
-      if @has_stored_header(bytes[at..at + batch.bytes], batch.rows) { break }
+      if not @accept_stored(bytes[at..at + batch.bytes], batch.rows) { break }
     }
 
-    @lines += batch.rows
-    @run.frames += batch.rows
     at += batch.bytes
     if batch.rows < most { break }
   }
@@ -164,17 +171,14 @@ simd fn RowReader.add_block(edit self, bytes: [u8], first_line: Size, rows: Size
 
     if not is_split { return false }
     for cell in 0..min(commas + 1, scan_cells) {
-      slot = (first + cell) * @run.column_size + @run.frames
+      slot = @run.next_slot(first + cell)
       unread -= convert_column(@block.words[cell][..padded], edit @run.angles[slot..slot + padded])
         else return false
     }
   }
 
   lines = bytes[@line_starts[first_line]..@line_starts[first_line + rows]]
-  if unread != 0 or @has_stored_header(lines, rows) { return false }
-  @lines += rows
-  @run.frames += rows
-  true
+  unread == 0 and @accept_stored(lines, rows)
 }
 
 // Takes the words before each row's next few commas. Returns false if a scan has too few.
@@ -238,12 +242,9 @@ fn RowReader.add_simple_row(edit self, line: [u8], add: fn(Run)) -> Bool {
     var angle: Angle = not_short
     if end >= 8 and end - start <= 8 { angle = word_angle(line.load_le64(end - 8), end - start) }
     if angle == not_short { angle = long_angle(line[start..end]) else return false }
-    @run.angles[column * @run.column_size + @run.frames] = angle
+    @run.angles[@run.next_slot(column)] = angle
     start = end + 1
   }
 
-  if start <= line.size or @has_stored_header(line, 1) { return false }
-  @lines += 1
-  @run.frames += 1
-  true
+  start > line.size and @accept_stored(line, 1)
 }

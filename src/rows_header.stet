@@ -92,15 +92,15 @@ fn RowReader.is_header(self, line: [u8]) -> Bool {
   true
 }
 
-// A fast reader asks this of the lines that it has just stored after the run's frames, before it
-// counts them. As a scene's name, the header's first cell may still have a byte-order mark.
+// Whether one of the lines whose angles are stored after the run's frames is a header. As a scene's
+// name, the header's first cell may still have a byte-order mark.
 inline fn RowReader.has_stored_header(self, lines: [u8], rows: Size) -> Bool {
   header_sum = @header.angle_sum else return false
   if not @run.scene.ends_with("scene") { return false }
 
   var sums = [u32(0); block_rows]
   for column in 0..@names.size {
-    angles = @run.angles[column * @run.column_size + @run.frames..][..rows]
+    angles = @run.angles[@run.next_slot(column)..][..rows]
     for row in 0..rows { sums[row] = sums[row] +% u32.wrap(angles[row]) }
   }
 
