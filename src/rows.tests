@@ -86,7 +86,7 @@ test "reading a line in spans changes no cell, count or refusal" (seed: u64) {
 }
 
 test "a name may be longer than a span, but a long one isn't quoted in full" {
-  name = "é".repeat(span_bytes)
+  name = "é".repeat(max(span_bytes, max_prefix_bytes))
   expect read_header("scene,jaw,{name}", 1, [name, "jaw"]) == [1, 0]
   expect read_batch("{name},1,2\n{name},3,4", names).scenes
     == [(name, [[1000, 3000], [2000, 4000]])]

@@ -218,13 +218,16 @@ inline fn Block.split_last(edit self, bytes: [u8], rows: Size, cell: Size) -> Bo
   true
 }
 
-// Takes a line's scene and prefix, if they're new. Returns false if they can't be read, or are so
-// long that the line is likely to be damaged.
+// A longer prefix is likely to be a damaged line, which only `add_line` should spend memory on.
+const max_prefix_bytes = 4096
+
+// Takes a line's scene and prefix, if they're new. Returns false if they can't be read, or are too
+// long.
 fn RowReader.enter_scene_of(edit self, line: [u8], add: fn(Run)) -> Bool {
   if not @prefix.is_empty() and line.starts_with(@prefix) { return true }
   if not line.has(',') { return false }
   prefix = scene_prefix(line, @names.size)
-  if prefix.size > span_bytes { return false }
+  if prefix.size > max_prefix_bytes { return false }
   [scene, ""] = (read_cells(prefix, 1, 3).first catch BadLine(_) { return false }) else return false
   if scene.is_empty() { return false }
   @enter(scene, prefix, add)

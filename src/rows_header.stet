@@ -73,7 +73,9 @@ fn HeaderSigns.new(names: [Text]) -> HeaderSigns {
   }
 }
 
-// Leaves out spaces, quotes and byte-order marks, which differ between ways of writing one row.
+// A sum, so that the order of the names doesn't matter. It leaves out spaces, quotes and byte-order
+// marks, which differ between ways of writing one row. The bytes are cubed because many rows of
+// digits have the same plain sum, as "1,3" and "2,2" do, and each match costs a slow parse.
 fn fingerprint(line: [u8]) -> u32 {
   var sum: u32 = 0
   for byte in line {
