@@ -6,26 +6,28 @@ import ./motor { Motor, greater }
 import ./rig { Joint }
 import ./thermal { Heating }
 
-// What one performance asks of one motor. It has a `heating` if it has a time constant.
+// What one performance asks of one motor. Its average is judged by `squared_torque_sum`. If it has
+// a time constant, `heating` follows its heat too.
 pub type Duty {
   pub readonly motor: Motor,
   pub readonly totals: Totals,
-  pub readonly heat: Integer,
+  pub readonly squared_torque_sum: Integer,
   pub readonly heating: Heating?,
 }
-  claim @heat.value() == @motor.heat_of(@totals.tally())
+  claim @squared_torque_sum.value() == @motor.squared_torque_sum_in(@totals.tally())
 
 pub fn Duty.new(take motor: Motor, totals: Totals, take heating: Heating? = none) -> Duty {
-  Duty { heat: motor.heat(totals), motor, totals, heating }
+  Duty { squared_torque_sum: motor.squared_torque_sum(totals), motor, totals, heating }
 }
 
 // The mean squared torque, over a show and this many seconds of rest, is within the continuous
 // rating. Time is counted in thousandths of a frame.
-spec fn Duty.stays_cool(self, rest: Int) -> Bool {
+spec fn Duty.is_rested_on_average(self, rest: Int) -> Bool {
   (resting, rating) = (@motor.rest_load.value(), @motor.continuous_torque.value())
   show_time = 1000 * (@totals.falling.frames + @totals.still.frames + @totals.rising.frames)
   rest_time = rest * @motor.rate.units
-  1000 * @heat.value() + resting * resting * rest_time <= rating * rating * (show_time + rest_time)
+  1000 * @squared_torque_sum.value() + resting * resting * rest_time
+    <= rating * rating * (show_time + rest_time)
 }
 
 // Merely standing between shows takes more than the continuous rating.
@@ -37,16 +39,19 @@ pub spec fn Duty.overheats_at_rest(self) -> Bool {
 // The fewest whole seconds of rest that keep the motor's average within its continuous rating, or
 // none if resting can't.
 pub fn Duty.rest_for_average(self) -> Integer? {
-  claim if result is some(rest) { rest.value() >= 0 and @stays_cool(rest.value()) }
-  claim if result is some(rest) { rest.value() == 0 or not @stays_cool(rest.value() - 1) }
+  claim if result is some(rest) { rest.value() >= 0 and @is_rested_on_average(rest.value()) }
+  claim if result is some(rest) {
+    rest.value() == 0 or not @is_rested_on_average(rest.value() - 1)
+  }
+
   claim if result is not none { not @overheats_at_rest() }
   claim if result is none {
-    @overheats_at_rest() or every rest: Size { not @stays_cool(rest) }
+    @overheats_at_rest() or every rest: Size { not @is_rested_on_average(rest) }
   }
 
   allowed = @motor.continuous_torque.mul(@motor.continuous_torque)
   cooling = allowed.sub(@motor.rest_load.mul(@motor.rest_load)).mul_int(@motor.rate.units)
-  excess = @heat.sub(allowed.mul_int(@totals.frames())).mul_int(1000)
+  excess = @squared_torque_sum.sub(allowed.mul_int(@totals.frames())).mul_int(1000)
   zero = Integer.from_int(0)
   if cooling.compare(zero) < 0 { return none }
   if excess.compare(zero) <= 0 { return zero }
@@ -56,12 +61,14 @@ pub fn Duty.rest_for_average(self) -> Integer? {
 }
 
 // It's at least the rest that the motor's heat needs, if that's followed.
-pub spec fn Duty.has_cooled(self, rest: Int) -> Bool {
+pub spec fn Duty.is_rested_for_heat(self, rest: Int) -> Bool {
   heating = @heating else return true
   heating.rest_needed() is some(needed) and needed <= rest
 }
 
-pub spec fn Duty.is_rested(self, rest: Int) -> Bool { @stays_cool(rest) and @has_cooled(rest) }
+pub spec fn Duty.is_rested(self, rest: Int) -> Bool {
+  @is_rested_on_average(rest) and @is_rested_for_heat(rest)
+}
 
 // The fewest whole seconds that suit both its average and its heat. Heat that never passes the
 // rating can't average more, so with a time constant the average only rules out a resting load.
@@ -80,7 +87,7 @@ pub fn Duty.rest_needed(self) -> Integer? {
 // A longer rest, such as another joint needs, never does harm.
 pub proof fn longer_rest_is_cooler(duty: Duty, rest: Int, longer: Int) {
   require not duty.overheats_at_rest(), rest <= longer
-  claim if duty.stays_cool(rest) { duty.stays_cool(longer) }
+  claim if duty.is_rested_on_average(rest) { duty.is_rested_on_average(longer) }
   claim if duty.is_rested(rest) { duty.is_rested(longer) }
 }
 
@@ -163,7 +170,7 @@ pub proof fn a_pass_harms_no_motor(duties: [Duty], joint: Size, frames: [Frame])
   }
 
   motion.tally_counts_each_frame(frames)
-  motor.heat_is_the_sum_of_squared_torques(its, frames)
+  motor.totals_sum_every_square(its, frames)
   motor.totals_show_every_overload(its, :speed, frames)
   motor.totals_show_every_overload(its, :torque, frames)
   if recommended_rest(duties) is some(rest) {

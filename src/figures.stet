@@ -37,7 +37,8 @@ pub fn top_torque(motor: Motor, totals: Totals) -> Text {
 
 // The root of the mean squared torque in newton meters, and as a share of the continuous rating.
 pub fn rms_torque(motor: Motor, totals: Totals) -> Text {
-  mean_square = divide(motor.heat(totals), Integer.from_int(totals.frames()), :ceiling)
+  mean_square =
+    divide(motor.squared_torque_sum(totals), Integer.from_int(totals.frames()), :ceiling)
   root = mean_square.magnitude.sqrt().to_integer()
   rounded_up = if root.mul(root) == mean_square { root } else { root.add_int(1) }
   torque_against(rounded_up, motor.continuous_torque)

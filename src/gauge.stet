@@ -107,9 +107,10 @@ inline fn Bounds.raise_to(edit self, group: Accelerations, inertia: F64, steady:
 }
 
 fn Gauge.rms_torque(self, totals: Totals) -> Bounds {
-  // As in Motor.heat. The terms may cancel, so the error follows the sum of their sizes.
+  // As in Motor.squared_torque_sum. The terms may cancel, so the error follows the sum of their
+  // sizes.
   moving = @inertia * @inertia * F64(totals.squared_accelerations)
-  var heat = moving, size = moving, least_steady = F64.infinity(), most_steady = 0.0
+  var squares = moving, size = moving, least_steady = F64.infinity(), most_steady = 0.0
   for (group, steady) in [
     (totals.falling, @falling),
     (totals.still, @still),
@@ -118,7 +119,7 @@ fn Gauge.rms_torque(self, totals: Totals) -> Bounds {
     if group.frames == 0 { continue }
     (crossed, held) =
       (2.0 * @inertia * F64(group.sum) * steady, steady * steady * F64(group.frames))
-    heat += crossed + held
+    squares += crossed + held
     size += crossed.abs() + held
     (least_steady, most_steady) = (min(least_steady, steady.abs()), max(most_steady, steady.abs()))
   }
@@ -128,7 +129,10 @@ fn Gauge.rms_torque(self, totals: Totals) -> Bounds {
   }
 
   (error, frames) = (size * relative_error, F64(totals.frames()))
-  Bounds { low: (max(heat - error, 0.0) / frames).sqrt(), high: ((heat + error) / frames).sqrt() }
+  Bounds {
+    low: (max(squares - error, 0.0) / frames).sqrt(),
+    high: ((squares + error) / frames).sqrt(),
+  }
 }
 
 // How many bytes the figure takes to write, as in "12.500 (42%)".

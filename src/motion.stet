@@ -26,7 +26,7 @@ pub data Accelerations {
   most: i32 = i32.min_value(),
 }
 
-// All that needs to be known about some frames to find their torque, heat and wear under any load.
+// All that needs to be known about some frames to find their torques and wear under any load.
 pub data Totals {
   falling: Accelerations = Accelerations {},
   still: Accelerations = Accelerations {},

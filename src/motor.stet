@@ -1,4 +1,4 @@
-// Works out the torque and heat that a joint's motion asks of its motor.
+// Works out the torques that a joint's motion asks of its motor.
 //
 // In each frame, torque = inertia * acceleration + friction * heading + load. Torques are whole
 // numbers of a tiny unit, so that nothing is rounded before it's compared with a rating.
@@ -175,21 +175,21 @@ spec fn Motor.has_overload(self, heading: Heading, group: Group) -> Bool {
       > @peak_torque.value()
 }
 
-// The sum of each frame's squared torque, which a motor's heat is proportional to. Multiplying out
+// The sum of each frame's squared torque, which the continuous rating limits. Multiplying out
 // (inertia * acceleration + steady)^2 leaves only sums that the totals already have.
-pub fn Motor.heat(self, totals: Totals) -> Integer {
-  claim result.value() == @heat_of(totals.tally())
+pub fn Motor.squared_torque_sum(self, totals: Totals) -> Integer {
+  claim result.value() == @squared_torque_sum_in(totals.tally())
 
   @inertia
     .mul(@inertia)
     .mul(Integer.from_i128(totals.squared_accelerations))
-    .add(@steady_heat(:falling, totals.falling))
-    .add(@steady_heat(:still, totals.still))
-    .add(@steady_heat(:rising, totals.rising))
+    .add(@steady_terms(:falling, totals.falling))
+    .add(@steady_terms(:still, totals.still))
+    .add(@steady_terms(:rising, totals.rising))
 }
 
-fn Motor.steady_heat(self, heading: Heading, group: Accelerations) -> Integer {
-  claim result.value() == @steady_share(heading, group.group())
+fn Motor.steady_terms(self, heading: Heading, group: Accelerations) -> Integer {
+  claim result.value() == @steady_terms_in(heading, group.group())
 
   steady = @steady_torque(heading)
   @inertia.mul(Integer.from_i128(group.sum))
@@ -198,14 +198,14 @@ fn Motor.steady_heat(self, heading: Heading, group: Accelerations) -> Integer {
     .mul(steady)
 }
 
-pub spec fn Motor.heat_of(self, tally: Tally) -> Int {
+pub spec fn Motor.squared_torque_sum_in(self, tally: Tally) -> Int {
   @inertia.value() * @inertia.value() * tally.squared_accelerations
-    + @steady_share(:falling, tally.falling)
-    + @steady_share(:still, tally.still)
-    + @steady_share(:rising, tally.rising)
+    + @steady_terms_in(:falling, tally.falling)
+    + @steady_terms_in(:still, tally.still)
+    + @steady_terms_in(:rising, tally.rising)
 }
 
-spec fn Motor.steady_share(self, heading: Heading, group: Group) -> Int {
+spec fn Motor.steady_terms_in(self, heading: Heading, group: Group) -> Int {
   steady = @load.value() + @friction.value() * heading.sign
   (2 * @inertia.value() * group.sum + steady * group.frames) * steady
 }

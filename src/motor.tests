@@ -30,7 +30,7 @@ test "a move may reach a peak rating, but not pass it" {
   expect heavier.exceeds(:torque, totals_through([1]))
 }
 
-test "peak torque and heat match a sum over the frames" (
+test "the peak and the squared torques match a sum over the frames" (
   grams: u16,
   friction: u8,
   load: i8,
@@ -44,16 +44,17 @@ test "peak torque and heat match a sum over the frames" (
   }
 
   frames = plain.frames_of(0, angles.map(angle => Angle(angle)))
-  var top = 0.0, heat = 0.0
+  var top = 0.0, squares = 0.0
   for frame in frames {
     torque = plain.torque_of(joint, 29.97, frame)
     top = max(top, torque.abs())
-    heat += torque * torque
+    squares += torque * torque
   }
 
   // The plain version uses floats, so it's only good to about twelve digits.
   motor = Motor(joint, 29.97)
   totals = plain.totals_of(frames)
   expect (in_newton_meters(motor.top_torque(totals), 1) - top).abs() <= 1e-12 * (top + 1000.0)
-  expect (in_newton_meters(motor.heat(totals), 2) - heat).abs() <= 1e-12 * (heat + 1000.0)
+  expect (in_newton_meters(motor.squared_torque_sum(totals), 2) - squares).abs()
+    <= 1e-12 * (squares + 1000.0)
 }

@@ -1,31 +1,31 @@
 // Proves that what's worked out from totals is what a look at each frame would give.
 part of motor
 
-pub proof fn heat_is_the_sum_of_squared_torques(motor: Motor, frames: [Frame]) {
-  claim motor.heat_of(tally_of(frames)) == frames.sum(frame => motor.squared_torque(frame))
+pub proof fn totals_sum_every_square(motor: Motor, frames: [Frame]) {
+  claim motor.squared_torque_sum_in(tally_of(frames))
+    == frames.sum(frame => motor.squared_torque(frame))
 
   if frames.last() is some(last) {
     earlier = frames[..frames.size - 1]
-    heat_is_the_sum_of_squared_torques(motor, earlier)
-    frame_adds_its_heat(motor, tally_of(earlier), last)
+    totals_sum_every_square(motor, earlier)
+    frame_adds_its_square(motor, tally_of(earlier), last)
   }
 }
 
-proof fn frame_adds_its_heat(motor: Motor, before: Tally, frame: Frame) {
-  claim motor.heat_of(before.plus(frame.tally()))
-    == motor.heat_of(before) + motor.squared_torque(frame)
+proof fn frame_adds_its_square(motor: Motor, before: Tally, frame: Frame) {
+  claim motor.squared_torque_sum_in(before.plus(frame.tally()))
+    == motor.squared_torque_sum_in(before) + motor.squared_torque(frame)
 
   after = before.plus(frame.tally())
   match frame.heading() {
     :falling =>
-      frame_adds_its_square(motor, :falling, before.falling, after.falling, frame.acceleration)
-    :still => frame_adds_its_square(motor, :still, before.still, after.still, frame.acceleration)
-    :rising =>
-      frame_adds_its_square(motor, :rising, before.rising, after.rising, frame.acceleration)
+      group_adds_square(motor, :falling, before.falling, after.falling, frame.acceleration)
+    :still => group_adds_square(motor, :still, before.still, after.still, frame.acceleration)
+    :rising => group_adds_square(motor, :rising, before.rising, after.rising, frame.acceleration)
   }
 }
 
-proof fn frame_adds_its_square(
+proof fn group_adds_square(
   motor: Motor,
   heading: Heading,
   before: Group,
@@ -33,9 +33,9 @@ proof fn frame_adds_its_square(
   acceleration: Int,
 ) {
   require after.frames == before.frames + 1 and after.sum == before.sum + acceleration
-  claim motor.steady_share(heading, after)
+  claim motor.steady_terms_in(heading, after)
       + motor.inertia.value() * motor.inertia.value() * (acceleration * acceleration)
-    == motor.steady_share(heading, before)
+    == motor.steady_terms_in(heading, before)
       + motor.frame_torque(heading, acceleration) * motor.frame_torque(heading, acceleration)
 
   steady = motor.load.value() + motor.friction.value() * heading.sign

@@ -16,7 +16,7 @@ type ServiceLimit = Int where it > 0, "must be above 0"
 
 // `load` is the torque that holds the joint still during the show, and is positive if the motor has
 // to push toward greater angles. `rest_load` is the same between shows. A joint with no
-// `time_constant` has its heat averaged.
+// `time_constant` has no heat to follow, and is only held to its continuous rating on average.
 pub data Joint {
   name: Name,
   inertia: Inertia,

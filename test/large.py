@@ -40,12 +40,12 @@ def expected_figures(angles):
     reversals = SCENES * sum(a * b < 0 for a, b in zip(moves, moves[1:] + moves[:1]))
     travel = SCENES * sum(map(abs, steps))
     frames = SCENES * FRAMES + 2
-    heat = SCENES * sum(torque**2 for torque in torques) + 2 * LOAD**2
-    rest = (heat - CONTINUOUS**2 * frames) / RATE / (CONTINUOUS**2 - REST_LOAD**2)
+    squares = SCENES * sum(torque**2 for torque in torques) + 2 * LOAD**2
+    rest = (squares - CONTINUOUS**2 * frames) / RATE / (CONTINUOUS**2 - REST_LOAD**2)
     return [
         max(map(abs, steps)) * RATE / 1000,
         math.ceil(max(map(abs, torques)) * 1000) / 1000,
-        math.ceil(math.sqrt(heat / frames) * 1000) / 1000,
+        math.ceil(math.sqrt(squares / frames) * 1000) / 1000,
         math.ceil(travel / 100) / 10,
         reversals,
         max(0, math.ceil(rest)),
