@@ -174,8 +174,8 @@ pub proof fn a_pass_harms_no_motor(duties: [Duty], joint: Size, frames: [Frame])
   motor.totals_show_every_overload(its, :speed, frames)
   motor.totals_show_every_overload(its, :torque, frames)
   if recommended_rest(duties) is some(rest) {
-    demand = duties[joint]
-    prove demand.totals.falling.frames + demand.totals.still.frames + demand.totals.rising.frames
+    duty = duties[joint]
+    prove duty.totals.falling.frames + duty.totals.still.frames + duty.totals.rising.frames
       == frames.size
   }
 }

@@ -3,7 +3,7 @@ import big { Integer }
 import printf { replace_control_chars }
 import unicode
 import ./digest { Digest, first_due }
-import ./duty { Duty, recommended_rest, service_life }
+import ./duty { Duty, longer_rest_is_cooler, recommended_rest, service_life }
 import ./figures { Demand }
 import ./listing { Page }
 import ./motion { Totals }
@@ -24,13 +24,13 @@ pub type Report {
 
   // Every joint is judged, by its own figures and its own totals.
   claim @duties.size == @digest.joints.size
-  claim every at, demand in @duties {
-    demand.motor.is_for(@digest.joints[at], @rate) and demand.totals == @digest.totals[at]
+  claim every at, duty in @duties {
+    duty.motor.is_for(@digest.joints[at], @rate) and duty.totals == @digest.totals[at]
   }
 
   // And by its heat too, if it has a time constant.
-  claim every at, demand in @duties {
-    (demand.heating is none) == (@digest.joints[at].time_constant is none)
+  claim every at, duty in @duties {
+    (duty.heating is none) == (@digest.joints[at].time_constant is none)
   }
 
 pub fn Report.new(
@@ -56,24 +56,24 @@ pub fn Report.new(
 pub fn Report.passes(self) -> Bool {
   // A planned rest passes exactly when it's enough for every joint.
   claim if @planned is some(rest) and rest.value() >= 0 {
-    result == (@rest is not none and every demand in @duties { demand.is_rested(rest.value()) })
+    result == (@rest is not none and every duty in @duties { duty.is_rested(rest.value()) })
   }
 
   claim if @planned is none { result == (@rest is not none) }
 
   least = @rest else return false
   planned = @planned else return true
-  prove every demand in @duties {
+  prove every duty in @duties {
     if planned.value() >= least.value() {
-      demand.is_rested(planned.value())
+      duty.is_rested(planned.value())
     } else {
-      demand.is_rested(least.value() - 1) or not demand.is_rested(planned.value())
+      duty.is_rested(least.value() - 1) or not duty.is_rested(planned.value())
     }
   } by {
     if planned.value() >= least.value() {
-      duty.longer_rest_is_cooler(demand, least.value(), planned.value())
+      longer_rest_is_cooler(duty, least.value(), planned.value())
     } else {
-      duty.longer_rest_is_cooler(demand, planned.value(), least.value() - 1)
+      longer_rest_is_cooler(duty, planned.value(), least.value() - 1)
     }
   }
 
@@ -89,7 +89,7 @@ const page_bytes = 6000
 pub fn Report.sections(self) -> List<Section> {
   var sections: List<Section> = [:text(@verdict())]
   for page in @digest.listing.pages(:overloads, page_bytes) { sections.push(:page(page)) }
-  sections.push(:text("{@summary()}\n{@joint_table()}"))
+  sections.push(:text("{text_of_lines(@faults() + @summary())}\n{@joint_table()}"))
   if @heat_table() is some(heats) { sections.push(:text("\n{heats}")) }
   if not @digest.wears.is_empty() { sections.push(:text("\n{@wear_table()}")) }
   if @digest.listing.has_rows {
@@ -124,13 +124,45 @@ fn Report.verdict(self) -> Text {
   }
 }
 
-// A line for each joint that needs more than this rest.
-fn Report.shortfalls(self, rest: Integer) -> List<Text> {
+// The reasons that a show fails, apart from its overloads, which come before these.
+fn Report.faults(self) -> List<Text> {
+  @cooling_faults() + @first_show_faults() + @planned_rest_faults()
+}
+
+// A line for each joint whose resting load leaves it no way to cool.
+fn Report.cooling_faults(self) -> List<Text> {
   var lines = List<Text>()
-  for at, demand in @duties {
-    if demand.heating is some(heating) and heating.first_overheating_show(rest) is some(show) {
+  for at, duty in @duties {
+    if duty.rest_for_average() is none {
+      lines.push("  {@name_of(at)} can't cool: its resting load uses all of its continuous rating.")
+    }
+  }
+
+  lines
+}
+
+// A line for each joint that overheats in the first show.
+fn Report.first_show_faults(self) -> List<Text> {
+  var lines = List<Text>()
+  for at, duty in @duties {
+    overheat = (duty.heating else continue).overheat else continue
+    when = "{figures.seconds(overheat.frame, @rate)} s, in {overheat.scene}"
+    lines.push("  {@name_of(at)} overheats at {when}, even when rested.")
+  }
+
+  lines
+}
+
+// A line for each joint that needs more than the planned rest, if a longer one would pass.
+fn Report.planned_rest_faults(self) -> List<Text> {
+  rest = @planned else return []
+  if @rest is none { return [] }
+
+  var lines = List<Text>()
+  for at, duty in @duties {
+    if duty.heating is some(heating) and heating.first_overheating_show(rest) is some(show) {
       lines.push("  {@name_of(at)} overheats in show {show}.")
-    } else if demand.rest_for_average() is some(needed) and rest.compare(needed) < 0 {
+    } else if duty.rest_for_average() is some(needed) and rest.compare(needed) < 0 {
       lines.push("  {@name_of(at)} averages more than its continuous rating.")
     }
   }
@@ -138,24 +170,9 @@ fn Report.shortfalls(self, rest: Integer) -> List<Text> {
   lines
 }
 
-// The lines that follow the verdict and any overloads.
-fn Report.summary(self) -> Text {
-  var lines = List<Text>()
-  for at, demand in @duties {
-    if demand.rest_for_average() is none {
-      lines.push("  {@name_of(at)} can't cool: its resting load uses all of its continuous rating.")
-    }
-  }
-
-  for at, demand in @duties {
-    overheat = (demand.heating else continue).overheat else continue
-    when = "{figures.seconds(overheat.frame, @rate)} s, in {overheat.scene}"
-    lines.push("  {@name_of(at)} overheats at {when}, even when rested.")
-  }
-
-  if @rest is not none and @planned is some(rest) { lines.append(@shortfalls(rest)) }
-
-  lines.push("The show lasts {figures.seconds(@digest.frames, @rate)} s.")
+// How long the show lasts, what was skipped, and when service is first due.
+fn Report.summary(self) -> List<Text> {
+  var lines: List<Text> = ["The show lasts {figures.seconds(@digest.frames, @rate)} s."]
   for scene in @skipped {
     lines.push("Skipped: {scene.name} ({figures.seconds(scene.frames, @rate)} s).")
   }
@@ -168,6 +185,11 @@ fn Report.summary(self) -> Text {
     none => "No joint moves, so none wears."
   })
 
+  lines
+}
+
+// The lines have names in them, which mustn't send control characters to the terminal.
+fn text_of_lines(lines: [Text]) -> Text {
   lines.map(line => "{replace_control_chars(line)}\n").join("")
 }
 
@@ -179,18 +201,14 @@ fn counted(count: i128, noun: Str) -> Text {
 fn Report.joint_table(self) -> Text {
   headings = Demand.all.map(column => Text(column.heading))
   var rows: List<List<Text>> = [["joint"] + headings + ["rest s", "shows to service"]]
-  for at, demand in @duties {
+  for at, duty in @duties {
     var row: List<Text> = [@name_of(at)]
-    row.append(Demand.all.map(column => figures.exact(column, demand.motor, demand.totals)))
+    row.append(Demand.all.map(column => figures.exact(column, duty.motor, duty.totals)))
     row.push(
-      if not demand.exceeds_a_peak() and demand.rest_needed() is some(rest) {
-        "{rest}"
-      } else {
-        "FAIL"
-      }
+      if not duty.exceeds_a_peak() and duty.rest_needed() is some(rest) { "{rest}" } else { "FAIL" }
     )
     row.push(
-      if service_life(@digest.joints[at], demand.totals) is some(life) {
+      if service_life(@digest.joints[at], duty.totals) is some(life) {
         "{life.plays()}"
       } else {
         "-"
@@ -205,12 +223,12 @@ fn Report.joint_table(self) -> Text {
 // Returns none if no joint has a time constant.
 fn Report.heat_table(self) -> Text? {
   var rows: List<List<Text>> = [["heat", "hottest in", "first show", "all day"]]
-  for at, demand in @duties {
-    heating = demand.heating else continue
-    first_show = figures.heat(heating.first_show(), demand.motor, demand.totals)
+  for at, duty in @duties {
+    heating = duty.heating else continue
+    first_show = figures.heat(heating.first_show(), duty.motor, duty.totals)
     if @rest is some(least) {
       hottest = heating.all_day(@planned else least)
-      all_day = figures.heat(hottest.heat, demand.motor, demand.totals)
+      all_day = figures.heat(hottest.heat, duty.motor, duty.totals)
       rows.push([@name_of(at), hottest.scene, first_show, all_day])
     } else {
       rows.push([@name_of(at), "-", first_show, "-"])
