@@ -110,10 +110,12 @@ pub fn recommended_rest(duties: [Duty]) -> Integer? {
     }
   }
 
-  // A show that passes has no move beyond a peak rating.
+  // A show that passes has no move beyond a peak rating. `a_pass_harms_no_motor` turns this into
+  // the promise about each frame.
   claim if result is not none {
     every duty in duties {
-      duty.motor.can_reach_speeds(duty.totals) and duty.motor.can_give_torques(duty.totals)
+      not duty.motor.is_overloaded_in(:speed, duty.totals.tally())
+        and not duty.motor.is_overloaded_in(:torque, duty.totals.tally())
     }
   }
 

@@ -130,7 +130,8 @@ pub spec fn Motor.squared_torque(self, frame: Frame) -> Int {
   torque * torque
 }
 
-// The totals of some frames show that one of them does.
+// The totals of some frames show that one of them does. Every claim about peaks in totals goes by
+// this, and `totals_show_every_overload` proves that it's the same as looking at each frame.
 pub spec fn Motor.is_overloaded_in(self, rating: PeakRating, tally: Tally) -> Bool {
   match rating {
     :speed => tally.peak_step * @rate.units > @peak_speed.units * 1000
@@ -140,39 +141,20 @@ pub spec fn Motor.is_overloaded_in(self, rating: PeakRating, tally: Tally) -> Bo
   }
 }
 
+// Torque is linear in acceleration, so a group needs most at one end of its range.
+spec fn Motor.has_overload(self, heading: Heading, group: Group) -> Bool {
+  group.frames > 0
+    and max(@frame_torque(heading, group.least), @frame_torque(heading, group.most))
+      > @peak_torque.value()
+}
+
 pub fn Motor.exceeds(self, rating: PeakRating, totals: Totals) -> Bool {
   claim result == @is_overloaded_in(rating, totals.tally())
-  claim if not result and rating is :speed { @can_reach_speeds(totals) }
-  claim if not result and rating is :torque { @can_give_torques(totals) }
 
   match rating {
     :speed => @top_speed(totals) > i128(@peak_speed.units) * 1000
     :torque => @top_torque(totals).compare(@peak_torque) > 0
   }
-}
-
-// No step that the totals allow for is faster than the peak speed.
-pub spec fn Motor.can_reach_speeds(self, totals: Totals) -> Bool {
-  every step in 0..=Int(totals.peak_step) { step * @rate.units <= @peak_speed.units * 1000 }
-}
-
-// No frame that the totals allow for needs more than the peak torque.
-pub spec fn Motor.can_give_torques(self, totals: Totals) -> Bool {
-  @can_drive(:falling, totals.falling)
-    and @can_drive(:still, totals.still)
-    and @can_drive(:rising, totals.rising)
-}
-
-spec fn Motor.can_drive(self, heading: Heading, group: Accelerations) -> Bool {
-  group.frames == 0 or every acceleration in Int(group.least)..=Int(group.most) {
-    @frame_torque(heading, acceleration) <= @peak_torque.value()
-  }
-}
-
-spec fn Motor.has_overload(self, heading: Heading, group: Group) -> Bool {
-  group.frames > 0
-    and max(@frame_torque(heading, group.least), @frame_torque(heading, group.most))
-      > @peak_torque.value()
 }
 
 // The sum of each frame's squared torque, which the continuous rating limits. Multiplying out
