@@ -134,3 +134,15 @@ test "a rig may have any number of columns, if its rows do too" {
   expect refusal("\n{rig_header}{spare}\nneck,1,1,1,1,1,1,1,1,1")
     == "the header has more cells than any row, on line 2"
 }
+
+test "a rig with several faults is refused for the one that's checked first" {
+  (spare, row) = (",".repeat(2 * cheap_header_cells), "neck,1,1,1,1,1,1,1,1,1,120")
+  twins = "{rig_header},tau\n{row}\n{row}"
+  bad_figure = "{twins}\njaw,-1,1,1,1,1,1,1,1,1,"
+  too_wide = bad_figure.replace(",tau", ",tau{spare}")
+  expect refusal(concat([too_wide, [0xff]])) == "the file isn't UTF-8"
+  expect refusal(too_wide) == "the header has more cells than any row, on line 1"
+  expect refusal(bad_figure) == "inertia_kgm2: can't be negative, on line 4"
+  expect refusal(twins).starts_with("column \"tau\" is unknown")
+  expect refusal(twins.replace("tau", "thermal_s")) == "there are two joints named neck"
+}
