@@ -31,6 +31,9 @@ pub data Joint {
   time_constant: TimeConstant? = none,
 } where continuous_torque <= peak_torque, "continuous_nm is above peak_nm"
 
+// The one column that a rig may leave out.
+const thermal_heading = "thermal_s"
+
 Joint is csv.Csv {
   name as "joint"
   inertia as "inertia_kgm2"
@@ -41,38 +44,29 @@ Joint is csv.Csv {
   peak_torque as "peak_nm"
   peak_speed as "peak_deg_per_s"
   service_travel as "service_deg"
-  time_constant as "thermal_s"
+  time_constant as thermal_heading
 }
 
 pub data BadRig { message: Text }
+
+// A rig with several faults is refused for the first that's found, so the order here decides what
+// the user is told. The header's width has to be checked before anything holds all of its cells.
+// Decoding comes before the unknown columns, so that a misspelled column that the rig needs is
+// reported as missing, and isn't taken for the time constants.
+pub fn read(bytes: [u8]) -> List<Joint> {
+  text = without_padding(bytes.utf8() else fail BadRig { message: "the file isn't UTF-8" })
+  check_header_width(text)
+  joints = decode_joints(text)
+  check_unknown_columns(text)
+  check_joint_list(joints)
+  joints
+}
 
 // Drops the spaces that strict CSV would refuse: those around quotes, and those on a blank line.
 // Line numbers stay the same.
 fn without_padding(text: Str) -> Text {
   lines = text.split('\n').map(line => if line.is_blank() { "" } else { line })
   csv.repair(lines.join("\n"), ',', csv.Leniency { trim_around_quotes: true })
-}
-
-// What `trim_cells` drops from around a heading.
-const cell_padding = ascii_set(" \t")
-
-// With no thermal_s column, any unknown one that's in use may have the time constants. Returns the
-// first one's heading in quotes, or its position if it has none.
-fn doubtful_column(text: Str) -> Text? {
-  var reader = csv.named_reader(text, ',')
-  headings = reader.names.map(name => Text(name.trim_chars(cell_padding)))
-  if headings.has("thermal_s") { return none }
-
-  known = csv.column_names<Joint>()
-  var is_doubtful = List.filled(headings.size, false)
-  while reader.next() {
-    for at, cell in reader.row {
-      if not known.has(headings[at]) and not cell.is_blank() { is_doubtful[at] = true }
-    }
-  }
-
-  first = try is_doubtful.find(true)
-  if headings[first].is_blank() { "{first + 1}" } else { "\"{headings[first]}\"" }
 }
 
 // A header with this many cells is cheap to read, and may then get a more helpful refusal.
@@ -88,19 +82,45 @@ fn check_header_width(text: Str) {
   }
 }
 
-pub fn read(bytes: [u8]) -> List<Joint> {
-  text = without_padding(bytes.utf8() else fail BadRig { message: "the file isn't UTF-8" })
-  check_header_width(text)
-  options = csv.RecordOptions { allow_missing: ["thermal_s"], trim_cells: true }
-  (joints, doubtful) = (csv.decode<Joint>(text, ',', options), doubtful_column(text)) catch e {
-    fail BadRig { message: "{e}" }
+fn decode_joints(text: Str) -> List<Joint> {
+  options = csv.RecordOptions { allow_missing: [thermal_heading], trim_cells: true }
+  csv.decode<Joint>(text, ',', options) catch e { fail BadRig { message: "{e}" } }
+}
+
+fn check_unknown_columns(text: Str) {
+  doubtful = doubtful_column(text) catch e { fail BadRig { message: "{e}" } }
+  column = doubtful else return
+  fail BadRig {
+    message: "column {column} is unknown, and there's no {thermal_heading} column. "
+      + "If it has time constants, rename it {thermal_heading}. "
+      + "If not, add an empty {thermal_heading} column",
+  }
+}
+
+// What `trim_cells` drops from around a heading.
+const cell_padding = ascii_set(" \t")
+
+// With no thermal_s column, any unknown one that's in use may have the time constants. Returns the
+// first one's heading in quotes, or its position if it has none.
+fn doubtful_column(text: Str) -> Text? {
+  var reader = csv.named_reader(text, ',')
+  headings = reader.names.map(name => Text(name.trim_chars(cell_padding)))
+  if headings.has(thermal_heading) { return none }
+
+  known = csv.column_names<Joint>()
+  var is_doubtful = List.filled(headings.size, false)
+  while reader.next() {
+    for at, cell in reader.row {
+      if not known.has(headings[at]) and not cell.is_blank() { is_doubtful[at] = true }
+    }
   }
 
-  if doubtful is some(column) {
-    advice = "If it has time constants, rename it thermal_s. If not, add an empty thermal_s column"
-    fail BadRig { message: "column {column} is unknown, and there's no thermal_s column. {advice}" }
-  }
+  first = try is_doubtful.find(true)
+  if headings[first].is_blank() { "{first + 1}" } else { "\"{headings[first]}\"" }
+}
 
+// There has to be a joint, and no two may have the same name.
+fn check_joint_list(joints: [Joint]) {
   if joints.is_empty() { fail BadRig { message: "there are no joints" } }
 
   var names = Set<Text>()
@@ -111,6 +131,4 @@ pub fn read(bytes: [u8]) -> List<Joint> {
 
     names.add(joint.name)
   }
-
-  joints
 }
