@@ -37,7 +37,6 @@ None.
 - A move, and any reversal that it makes, belongs to the scene of the row that it arrives at. A
   reversal between two performances belongs to the first scene in which that joint moves.
 - Any change of direction is a reversal, even by a thousandth of a degree. There's no dead band.
-- A scene is a run of rows with one name. If the name comes back later, that's another scene.
 - A name to skip is compared exactly as typed with the scene's cell, less its quotes and the spaces
   around it. The show's own rows named `(reset)` can be skipped, but the two added frames stay.
 - A bad line is reported before a name that no row has. Of those names the first is reported, even
